@@ -1,0 +1,65 @@
+// What someone asks of the light in a range of wavelengths, and whether a curve gives it.
+import ./spectrum { Curve, Density, Wavelength }
+
+pub const max_percent = 99
+pub const max_od = 10
+
+pub type Percent = Int where 1 <= it <= max_percent, "Enter a whole number from 1 to 99."
+pub type Tenths = Decimal(1)
+pub type Od = Tenths where 0.1 <= it <= 10.0, "Enter a density from 0.1 to 10."
+
+// Either at least this much of the light gets through, or the filter is at least this dark.
+pub type Demand = pass(Percent) | block(Od)
+
+// Both ends belong to the band.
+pub data Band { from: Wavelength, to: Wavelength, demand: Demand } where from <= to
+
+// For 1%, 2% and so on, the greatest density that lets that much through.
+const darkest_passing: List<Density> = List.filled_by(max_percent, i => {
+  od = (100.0 / F64(i + 1)).log10()
+  (od * F64(spectrum.units_per_od)).floor().to_int() else panic("a density is finite")
+})
+
+// The density at which the demand is only just met.
+pub fn Demand.limit(self) -> Density {
+  match self {
+    :pass(percent) => darkest_passing[percent - 1]
+    :block(od) => od.units * (spectrum.units_per_od / 10)
+  }
+}
+
+pub fn Demand.allows(self, density: Density) -> Bool {
+  match self {
+    :pass(_) => density <= @limit()
+    :block(_) => density >= @limit()
+  }
+}
+
+// The rule for a band: it's met at every tabulated wavelength in it, whatever the average is.
+pub spec fn is_met_everywhere(band: Band, curve: Curve) -> Bool {
+  every wavelength in band.from..=band.to { band.demand.allows(curve.at(wavelength)) }
+}
+
+pub fn are_met(bands: [Band], curve: Curve) -> Bool {
+  claim result == every band in bands { is_met_everywhere(band, curve) }
+
+  for band in bands {
+    for wavelength in band.from..=band.to {
+      if not band.demand.allows(curve.at(wavelength)) { return false }
+    }
+  }
+
+  true
+}
+
+// Whether two bands ask for opposite things at some wavelength, so that nothing could meet both.
+pub fn contradict(passed: Band, blocked: Band) -> Bool {
+  claim every curve: Curve {
+    not (result and is_met_everywhere(passed, curve) and is_met_everywhere(blocked, curve))
+  }
+
+  passed.demand is :pass(_)
+    and blocked.demand is :block(_)
+    and max(passed.from, blocked.from) <= min(passed.to, blocked.to)
+    and passed.demand.limit() < blocked.demand.limit()
+}
