@@ -1,0 +1,75 @@
+// Where a curve comes closest to failing, or fails worst.
+import ./bands { Band, Demand, is_met_everywhere }
+import ./spectrum { Curve, Density, Wavelength }
+
+// This is more than any limit, so two densities never round to the same share of one.
+const parts_per_limit = 1_000_000
+
+// What a curve does at one wavelength, and what was asked of it there.
+pub data Reading { wavelength: Wavelength, density: Density, demand: Demand }
+
+fn read_at(wavelength: Wavelength, band: Band, curve: Curve) -> Reading {
+  Reading { wavelength, density: curve.at(wavelength), demand: band.demand }
+}
+
+pub fn Reading.is_met(self) -> Bool { @demand.allows(@density) }
+
+// The lower this is, the weaker the reading. A miss counts by its size in density, which is its
+// distance from the limit on the logarithmic plot. Room to spare counts as a share of the limit.
+// Otherwise a passed band would always be the weakest, as all of 80% to 100% is under 0.1 OD.
+pub fn Reading.margin(self) -> Int {
+  claim (result >= 0) == @is_met()
+
+  limit = @demand.limit()
+  spare = match @demand {
+    :pass(_) => limit - @density
+    :block(_) => @density - limit
+  }
+
+  if spare < 0 { spare } else { spare * parts_per_limit / limit }
+}
+
+// Of equally weak wavelengths, this gives the shortest.
+pub fn in_band(band: Band, curve: Curve) -> Reading {
+  claim is_reading_of(result, band, curve)
+  claim is_nothing_weaker(result, band, curve)
+  claim result.is_met() == is_met_everywhere(band, curve)
+
+  var weakest = read_at(band.from, band, curve)
+  for wavelength in band.from..=band.to {
+    reading = read_at(wavelength, band, curve)
+    if reading.margin() < weakest.margin() { weakest = reading }
+  }
+
+  weakest
+}
+
+pub fn overall(bands: [Band], curve: Curve) -> Reading? {
+  claim (result is none) == bands.is_empty()
+  claim if result is some(found) {
+    any band in bands { is_reading_of(found, band, curve) }
+  }
+
+  claim if result is some(found) {
+    every band in bands { is_nothing_weaker(found, band, curve) }
+  }
+
+  // The mark never reassures anyone about a curve that fails somewhere else.
+  claim if result is some(found) {
+    found.is_met() == every band in bands { is_met_everywhere(band, curve) }
+  }
+
+  bands.map(band => in_band(band, curve)).min_by(reading => reading.margin())
+}
+
+spec fn is_reading_of(reading: Reading, band: Band, curve: Curve) -> Bool {
+  band.from <= reading.wavelength <= band.to
+    and reading.density == curve.at(reading.wavelength)
+    and reading.demand == band.demand
+}
+
+spec fn is_nothing_weaker(reading: Reading, band: Band, curve: Curve) -> Bool {
+  every wavelength in band.from..=band.to {
+    reading.margin() <= read_at(wavelength, band, curve).margin()
+  }
+}
