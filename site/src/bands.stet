@@ -15,10 +15,8 @@ pub type Demand = pass(Percent) | block(Od)
 pub data Band { from: Wavelength, to: Wavelength, demand: Demand } where from <= to
 
 // For 1%, 2% and so on, the greatest density that lets that much through.
-const darkest_passing: List<Density> = List.filled_by(max_percent, i => {
-  od = (100.0 / F64(i + 1)).log10()
-  (od * F64(spectrum.units_per_od)).floor().to_int() else panic("a density is finite")
-})
+const darkest_passing: List<Density> =
+  List.filled_by(max_percent, i => { spectrum.density_of((100.0 / F64(i + 1)).log10()) })
 
 // The density at which the demand is only just met.
 pub fn Demand.limit(self) -> Density {

@@ -20,6 +20,11 @@ pub const units_per_od = 10_000
 
 pub fn od_of(density: Density) -> F64 { F64(density) / F64(units_per_od) }
 
+// This rounds down.
+pub fn density_of(od: F64) -> Density {
+  (od * F64(units_per_od)).floor().to_int() else panic("a density has to be finite")
+}
+
 // The share of the light that gets through, from 0 to 100.
 pub fn percent_of(density: Density) -> F64 { 10.0.pow(2.0 - od_of(density)) }
 
