@@ -50,6 +50,31 @@ pub fn are_met(bands: [Band], curve: Curve) -> Bool {
   true
 }
 
+// The same rule, for two filters whose densities add up.
+pub spec fn is_met_by_stack(band: Band, first: Curve, second: Curve) -> Bool {
+  every wavelength in band.from..=band.to {
+    total = first.at(wavelength) + second.at(wavelength)
+    if band.demand is :pass(_) {
+      total <= band.demand.limit()
+    } else {
+      total >= band.demand.limit()
+    }
+  }
+}
+
+// Most pairs fail at once, so this doesn't build their whole curve.
+pub fn are_met_together(bands: [Band], first: Curve, second: Curve) -> Bool {
+  claim result == every band in bands { is_met_by_stack(band, first, second) }
+
+  for band in bands {
+    for wavelength in band.from..=band.to {
+      if not band.demand.allows(first.at(wavelength) + second.at(wavelength)) { return false }
+    }
+  }
+
+  true
+}
+
 // Whether two bands ask for opposite things at some wavelength, so that nothing could meet both.
 pub fn contradict(passed: Band, blocked: Band) -> Bool {
   claim every curve: Curve {

@@ -1,0 +1,32 @@
+// Filters as things to buy, and the mount that has to hold them.
+import ./optics { Design, Tilt }
+import ./spectrum { Curve }
+
+pub table Diameter | label: Str {
+  small            | "12.5"
+  standard         | "25"
+  large            | "50"
+}
+
+pub type Millimeters = Decimal(1)
+pub type Depth = Millimeters where 1.0 <= it <= 20.0, "Enter a depth from 1 to 20 mm."
+
+// The price is in whole dollars.
+pub data Filter { code: Text, design: Design, diameter: Diameter, thickness: Depth, price: Int }
+
+pub data Mount { diameter: Diameter, depth: Depth }
+
+pub fn Mount.holds(self, filter: Filter) -> Bool {
+  filter.diameter == @diameter and filter.thickness <= @depth
+}
+
+pub fn Mount.holds_both(self, first: Filter, second: Filter) -> Bool {
+  @holds(first) and @holds(second) and first.thickness + second.thickness <= @depth
+}
+
+// A filter, with its curve at the tilt at which it will be mounted.
+pub data Tilted { filter: Filter, curve: Curve }
+
+pub fn tilt_all(filters: [Filter], tilt: Tilt) -> List<Tilted> {
+  filters.map(filter => Tilted { filter, curve: filter.design.curve(tilt) })
+}
