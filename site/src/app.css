@@ -1,0 +1,20 @@
+.page {
+  display: grid;
+  gap: 0.75rem;
+  grid-template-columns: minmax(0, 1fr);
+  max-width: 100rem;
+  margin: 0 auto;
+  padding: 1rem clamp(0.5rem, 2vw, 1.5rem);
+}
+
+header { display: flex; flex-wrap: wrap; align-items: baseline; gap: 0.25rem 1rem }
+header p { margin: 0 }
+h1 { margin: 0; font-size: 1.6rem; letter-spacing: -0.02em }
+.this { color: #ff7a70; text-shadow: 0 0 1.2rem #ff3b3080 }
+.that { color: #72e06a }
+
+.examples { display: flex; align-items: center; gap: 0.4rem; overflow-x: auto; padding: 3px }
+.examples button { flex: none; border-radius: 1rem }
+.examples button[aria-pressed="true"] { border-color: var(--primary); color: var(--primary-text) }
+
+.stage { display: grid; gap: 0.75rem; grid-template-columns: minmax(0, 1fr); align-content: start }

@@ -1,0 +1,82 @@
+.pane { position: relative; font-size: 0.75rem; user-select: none }
+.pane-linear { height: clamp(6.5rem, 13vh, 10rem) }
+.pane-log { height: clamp(13rem, 27vh, 24rem) }
+
+.upright { position: absolute; inset-block: 0; border-left: 1px solid #ffffff0d }
+.level { position: absolute; inset-inline: 0; border-top: 1px solid #ffffff17 }
+.level span {
+  position: absolute;
+  right: calc(100% + 0.5rem);
+  translate: 0 -50%;
+  color: var(--muted-foreground);
+  white-space: nowrap;
+}
+.upright, .level, svg, .mark { pointer-events: none }
+
+.clipped { position: absolute; inset: 0; overflow-x: clip }
+svg { position: absolute; inset: 0; width: 100%; height: 100%; overflow: visible }
+
+polyline {
+  fill: none;
+  stroke: var(--trace);
+  stroke-width: 1.25;
+  stroke-linejoin: round;
+  vector-effect: non-scaling-stroke;
+  opacity: 0.6;
+}
+polyline.chosen { stroke-width: 2.5; opacity: 1 }
+
+.mark {
+  position: absolute;
+  width: var(--ring-size);
+  height: var(--ring-size);
+  translate: -50% -50%;
+  border: 1.5px solid var(--trace);
+  border-radius: 50%;
+}
+.mark.chosen { z-index: 1; border-width: 2.5px; box-shadow: 0 0 10px var(--trace) }
+
+.callout {
+  position: absolute;
+  top: calc(50% + 12px);
+  left: calc(50% + 14px);
+  padding: 0.05rem 0.4rem;
+  border-radius: 4px;
+  background: var(--trace);
+  color: #0a0c10;
+  font-weight: 600;
+  white-space: nowrap;
+}
+.callout.leftward { left: auto; right: calc(50% + 14px) }
+.callout.upward { top: auto; bottom: calc(50% + 12px) }
+
+.gate {
+  position: absolute;
+  inset-block: 0;
+  min-width: 2px;
+  background: color-mix(in srgb, var(--tint) 11%, transparent);
+}
+.zone { position: absolute; inset-inline: 0; --fill: color-mix(in srgb, var(--tint) 60%, transparent) }
+.pass .zone {
+  inset-block: var(--limit) 0;
+  border-top: 2px solid var(--tint);
+  background: linear-gradient(var(--fill), transparent 130%);
+}
+.block .zone {
+  top: 0;
+  height: var(--limit);
+  border-bottom: 2px solid var(--tint);
+  background: linear-gradient(transparent -60%, var(--fill));
+}
+.demand {
+  position: absolute;
+  top: 45%;
+  left: 50%;
+  z-index: 1;
+  translate: -50% -50%;
+  padding: 0 0.3rem;
+  border-radius: 4px;
+  background: #0a0c10c0;
+  font-weight: 600;
+  white-space: nowrap;
+}

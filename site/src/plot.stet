@@ -1,0 +1,48 @@
+// The plot, which has the spectrum between its two panes.
+import ./hues
+import ./pane { Pane }
+import ./scales { Span }
+import ./spectrum
+
+pub view Plot() {
+  span = scales.whole_spectrum
+
+  <section class="panel plot" aria-label="Transmission curves">
+    <p class="caption"><strong>"Pass this"</strong></p>
+    <Pane scale={:linear} span={span}/>
+    <Spectrum span={span}/>
+    <Pane scale={:log} span={span}/>
+    <p class="caption">
+      <strong>"Block that"</strong>
+      <span class="hint">
+        "Each OD cuts the light to a tenth. A ring marks where a curve is weakest."
+      </span>
+    </p>
+  </section>
+}
+
+view Spectrum(span: Span) {
+  <div class="spectrum">
+    <svg viewBox="{span.from} 0 {span.width()} 1" preserveAspectRatio="none" aria-hidden="true">
+      <linearGradient id="rainbow">
+        for wavelength in spectrum.shortest..=spectrum.longest by 10 {
+          color = hues.color_at(wavelength)
+          <stop
+            offset="{scales.whole_spectrum.x_of(wavelength)}%"
+            stop-color="rgb({color.red} {color.green} {color.blue})"
+          />
+        }
+      </linearGradient>
+      <rect
+        x={spectrum.shortest}
+        width={scales.whole_spectrum.width()}
+        height="1"
+        fill="url(#rainbow)"
+      />
+    </svg>
+    <span class="unit">"nm"</span>
+    for wavelength in span.ticks() {
+      <span class="tick" style.left="{span.x_of(wavelength)}%">"{wavelength}"</span>
+    }
+  </div>
+}

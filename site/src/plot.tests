@@ -1,0 +1,56 @@
+import test_tabs { BrowserTab, css, open_tab }
+import ./optics { Design }
+
+with test_tabs
+
+// The wavelength and the OD, in tenths, at the center of each of these on the logarithmic pane.
+fn centers(tab: BrowserTab, selector: Str) -> List<(F64, F64)> {
+  pane = tab.bounding_box(css(".pane-log"))
+  tab.bounding_boxes(css(".pane-log {selector}")).map(box => {
+    across = (box.x + box.width / 2.0 - pane.x) / pane.width
+    down = (box.y + box.height / 2.0 - pane.y) / pane.height
+    ((350.0 + across * 750.0).round(), (down * 120.0).round())
+  })
+}
+
+fn points(tab: BrowserTab, selector: Str) -> List<Text> {
+  text = tab.attribute(css(selector), "points") else panic("a curve has points")
+  text.split(' ').list().map(point => "{point}")
+}
+
+test "a pair is drawn as the sum of its members' densities, on both panes" {
+  tab = open_tab("/")
+  shortpass = Design { shape: :shortpass(775), make: :hard, od: 5.0 }.curve(0)
+  bandpass = Design { shape: :bandpass(690, 104), make: :hard, od: 6.0 }.curve(0)
+  log = points(tab, ".pane-log polyline.trace-1")
+  linear = points(tab, ".pane-linear polyline.trace-1")
+  expect log.size == 751 and tab.count(css(".pane-log polyline")) == 5
+  for wavelength in [350, 532, 640, 700, 1100] {
+    od = F64(shortpass.at(wavelength) + bandpass.at(wavelength)) / 10_000.0
+    expect log[wavelength - 350] == "{wavelength},{(od * 100.0 / 12.0).to_fixed(2)}"
+    expect linear[wavelength - 350] == "{wavelength},{(100.0 - 100.0 / 10.0.pow(od)).to_fixed(2)}"
+  }
+}
+
+test "each finalist is ringed where its row says that it's weakest" {
+  tab = open_tab("/")
+  expect tab.texts(css(".weakest span")) == ["527 nm", "527 nm", "527 nm", "527 nm", "1070 nm"]
+  expect tab.texts(css(".weakest small"))[3..] == ["OD 6.32, needs OD 6", "OD 5.02, needs OD 4"]
+  expect centers(tab, ".mark")
+    == [(527.0, 63.0), (527.0, 63.0), (527.0, 63.0), (527.0, 63.0), (1070.0, 50.0)]
+}
+
+test "a blocked band hangs from the top of the pane down to its density" {
+  expect centers(open_tab("/"), ".zone") == [(532.0, 30.0), (1064.0, 20.0)]
+}
+
+test "choosing a row brings out its curve, and the plot follows the table's page" {
+  tab = open_tab("/")
+  expect tab.texts(css(".callout")) == ["527 nm · OD 6.34"]
+  tab.click("BP690-H25 + BP690-H25")
+  expect tab.texts(css(".callout")) == ["1070 nm · OD 5.02"]
+  expect tab.count(css(".pane-log polyline.chosen.trace-4")) == 1
+  tab.click("Page 4")
+  expect tab.texts(css("#range")) == ["Plotting 16–18 of 18"]
+  expect tab.count(css(".pane-log .mark")) == 3
+}

@@ -1,0 +1,48 @@
+// What the search finds for the request, and which of that is on show.
+import extra/data_table { Query }
+import ./catalog
+import ./editor
+import ./filters
+import ./listings { Listing }
+import ./spectrum { Curve }
+
+const rows_per_page = 5
+
+const columns = [
+  data_table.column("name", "Filter", cell_class: "wrap", also_shows: ["code"]),
+  data_table.column("least_passed", "Passes", searchable: false),
+  data_table.column("least_blocked", "Blocks", searchable: false),
+  data_table.column("margin", "Weakest at", searchable: false),
+  data_table.column("thickness", "Thickness", searchable: false),
+  data_table.column("price", "Price", searchable: false),
+]
+
+// A row that's on the plot. Its place on the table's page gives it its color.
+pub data Trace { key place: Int, listing: Listing, curve: Curve }
+
+var chosen_code: Text? = none
+var query = Query { page_size: rows_per_page }
+
+// The tilt is a value of its own, so that the curves are worked out again only when it changes.
+live tilt = editor.asked.tilt
+pub live stock = filters.tilt_all(catalog.all(), @tilt)
+
+pub live finalists = listings.finalists(@stock, editor.asked)
+
+live rows = @finalists.singles + @finalists.pairs
+
+pub live table = data_table.table(@rows, row => row.code, columns, @query, on.query: @query = value)
+
+pub live traces = List.filled_by(@table.page.size, place => {
+  listing = @table.page[place].record
+  Trace { place, listing, curve: listings.curve_of(@stock, listing.members) }
+})
+
+// The first row stands in for a chosen one that isn't on this page.
+pub live chosen = @traces.first_where(it => it.listing.code == @chosen_code) else @traces.first()
+
+pub fn is_chosen(listing: Listing) -> Bool { @chosen?.listing.code == listing.code }
+
+pub fn choose(listing: Listing) { @chosen_code = listing.code }
+
+pub fn turn_to(page_number: Int) { @query.page = page_number }

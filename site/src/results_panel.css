@@ -1,0 +1,14 @@
+.lines { display: grid; line-height: 1.3 }
+.lines small { color: var(--muted-foreground); font-size: 0.75rem }
+
+footer { display: flex; flex-wrap: wrap; align-items: center; justify-content: space-between }
+
+.name, .name:hover { display: flex; align-items: center; gap: 0.6rem; background: none; text-align: start }
+.swatch { flex: none; width: 1.25rem; height: 3px; margin-left: 0.5rem; border-radius: 2px; background: var(--trace) }
+.name[aria-pressed="true"] { color: var(--trace) }
+.name[aria-pressed="true"] .swatch { height: 6px; box-shadow: 0 0 8px var(--trace) }
+
+.results :global(tr) { --row-background: var(--card) }
+.results :global(th) { background: var(--card) }
+.results :global(tbody tr) { cursor: pointer }
+.results :global(tr:has([aria-pressed="true"])) { --row-background: #22262e }

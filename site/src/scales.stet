@@ -1,0 +1,70 @@
+// Where things go on the plot. A position is a percentage of a pane, from its top left corner.
+import ./bands { Demand }
+import ./spectrum { Curve, Density, Wavelength }
+
+// Anything darker is drawn along the bottom of the logarithmic pane.
+pub const floor_od = 12
+
+// The plot has a pane for each of these.
+pub type Scale = linear | log
+
+// The pane on which a demand is easiest to see.
+pub fn home_of(demand: Demand) -> Scale {
+  if demand is :pass(_) { :linear } else { :log }
+}
+
+pub fn Scale.y_of(self, density: Density) -> F64 {
+  match self {
+    :linear => 100.0 - spectrum.percent_of(density)
+    :log => min(100.0, spectrum.od_of(density) * 100.0 / F64(floor_od))
+  }
+}
+
+// The position and the label of each level line.
+pub fn Scale.ticks(self) -> List<(F64, Text)> {
+  match self {
+    :linear => [(0.0, "100%"), (50.0, "50%"), (100.0, "0%")]
+    :log => List.filled_by(floor_od / 2 + 1, i => {
+      od = i * 2
+      (@y_of(od * spectrum.units_per_od), if od == floor_od { "≥ {od}" } else { "OD {od}" })
+    })
+  }
+}
+
+// The points of an SVG polyline, whose x is in nanometers.
+pub fn Scale.points(self, curve: Curve) -> Text {
+  var points = List<Text>()
+  for wavelength in spectrum.shortest..=spectrum.longest {
+    points.push("{wavelength},{@y_of(curve.at(wavelength)).to_fixed(2)}")
+  }
+
+  points.join(" ")
+}
+
+// The wavelengths that are in view.
+pub data Span { from: Wavelength, to: Wavelength } where from < to
+
+pub const whole_spectrum = Span { from: spectrum.shortest, to: spectrum.longest }
+
+pub fn Span.width(self) -> Int { @to - @from }
+
+pub fn Span.has(self, wavelength: Int) -> Bool { @from <= wavelength <= @to }
+
+pub fn Span.x_of(self, wavelength: Int) -> F64 { F64(wavelength - @from) * 100.0 / F64(@width()) }
+
+// Round wavelengths to label, at most nine of them.
+pub fn Span.ticks(self) -> List<Int> {
+  step = [1, 2, 5, 10, 20, 50].first_where(it => @width() <= it * 8) else 100
+  first = @from.ceil_div(step)
+  List.filled_by(@to / step - first + 1, i => (first + i) * step)
+}
+
+test "each tenth of the light is an equal step down the logarithmic pane" {
+  expect [0, 30_000, 60_000, 130_000].map(it => Scale.log.y_of(it)) == [0.0, 25.0, 50.0, 100.0]
+  expect [0, 10_000, 20_000].map(it => Scale.linear.y_of(it)) == [0.0, 90.0, 99.0]
+}
+
+test "the labels are round wavelengths that are in view" {
+  expect whole_spectrum.ticks() == [400, 500, 600, 700, 800, 900, 1000, 1100]
+  expect Span { from: 521, to: 543 }.ticks() == [525, 530, 535, 540]
+}
