@@ -1,25 +1,75 @@
 // A catalog of optical filters, which is searched by marking wavelengths to keep and to reject.
+import icons { Icon }
 import site
+import widgets/shortcuts { Command }
+import widgets/tooltips { Tooltips }
+import ./bands_panel { BandsPanel }
 import ./editor
 import ./examples { Example }
+import ./mount_panel { MountPanel }
 import ./plot { Plot }
 import ./results_panel { ResultsPanel }
 
 const config = site.Config { base: "./" }
 
+type Shortcut = undo | redo
+
+const commands = [
+  Command { id: Shortcut.undo, label: "Undo", keys: "mod+z" },
+  Command { id: Shortcut.redo, label: "Redo", keys: "mod+shift+z" },
+]
+
+fn run(shortcut: Shortcut) {
+  match shortcut {
+    :undo => editor.undo()
+    :redo => editor.redo()
+  }
+}
+
 view Page() {
-  <div class="page dark">
+  var listener = shortcuts.Listener()
+
+  <div
+    class="page dark"
+    on.keydown={if @listener.press(event, commands) is some(shortcut) { run(shortcut) }}
+  >
     <header>
       <h1><span class="this">"Pass This,"</span>" "<span class="that">"Block That"</span></h1>
       <p class="muted">
         "Mark the light to keep and the light to reject, and find a filter for it."
       </p>
+      <Tools/>
     </header>
-    <Examples/>
+    <div class="intro"><Examples/><Story/></div>
     <main>
+      <div class="controls"><BandsPanel/><MountPanel/></div>
       <div class="stage"><Plot/><ResultsPanel/></div>
     </main>
     <footer class="hint">"Every filter here is made up, and so is its price."</footer>
+    <Tooltips/>
+  </div>
+}
+
+view Tools() {
+  <div class="tools">
+    <button
+      class="ghost icon"
+      aria-label="Undo"
+      data-tip="Undo"
+      disabled={not editor.can_undo}
+      on.click={editor.undo()}
+    >
+      <Icon name={icons.undo_2}/>
+    </button>
+    <button
+      class="ghost icon"
+      aria-label="Redo"
+      data-tip="Redo"
+      disabled={not editor.can_redo}
+      on.click={editor.redo()}
+    >
+      <Icon name={icons.redo_2}/>
+    </button>
   </div>
 }
 
@@ -30,10 +80,20 @@ view Examples() {
       <button
         class="small"
         aria-pressed={editor.asked == example.request()}
-        on.click={editor.open(example.request())}
+        on.click={editor.set(example.request())}
       >
         {example.label}
       </button>
     }
   </nav>
+}
+
+// All the stories are laid out in one spot, so that nothing moves under the pointer when an edit
+// hides the one that's showing.
+view Story() {
+  <div class="stories">
+    for example in Example.all {
+      <p class.told={example.request().bands == editor.settled.bands}>{example.story}</p>
+    }
+  </div>
 }

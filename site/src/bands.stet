@@ -14,6 +14,17 @@ pub type Demand = pass(Percent) | block(Od)
 // Both ends belong to the band.
 pub data Band { from: Wavelength, to: Wavelength, demand: Demand } where from <= to
 
+// An end that's set past the other takes the whole band along, so ends can be typed in any order.
+pub fn Band.starting_at(self, from: Wavelength) -> Band {
+  Band { ..self, from, to: if from <= @to { @to } else { min(from + @width(), spectrum.longest) } }
+}
+
+pub fn Band.ending_at(self, to: Wavelength) -> Band {
+  Band { ..self, from: if to >= @from { @from } else { max(to - @width(), spectrum.shortest) }, to }
+}
+
+fn Band.width(self) -> Int { @to - @from }
+
 // For 1%, 2% and so on, the greatest density that lets that much through.
 const darkest_passing: List<Density> =
   List.filled_by(max_percent, i => { spectrum.density_of((100.0 / F64(i + 1)).log10()) })

@@ -1,7 +1,44 @@
 // The request that's being edited. Other files change it only by the functions here.
+import extra/undo { History }
+import ./bands { Band }
 import ./examples { Example }
+import ./filters { Mount }
 import ./request { Request }
 
-pub var asked = Example.diamond.request()
+pub var settled = Example.diamond.request()
 
-pub fn open(request: Request) { @asked = request }
+// The request as it would be if the drag that's under way ended now.
+var draft: Request? = none
+var history = History<Request>.new()
+
+pub live asked = @draft else @settled
+pub live can_undo = @history.can_undo()
+pub live can_redo = @history.can_redo()
+
+// Makes one step, which Undo takes back.
+pub fn set(request: Request) {
+  @history.change(edit @settled, it => it = request)
+  @draft = none
+}
+
+pub fn preview(request: Request) { @draft = request }
+
+pub fn keep_preview() { set(@asked) }
+
+pub fn undo() {
+  @draft = none
+  @history.undo(edit @settled)
+}
+
+pub fn redo() {
+  @draft = none
+  @history.redo(edit @settled)
+}
+
+pub fn set_mount(mount: Mount) { set(Request { ..@asked, mount }) }
+
+pub fn add_band(band: Band) { set(@asked.adding(band)) }
+
+pub fn set_band(index: Int, band: Band) { set(@asked.replacing(index, band)) }
+
+pub fn remove_band(index: Int) { set(@asked.removing(index)) }

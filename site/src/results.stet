@@ -45,4 +45,15 @@ pub fn is_chosen(listing: Listing) -> Bool { @chosen?.listing.code == listing.co
 
 pub fn choose(listing: Listing) { @chosen_code = listing.code }
 
-pub fn turn_to(page_number: Int) { @query.page = page_number }
+pub fn turn_to(page_number: Int) {
+  @query.page = page_number
+  @chosen_code = @chosen?.listing.code
+}
+
+// When the results change, the chosen row stays in sight for as long as it's one of them.
+task follow_chosen_row {
+  restart on @rows
+
+  position = @table.matching_rows().find_where(row => row.code == @chosen_code) else 0
+  @query.page = position / rows_per_page + 1
+}

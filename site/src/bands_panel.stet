@@ -1,0 +1,93 @@
+// The bands, as numbers to type.
+import icons { Icon }
+import ./bands { Band, Demand }
+import ./editor
+import ./hues
+import ./request { Request }
+import ./words
+
+const new_pass = Band { from: 680, to: 700, demand: :pass(80) }
+const new_block = Band { from: 480, to: 500, demand: :block(4.0) }
+
+pub view BandsPanel() {
+  <section class="panel" aria-label="Bands">
+    <h2>"Bands"</h2>
+    if editor.asked.bands.is_empty() {
+      <p class="muted">"There are no bands yet. Drag across the plot, or add one here."</p>
+    }
+    for i, band in editor.asked.bands key i { <BandRow index={i} band={band}/> }
+    <div class="buttons">
+      <button class="small" on.click={editor.add_band(new_pass)}>
+        <Icon name={icons.plus}/>"Pass band"
+      </button>
+      <button class="small" on.click={editor.add_band(new_block)}>
+        <Icon name={icons.plus}/>"Block band"
+      </button>
+      <button
+        class="small ghost"
+        disabled={editor.asked.bands.is_empty()}
+        on.click={editor.set(Request { ..editor.asked, bands: [] })}
+      >
+        "Clear"
+      </button>
+    </div>
+  </section>
+}
+
+view BandRow(index: Int, band: Band) {
+  color = hues.color_of(band)
+  name = "Band {index + 1}"
+
+  <div class="band" style.--tint="rgb({color.red} {color.green} {color.blue})">
+    <strong>{words.verb(band.demand)}</strong>
+    <input
+      inputmode="numeric"
+      aria-label="{name} from"
+      value={band.from}
+      on.change={editor.set_band(index, band.starting_at(value))}
+    />
+    <span class="hint">"–"</span>
+    <input
+      inputmode="numeric"
+      aria-label="{name} to"
+      value={band.to}
+      on.change={editor.set_band(index, band.ending_at(value))}
+    />
+    <span class="hint">"nm, ≥"</span>
+    <DemandField
+      name={name}
+      demand={band.demand}
+      on.change={editor.set_band(index, Band { ..band, demand: value })}
+    />
+    <button
+      class="ghost icon small"
+      aria-label="Remove band {index + 1}"
+      on.click={editor.remove_band(index)}
+    >
+      <Icon name={icons.x}/>
+    </button>
+  </div>
+}
+
+view DemandField(name: Str, demand: Demand, on.change: Demand) {
+  match demand {
+    :pass(percent) => {
+      <input
+        inputmode="numeric"
+        aria-label="{name} least percent"
+        value={percent}
+        on.change={on.change(:pass(value))}
+      />
+      <span class="hint">"%"</span>
+    }
+    :block(od) => {
+      <input
+        inputmode="decimal"
+        aria-label="{name} least density"
+        value={od}
+        on.change={on.change(:block(value))}
+      />
+      <span class="hint" data-tip="Optical density. OD 6 lets a millionth through.">"OD"</span>
+    }
+  }
+}

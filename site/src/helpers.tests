@@ -1,0 +1,24 @@
+import test_tabs { BrowserTab, css }
+
+pub fn enter(tab: BrowserTab, field: Str, text: Str) {
+  tab.type(field, text)
+  tab.press("enter")
+}
+
+pub fn summary(tab: BrowserTab) -> Text { tab.texts(css("#summary")).join("") }
+
+pub fn codes(tab: BrowserTab) -> List<Text> { tab.texts(css(".code")) }
+
+// What the bands' fields say, as in "Pass 650 735 80".
+pub fn band_rows(tab: BrowserTab) -> List<Text> {
+  var rows = List<Text>()
+  for i, verb in tab.texts(css(".band strong")) {
+    level = if verb == "Pass" { "least percent" } else { "least density" }
+    values = ["from", "to", level].map(field => tab.value("Band {i + 1} {field}"))
+    rows.push("{verb} {values.join(" ")}")
+  }
+
+  rows
+}
+
+pub const diamond_rows: List<Text> = ["Pass 650 735 80", "Block 527 537 6.0", "Block 1058 1070 4.0"]

@@ -1,0 +1,68 @@
+// The mount's size and tilt.
+import ./editor
+import ./filters { Diameter, Mount }
+import ./optics { Make, Tilt }
+import ./request { Request }
+
+pub view MountPanel() {
+  (mount, tilt) = (editor.asked.mount, editor.asked.tilt)
+
+  <section class="panel" aria-label="Mount">
+    <h2>"Mount"</h2>
+    <div class="size">
+      <label>
+        "Diameter"
+        <select
+          value={mount.diameter}
+          on.change={editor.set_mount(Mount { ..mount, diameter: value })}
+        >
+          for diameter in Diameter.all {
+            <option value={diameter.name}>"{diameter.label} mm"</option>
+          }
+        </select>
+      </label>
+      <label>
+        "Depth in mm"
+        <input
+          inputmode="decimal"
+          value={mount.depth}
+          on.change={editor.set_mount(Mount { ..mount, depth: value })}
+        />
+      </label>
+    </div>
+    <div class="tilt">
+      <label>
+        <span>"Tilt " <strong>"{tilt}°"</strong></span>
+        <input
+          type="range"
+          aria-label="Tilt"
+          min="0"
+          max={optics.max_tilt}
+          value={tilt}
+          on.input={editor.preview(Request { ..editor.asked, tilt: value })}
+          on.change={editor.keep_preview()}
+        />
+      </label>
+      <Sketch tilt={tilt}/>
+    </div>
+    <p class="hint" id="shift">
+      if tilt == 0 {
+        "A tilt shifts coated filters toward the blue."
+      } else {
+        "Shift to the blue: hard coatings {shift(:hard, tilt)}, soft {shift(:soft, tilt)}, glass none."
+      }
+    </p>
+  </section>
+}
+
+fn shift(make: Make, tilt: Tilt) -> Text {
+  "{(100.0 - make.shift_factor(tilt) * 100.0).to_fixed(1)}%"
+}
+
+// A beam that goes through the tilted filter, seen from the side.
+view Sketch(tilt: Tilt) {
+  <svg viewBox="-40 -22 80 44" aria-hidden="true">
+    <path class="beam" d="M-38 0H36m-6-4 6 4-6 4"/>
+    <rect class="glass" x="-3" y="-19" width="6" height="38" rx="1" transform="rotate({tilt})"/>
+  </svg>
+}

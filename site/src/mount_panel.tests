@@ -1,0 +1,43 @@
+import test_tabs { css, open_tab }
+import ./helpers { codes, enter, summary }
+
+with test_tabs
+
+test "a 600 nm filter finds the sodium line only when it's tilted" {
+  tab = open_tab("/")
+  tab.click("Tilted sodium line")
+  expect codes(tab) == ["BP600-H25"]
+  expect tab.texts(css("#shift"))
+    == ["Shift to the blue: hard coatings 1.8%, soft 3.2%, glass none."]
+  tab.type("Tilt", "0")
+  expect summary(tab) == "Nothing that fits the mount meets every band"
+  tab.click("Undo")
+  expect tab.value("Tilt") == "22" and codes(tab) == ["BP600-H25"]
+}
+
+test "a shallow mount leaves only the pair that fits it" {
+  tab = open_tab("/")
+  enter(tab, "Depth in mm", "5.5")
+  expect codes(tab) == ["SP790-G25 + BP690-H25"]
+  enter(tab, "Depth in mm", "5.4")
+  expect summary(tab) == "Nothing that fits the mount meets every band"
+}
+
+test "both members of a pair have the mount's diameter" {
+  tab = open_tab("/")
+  tab.type("Diameter", "50 mm")
+  expect codes(tab) == [
+    "SP775-H50 + BP690-H50", "SP950-H50 + BP690-H50", "BP690-H50 + BP690-H50",
+    "SP775-H50 + NF532-H50", "SP950-H50 + NF532-H50",
+  ]
+}
+
+test "the chosen row stays in sight as the tilt changes, and other results start at the top" {
+  tab = open_tab("/")
+  tab.click("Page 2")
+  tab.click("SP850-H25 + NF532-H25")
+  tab.type("Tilt", "1")
+  expect tab.attribute("SP850-H25 + NF532-H25", "aria-pressed") == "true"
+  tab.click("Remove band 3")
+  expect codes(tab)[0] == "BP690-H25"
+}
