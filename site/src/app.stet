@@ -12,17 +12,19 @@ import ./results_panel { ResultsPanel }
 
 const config = site.Config { base: "./" }
 
-type Shortcut = undo | redo
+type Shortcut = undo | redo | cancel
 
 const commands = [
   Command { id: Shortcut.undo, label: "Undo", keys: "mod+z" },
   Command { id: Shortcut.redo, label: "Redo", keys: "mod+shift+z" },
+  Command { id: Shortcut.cancel, label: "Cancel a drag", keys: "escape" },
 ]
 
 fn run(shortcut: Shortcut) {
   match shortcut {
     :undo => editor.undo()
     :redo => editor.redo()
+    :cancel => editor.drop_preview()
   }
 }
 

@@ -1,6 +1,6 @@
 .band {
   display: grid;
-  grid-template-columns: 2.5rem 1fr auto 1fr auto 1fr 1.3rem auto;
+  grid-template-columns: 2.7rem 1fr auto 1fr auto 1fr 1.3rem auto;
   align-items: center;
   gap: 0.25rem;
   padding-left: 0.5rem;

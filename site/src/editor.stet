@@ -1,6 +1,7 @@
 // The request that's being edited. Other files change it only by the functions here.
 import extra/undo { History }
 import ./bands { Band }
+import ./drags { Drag, Spot }
 import ./examples { Example }
 import ./filters { Mount }
 import ./request { Request }
@@ -9,6 +10,7 @@ pub var settled = Example.diamond.request()
 
 // The request as it would be if the drag that's under way ended now.
 var draft: Request? = none
+var drag: Drag? = none
 var history = History<Request>.new()
 
 pub live asked = @draft else @settled
@@ -18,20 +20,35 @@ pub live can_redo = @history.can_redo()
 // Makes one step, which Undo takes back.
 pub fn set(request: Request) {
   @history.change(edit @settled, it => it = request)
-  @draft = none
+  drop_preview()
 }
 
 pub fn preview(request: Request) { @draft = request }
 
 pub fn keep_preview() { set(@asked) }
 
-pub fn undo() {
+// This ends a drag too, since the band that it holds may be about to change or go.
+pub fn drop_preview() {
   @draft = none
+  @drag = none
+}
+
+pub fn start_drag(started: Drag) {
+  drop_preview()
+  @drag = started
+}
+
+pub fn drag_to(spot: Spot) {
+  if @drag is some(drag) { preview(drag.applied_to(@settled, spot)) }
+}
+
+pub fn undo() {
+  drop_preview()
   @history.undo(edit @settled)
 }
 
 pub fn redo() {
-  @draft = none
+  drop_preview()
   @history.redo(edit @settled)
 }
 

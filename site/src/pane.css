@@ -1,4 +1,10 @@
-.pane { position: relative; font-size: 0.75rem; user-select: none }
+.pane {
+  position: relative;
+  font-size: 0.75rem;
+  cursor: crosshair;
+  touch-action: pan-y;
+  user-select: none;
+}
 .pane-linear { height: clamp(6.5rem, 13vh, 10rem) }
 .pane-log { height: clamp(13rem, 27vh, 24rem) }
 
@@ -49,34 +55,3 @@ polyline.chosen { stroke-width: 2.5; opacity: 1 }
 }
 .callout.leftward { left: auto; right: calc(50% + 14px) }
 .callout.upward { top: auto; bottom: calc(50% + 12px) }
-
-.gate {
-  position: absolute;
-  inset-block: 0;
-  min-width: 2px;
-  background: color-mix(in srgb, var(--tint) 11%, transparent);
-}
-.zone { position: absolute; inset-inline: 0; --fill: color-mix(in srgb, var(--tint) 60%, transparent) }
-.pass .zone {
-  inset-block: var(--limit) 0;
-  border-top: 2px solid var(--tint);
-  background: linear-gradient(var(--fill), transparent 130%);
-}
-.block .zone {
-  top: 0;
-  height: var(--limit);
-  border-bottom: 2px solid var(--tint);
-  background: linear-gradient(transparent -60%, var(--fill));
-}
-.demand {
-  position: absolute;
-  top: 45%;
-  left: 50%;
-  z-index: 1;
-  translate: -50% -50%;
-  padding: 0 0.3rem;
-  border-radius: 4px;
-  background: #0a0c10c0;
-  font-weight: 600;
-  white-space: nowrap;
-}

@@ -1,20 +1,69 @@
 // One pane of the plot, with the bands and the curves on it.
-import ./bands { Band }
+import ./drags { Drag, Grip, Spot }
 import ./editor
-import ./hues
+import ./gate { Gate }
 import ./results { Trace }
 import ./scales { Scale, Span }
 import ./words
 
+// A press that moves fewer pixels than this is a click, which changes nothing.
+const drag_threshold = 4.0
+
+type Press { pointer: Int, x: F64, y: F64, has_moved: Bool = false }
+
+// The panes share this, so that a second finger can't start a drag during another.
+var press: Press? = none
+
 pub view Pane(scale: Scale, span: Span) {
-  <div class="pane pane-{scale.name}">
+  // A band's grip hears a press first, and leaves word here as the press bubbles up to the pane.
+  var grip = Grip.new_band
+
+  fn start(event: PointerEvent) {
+    grabbed = replace(edit @grip, :new_band)
+    if event.button != 0 or (@press is some(other) and other.pointer != event.id) { return }
+    @press = Press { pointer: event.id, x: event.x, y: event.y }
+    editor.start_drag(Drag { grip: grabbed, scale, start: spot_of(event, span).wavelength })
+  }
+
+  <div
+    class="pane pane-{scale.name}"
+    on.pointerdown={start(event)}
+    on.pointermove={follow(event, span)}
+    on.pointerup={if release(event) { editor.keep_preview() }}
+    on.pointercancel={if release(event) { editor.drop_preview() }}
+  >
     <Grid scale={scale} span={span}/>
     <div class="clipped">
-      for i, band in editor.asked.bands key i { <Gate band={band} scale={scale} span={span}/> }
+      for i, band in editor.asked.bands key i {
+        <Gate band={band} scale={scale} span={span} on.grab={@grip = :band(i, value)}/>
+      }
       <Curves scale={scale} span={span}/>
     </div>
     for trace in results.traces { <Mark trace={trace} scale={scale} span={span}/> }
   </div>
+}
+
+fn spot_of(event: PointerEvent, span: Span) -> Spot {
+  Spot {
+    wavelength: span.wavelength_at(event.x * 100.0 / event.width),
+    y: event.y * 100.0 / event.height,
+  }
+}
+
+fn follow(event: PointerEvent, span: Span) {
+  held = @press else return
+  if held.pointer != event.id { return }
+  if held.has_moved or (event.x - held.x).hypot(event.y - held.y) >= drag_threshold {
+    @press = Press { ..held, has_moved: true }
+    editor.drag_to(spot_of(event, span))
+  }
+}
+
+// Returns false if this isn't the pointer that's dragging.
+fn release(event: PointerEvent) -> Bool {
+  if @press?.pointer != event.id { return false }
+  @press = none
+  true
 }
 
 view Grid(scale: Scale, span: Span) {
@@ -24,25 +73,6 @@ view Grid(scale: Scale, span: Span) {
   for (y, label) in scale.ticks() key label {
     <div class="level" style.top="{y}%"><span>{label}</span></div>
   }
-}
-
-// A band is drawn as the region that a curve has to stay out of.
-view Gate(band: Band, scale: Scale, span: Span) {
-  color = hues.color_of(band)
-
-  <div
-    class="gate"
-    class.pass={band.demand is :pass(_)}
-    class.block={band.demand is :block(_)}
-    style.left="{span.x_of(band.from)}%"
-    style.right="{100.0 - span.x_of(band.to)}%"
-    style.--limit="{scale.y_of(band.demand.limit())}%"
-    style.--tint="rgb({color.red} {color.green} {color.blue})"
-  >
-    if scale == scales.home_of(band.demand) {
-      <div class="zone"><span class="demand">"≥ {words.asked(band.demand)}"</span></div>
-    }
-  </div>
 }
 
 view Curves(scale: Scale, span: Span) {

@@ -8,14 +8,17 @@ pub view Plot() {
   span = scales.whole_spectrum
 
   <section class="panel plot" aria-label="Transmission curves">
-    <p class="caption"><strong>"Pass this"</strong></p>
+    <p class="caption">
+      <strong>"Pass this"</strong>
+      <span class="hint">"Drag across the upper plot to mark light to keep."</span>
+    </p>
     <Pane scale={:linear} span={span}/>
     <Spectrum span={span}/>
     <Pane scale={:log} span={span}/>
     <p class="caption">
       <strong>"Block that"</strong>
       <span class="hint">
-        "Each OD cuts the light to a tenth. A ring marks where a curve is weakest."
+        "Drag across the lower plot. Each OD cuts the light to a tenth. A ring marks where a curve is weakest."
       </span>
     </p>
   </section>

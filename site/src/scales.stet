@@ -20,6 +20,17 @@ pub fn Scale.y_of(self, density: Density) -> F64 {
   }
 }
 
+// The demand whose limit is nearest to `y`, in whole percents or in steps of half an OD.
+pub fn Scale.demand_at(self, y: F64) -> Demand {
+  match self {
+    :linear => :pass((100.0 - y).round().to_int_clamped(1, bands.max_percent))
+    :log => {
+      halves = (y / 100.0 * F64(floor_od * 2)).round().to_int_clamped(1, bands.max_od * 2)
+      :block(bands.Tenths.units(halves * 5))
+    }
+  }
+}
+
 // The position and the label of each level line.
 pub fn Scale.ticks(self) -> List<(F64, Text)> {
   match self {
@@ -51,6 +62,10 @@ pub fn Span.width(self) -> Int { @to - @from }
 pub fn Span.has(self, wavelength: Int) -> Bool { @from <= wavelength <= @to }
 
 pub fn Span.x_of(self, wavelength: Int) -> F64 { F64(wavelength - @from) * 100.0 / F64(@width()) }
+
+pub fn Span.wavelength_at(self, x: F64) -> Wavelength {
+  spectrum.nearest_wavelength(F64(@from) + x / 100.0 * F64(@width()))
+}
 
 // Round wavelengths to label, at most nine of them.
 pub fn Span.ticks(self) -> List<Int> {

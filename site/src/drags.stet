@@ -1,0 +1,52 @@
+// What a drag on the plot does to the bands.
+import ./bands { Band, Demand }
+import ./request { Request }
+import ./scales { Scale }
+import ./spectrum { Wavelength }
+
+pub type Part = whole | from_edge | to_edge | level
+
+// A drag either marks a new band, or holds a part of the band at this index.
+pub type Grip = new_band | band(index: Int, part: Part)
+
+// `y` is a percentage of the pane's height, and may be outside the pane.
+pub data Spot { wavelength: Wavelength, y: F64 }
+
+pub data Drag { grip: Grip, scale: Scale, start: Wavelength }
+
+// `before` is the request as it was when the drag began.
+pub fn Drag.applied_to(self, before: Request, spot: Spot) -> Request {
+  match @grip {
+    :new_band => before.adding(between(@start, spot.wavelength, @scale.demand_at(spot.y)))
+    :band(index, part) => before.replacing(index, @reshaped(before.bands[index], part, spot))
+  }
+}
+
+fn Drag.reshaped(self, band: Band, part: Part, spot: Spot) -> Band {
+  moved = spot.wavelength - @start
+  match part {
+    :whole => {
+      step = moved.clamp(spectrum.shortest - band.from, spectrum.longest - band.to)
+      Band { ..band, from: band.from + step, to: band.to + step }
+    }
+    :from_edge => between(band.to, band.from + moved, band.demand)
+    :to_edge => between(band.from, band.to + moved, band.demand)
+    :level => Band { ..band, demand: @scale.demand_at(spot.y) }
+  }
+}
+
+// The moving end stops at the end of the spectrum, and may cross the fixed one.
+fn between(fixed: Wavelength, moving: Int, demand: Demand) -> Band {
+  end = moving.clamp(spectrum.shortest, spectrum.longest)
+  Band { from: min(fixed, end), to: max(fixed, end), demand }
+}
+
+test "moving a band keeps its width and its demand" (
+  band: Band,
+  start: Wavelength,
+  end: Wavelength,
+) {
+  drag = Drag { grip: :band(0, :whole), scale: :log, start }
+  moved = drag.applied_to(Request { bands: [band] }, Spot { wavelength: end, y: 0.0 }).bands[0]
+  expect moved.to - moved.from == band.to - band.from and moved.demand == band.demand
+}
