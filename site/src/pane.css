@@ -55,3 +55,5 @@ polyline.chosen { stroke-width: 2.5; opacity: 1 }
 }
 .callout.leftward { left: auto; right: calc(50% + 14px) }
 .callout.upward { top: auto; bottom: calc(50% + 12px) }
+.mark.failing { border-style: dotted }
+.failing .callout { background: var(--missed) }

@@ -101,12 +101,14 @@ view Mark(trace: Trace, scale: Scale, span: Span) {
     (x, y) = (span.x_of(reading.wavelength), scale.y_of(reading.density))
     <div
       class="mark trace-{trace.place}"
+      class.failing={not reading.is_met()}
       class.chosen={results.is_chosen(trace.listing)}
       style.left="{x}%"
       style.top="{y}%"
     >
       if is_home and results.is_chosen(trace.listing) {
         <span class="callout" class.leftward={x > 55.0} class.upward={y > 75.0}>
+          if not reading.is_met() { "Fails at " }
           "{reading.wavelength} nm · {words.measured(reading)}"
         </span>
       }

@@ -61,7 +61,7 @@ test "a click marks nothing" {
 test "the results follow a drag, and Escape calls it off" {
   tab = open_wide()
   hold(tab, :linear, (400, 0.1), (1000, 0.1))
-  expect summary(tab) == "Nothing that fits the mount meets every band"
+  expect summary(tab) == "Two bands contradict each other"
   tab.press("escape")
   point(tab, :linear, (900, 0.1))
   tab.pointer_up()

@@ -1,9 +1,11 @@
 // What the search finds for the request, and which of that is on show.
 import extra/data_table { Query }
+import ./bands { Band }
 import ./catalog
 import ./editor
 import ./filters
 import ./listings { Listing }
+import ./misses
 import ./spectrum { Curve }
 
 const rows_per_page = 5
@@ -20,6 +22,10 @@ const columns = [
 // A row that's on the plot. Its place on the table's page gives it its color.
 pub data Trace { key place: Int, listing: Listing, curve: Curve }
 
+pub type Outcome = no_bands | singles | pairs_only | contradiction(Band, Band) | nothing
+
+// Pairs are always listed when no single filter will do. This asks for them at other times too.
+pub var wants_pairs = false
 var chosen_code: Text? = none
 var query = Query { page_size: rows_per_page }
 
@@ -29,7 +35,14 @@ pub live stock = filters.tilt_all(catalog.all(), @tilt)
 
 pub live finalists = listings.finalists(@stock, editor.asked)
 
-live rows = @finalists.singles + @finalists.pairs
+pub live outcome = outcome_of(@finalists, editor.asked.bands)
+
+pub live rows: List<Listing> = match @outcome {
+  :singles if not @wants_pairs => @finalists.singles
+  :singles | :pairs_only => @finalists.singles + @finalists.pairs
+  :nothing => misses.nearest(@stock, editor.asked, rows_per_page)
+  :no_bands | :contradiction(_, _) => []
+}
 
 pub live table = data_table.table(@rows, row => row.code, columns, @query, on.query: @query = value)
 
@@ -40,6 +53,16 @@ pub live traces = List.filled_by(@table.page.size, place => {
 
 // The first row stands in for a chosen one that isn't on this page.
 pub live chosen = @traces.first_where(it => it.listing.code == @chosen_code) else @traces.first()
+
+fn outcome_of(found: listings.Finalists, bands: [Band]) -> Outcome {
+  if bands.is_empty() { return :no_bands }
+  if not found.singles.is_empty() { return :singles }
+  if not found.pairs.is_empty() { return :pairs_only }
+  (passed, blocked) = misses.contradiction(bands) else return :nothing
+  :contradiction(passed, blocked)
+}
+
+pub fn want_pairs(is_wanted: Bool) { @wants_pairs = is_wanted }
 
 pub fn is_chosen(listing: Listing) -> Bool { @chosen?.listing.code == listing.code }
 

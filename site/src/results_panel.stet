@@ -1,27 +1,32 @@
 // The table of results, under a sentence that sums them up.
 import extra/data_table
 import extra/data_table/pagination { Pagination }
-import ./listings { Finalists, Listing }
+import ./listings { Listing }
 import ./results
+import ./summary { Advice, Headline }
 import ./weakest { Reading }
 import ./words
 
 pub view ResultsPanel() {
   <section class="panel results" aria-label="Results">
-    <h2 id="summary" aria-live="polite">{summary(results.finalists)}</h2>
-    <data_table.Table table={results.table} label="Filters" class="in-pane">
-      view row(index, row) {
-        <data_table.TableRow
-          table={results.table}
-          index={index}
-          row={row}
-          cell={Cell}
-          on.click={results.choose(row.record)}
-        />
-      }
-    </data_table.Table>
-    <Pages table={results.table}/>
+    <Headline/>
+    <Advice/>
+    if not results.rows.is_empty() { <Rows/><Pages table={results.table}/> }
   </section>
+}
+
+view Rows() {
+  <data_table.Table table={results.table} label="Filters" class="in-pane">
+    view row(index, row) {
+      <data_table.TableRow
+        table={results.table}
+        index={index}
+        row={row}
+        cell={Cell}
+        on.click={results.choose(row.record)}
+      />
+    }
+  </data_table.Table>
 }
 
 // The table's own footer would let a page have more rows than the plot has colors.
@@ -38,14 +43,6 @@ view Pages(table: data_table.table<Listing>) {
       />
     </footer>
   }
-}
-
-fn summary(finalists: Finalists) -> Text {
-  singles = finalists.singles.size.with_noun("single filter meets", "single filters meet")
-  pairs = finalists.pairs.size.with_noun("stacked pair meets", "stacked pairs meet")
-  if not finalists.singles.is_empty() { return "{singles} every band" }
-  if not finalists.pairs.is_empty() { return "No single filter will do, but {pairs} every band" }
-  "Nothing that fits the mount meets every band"
 }
 
 view Cell(listing: Listing, field: Text) {
@@ -78,7 +75,10 @@ view Name(listing: Listing) {
 
 view Weakest(reading: Reading) {
   <div class="lines weakest">
-    <span>"{reading.wavelength} nm"</span>
+    <span class.missed={not reading.is_met()}>
+      if not reading.is_met() { "Fails at " }
+      "{reading.wavelength} nm"
+    </span>
     <small>"{words.measured(reading)}, needs {words.asked(reading.demand)}"</small>
   </div>
 }

@@ -1,0 +1,66 @@
+// Says how the search came out, and what to try if it found nothing.
+import ./editor
+import ./misses
+import ./results
+import ./words
+
+pub view Headline() {
+  singles = results.finalists.singles.size.with_noun("single filter meets", "single filters meet")
+  pairs = results.finalists.pairs.size.with_noun("stacked pair meets", "stacked pairs meet")
+
+  <h2
+    id="summary"
+    aria-live="polite"
+    class.missed={results.outcome is :nothing | :contradiction(_, _)}
+  >
+    match results.outcome {
+      :no_bands => "Mark a band to start the search"
+      :singles => "{singles} every band"
+      :pairs_only => "No single filter will do, but {pairs} every band"
+      :contradiction(_, _) => "Two bands contradict each other"
+      :nothing => "Nothing that fits the mount meets every band"
+    }
+  </h2>
+}
+
+pub view Advice() {
+  match results.outcome {
+    :singles if not results.finalists.pairs.is_empty() => {
+      <label>
+        <input
+          type="checkbox"
+          role="switch"
+          checked={results.wants_pairs}
+          on.change={results.want_pairs(checked)}
+        />
+        "Also list {results.finalists.pairs.size.with_noun("pair", "pairs")} of filters that fail alone"
+      </label>
+    }
+    :contradiction(passed, blocked) => {
+      <p class="advice">
+        "Where {words.range(passed)} and {words.range(blocked)} overlap, no filter can both pass "
+        "{words.asked(passed.demand)} and block to {words.asked(blocked.demand)}. Move them apart."
+      </p>
+    }
+    :nothing => <OtherMounts/>
+    else => {}
+  }
+}
+
+view OtherMounts() {
+  live mounts = misses.mounts_that_would_do(results.stock, editor.asked.bands)
+
+  <p class="advice">
+    if not results.rows.is_empty() { "These come closest, but each of them fails. " }
+    if @mounts.is_empty() {
+      "Try asking for less, or another tilt."
+    } else {
+      "Another mount would do:"
+    }
+    for mount in @mounts key mount.diameter {
+      <button class="small" on.click={editor.set_mount(mount)}>
+        "{mount.diameter.label} mm wide, {mount.depth} mm deep"
+      </button>
+    }
+  </p>
+}

@@ -1,0 +1,44 @@
+import test_tabs { css, open_tab }
+import ./helpers { codes, enter, summary }
+
+with test_tabs
+
+test "when a single filter will do, pairs are listed only on request" {
+  tab = open_tab("/")
+  tab.click("Microscope")
+  expect summary(tab) == "3 single filters meet every band"
+  expect codes(tab) == ["LP500-H25", "BP525-H25", "LP495-U25"]
+  tab.click("Also list 1 pair of filters that fail alone")
+  expect codes(tab) == ["LP500-H25", "BP525-H25", "LP495-U25", "BP530-S25 + BP525-G25"]
+}
+
+test "near misses say where they fail, and a suggested mount finds a finalist" {
+  tab = open_tab("/")
+  enter(tab, "Depth in mm", "4")
+  expect codes(tab)[0] == "BP690-H25"
+  expect tab.texts(css(".weakest span"))[0] == "Fails at 1070 nm"
+  expect tab.count(css(".weakest .missed")) == 5 and tab.count(css(".pane-log .failing")) == 5
+  tab.click("25 mm wide, 5.5 mm deep")
+  expect codes(tab) == ["SP790-G25 + BP690-H25"] and tab.count(css(".weakest .missed")) == 0
+}
+
+test "a mount that holds nothing has no near misses" {
+  tab = open_tab("/")
+  enter(tab, "Depth in mm", "1")
+  expect codes(tab).is_empty() and tab.count(css(".advice button")) == 3
+}
+
+test "bands that contradict each other are named" {
+  tab = open_tab("/")
+  enter(tab, "Band 2 to", "650")
+  expect tab.texts(css(".advice")) == [
+    "Where 650–735 nm and 527–650 nm overlap, no filter can both pass 80% and block to OD 6. Move them apart.",
+  ]
+  expect codes(tab).is_empty()
+}
+
+test "with no bands the page asks for one" {
+  tab = open_tab("/")
+  tab.click("Clear")
+  expect summary(tab) == "Mark a band to start the search"
+}
