@@ -4,10 +4,12 @@ import site
 import widgets/shortcuts { Command }
 import widgets/tooltips { Tooltips }
 import ./bands_panel { BandsPanel }
+import ./datasheet { Datasheet }
 import ./editor
 import ./examples { Example }
 import ./mount_panel { MountPanel }
 import ./plot { Plot }
+import ./results
 import ./results_panel { ResultsPanel }
 
 const config = site.Config { base: "./" }
@@ -44,7 +46,11 @@ view Page() {
     </header>
     <div class="intro"><Examples/><Story/></div>
     <main>
-      <div class="controls"><BandsPanel/><MountPanel/></div>
+      <div class="controls">
+        <BandsPanel/>
+        <MountPanel/>
+        if results.chosen is some(trace) { <Datasheet trace={trace}/> }
+      </div>
       <div class="stage"><Plot/><ResultsPanel/></div>
     </main>
     <footer class="hint">"Every filter here is made up, and so is its price."</footer>

@@ -31,6 +31,7 @@ polyline {
   opacity: 0.6;
 }
 polyline.chosen { stroke-width: 2.5; opacity: 1 }
+polyline.member { stroke: #8b96a5; stroke-width: 1; stroke-dasharray: 4 4; opacity: 0.8 }
 
 .mark {
   position: absolute;

@@ -86,6 +86,11 @@ view Curves(scale: Scale, span: Span) {
       <polyline class="trace-{trace.place}" points={scale.points(trace.curve)}/>
     }
     if results.chosen is some(trace) {
+      if trace.listing.members.size == 2 {
+        for i, member in trace.listing.members key i {
+          <polyline class="member" points={scale.points(results.stock[member].curve)}/>
+        }
+      }
       <polyline class="chosen trace-{trace.place}" points={scale.points(trace.curve)}/>
     }
   </svg>

@@ -24,7 +24,7 @@ test "a pair is drawn as the sum of its members' densities, on both panes" {
   bandpass = Design { shape: :bandpass(690, 104), make: :hard, od: 6.0 }.curve(0)
   log = points(tab, ".pane-log polyline.trace-1")
   linear = points(tab, ".pane-linear polyline.trace-1")
-  expect log.size == 751 and tab.count(css(".pane-log polyline")) == 5
+  expect log.size == 751 and tab.count(css(".pane-log polyline:not(.member)")) == 5
   for wavelength in [350, 532, 640, 700, 1100] {
     od = F64(shortpass.at(wavelength) + bandpass.at(wavelength)) / 10_000.0
     expect log[wavelength - 350] == "{wavelength},{(od * 100.0 / 12.0).to_fixed(2)}"
@@ -53,4 +53,14 @@ test "choosing a row brings out its curve, and the plot follows the table's page
   tab.click("Page 4")
   expect tab.texts(css("#range")) == ["Plotting 16–18 of 18"]
   expect tab.count(css(".pane-log .mark")) == 3
+}
+
+test "a click at the far end of a row chooses it too" {
+  tab = open_tab("/")
+  tab.resize(1400, 1200)
+  row = css("tbody tr:has(.trace-4)")
+  tab.point_at(row, tab.bounding_box(row).width - 20.0, 20.0)
+  tab.pointer_down()
+  tab.pointer_up()
+  expect tab.texts(css(".datasheet h2")) == ["Bandpass 690/104 + Bandpass 690/104"]
 }

@@ -11,22 +11,11 @@ pub view ResultsPanel() {
   <section class="panel results" aria-label="Results">
     <Headline/>
     <Advice/>
-    if not results.rows.is_empty() { <Rows/><Pages table={results.table}/> }
-  </section>
-}
-
-view Rows() {
-  <data_table.Table table={results.table} label="Filters" class="in-pane">
-    view row(index, row) {
-      <data_table.TableRow
-        table={results.table}
-        index={index}
-        row={row}
-        cell={Cell}
-        on.click={results.choose(row.record)}
-      />
+    if not results.rows.is_empty() {
+      <data_table.Table table={results.table} label="Filters" class="in-pane" cell={Cell}/>
+      <Pages table={results.table}/>
     }
-  </data_table.Table>
+  </section>
 }
 
 // The table's own footer would let a page have more rows than the plot has colors.
@@ -56,14 +45,15 @@ view Cell(listing: Listing, field: Text) {
   }
 }
 
-// A click anywhere in the row chooses it. This button lets the keyboard do the same.
+// As a `row-link`, the button takes a click anywhere in its row.
 view Name(listing: Listing) {
   place = results.traces.find_where(it => it.listing.code == listing.code) else return
 
   <button
-    class="plain name trace-{place}"
+    class="plain row-link name trace-{place}"
     aria-label={listing.code}
     aria-pressed={results.is_chosen(listing)}
+    on.click={results.choose(listing)}
   >
     <span class="swatch"></span>
     <span class="lines">

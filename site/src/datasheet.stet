@@ -1,0 +1,86 @@
+// The chosen row in full: its filters, how it does in each band, and the tilts that it can take.
+import browser
+import icons { Icon }
+import ./bands { Band }
+import ./editor
+import ./filters { Filter }
+import ./optics
+import ./results { Trace }
+import ./spectrum { Curve }
+import ./tolerance
+import ./weakest
+import ./words
+
+pub view Datasheet(trace: Trace) {
+  live parts = trace.listing.members.map(i => results.stock[i].filter)
+
+  <section class="panel datasheet trace-{trace.place}" aria-label="Datasheet">
+    <h2>{trace.listing.name}</h2>
+    <ul class="parts">
+      for i, part in @parts key i { <Part part={part}/> }
+    </ul>
+    if @parts.size == 2 {
+      <p class="hint">"The dashed curves show each of the two by itself."</p>
+    }
+    if not editor.asked.bands.is_empty() {
+      <ul class="checks" aria-label="The worst value in each band">
+        for i, band in editor.asked.bands key i { <Check band={band} curve={trace.curve}/> }
+      </ul>
+      <Tilts parts={@parts}/>
+    }
+    <button class="small" on.click={download(trace)}>
+      <Icon name={icons.download}/>"Download the curve as CSV"
+    </button>
+  </section>
+}
+
+view Part(part: Filter) {
+  <li>
+    <strong>{part.code}</strong>
+    " "
+    <span class="muted">
+      "{part.design.make.label}, {part.thickness} mm, ${part.price.with_commas()}"
+    </span>
+  </li>
+}
+
+view Check(band: Band, curve: Curve) {
+  reading = weakest.in_band(band, curve)
+
+  <li>
+    if reading.is_met() {
+      <span class="met" role="img" aria-label="Met"><Icon name={icons.check}/></span>
+    } else {
+      <span class="missed" role="img" aria-label="Failed"><Icon name={icons.x}/></span>
+    }
+    <span>"{words.verb(band.demand)} {words.range(band)}"</span>
+    <span class="worst">
+      <strong>{words.measured(reading)}</strong>
+      <span class="muted">" at {reading.wavelength} nm"</span>
+    </span>
+  </li>
+}
+
+view Tilts(parts: List<Filter>) {
+  live working = tolerance.working_tilts(parts.map(part => part.design), editor.asked.bands)
+
+  <div class="tolerance">
+    <p id="tolerance">{tolerance.sentence(@working)}</p>
+    <div class="degrees hint" aria-hidden="true">
+      <span>"0°"</span>
+      for tilt in 0..=optics.max_tilt {
+        <i class.works={@working.has(tilt)} class.current={tilt == editor.asked.tilt}></i>
+      }
+      <span>"{optics.max_tilt}°"</span>
+    </div>
+  </div>
+}
+
+fn download(trace: Trace) {
+  var text = "wavelength_nm,optical_density\n"
+  for wavelength in spectrum.shortest..=spectrum.longest {
+    text.add("{wavelength},{spectrum.od_of(trace.curve.at(wavelength)).to_fixed(4)}\n")
+  }
+
+  Files.download(File([text], "{trace.listing.code} at {editor.asked.tilt} degrees.csv"))
+}

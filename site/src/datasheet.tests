@@ -1,0 +1,53 @@
+import test_tabs { css, open_tab }
+import ./helpers { enter }
+
+with test_tabs
+
+test "a pair's datasheet has its members, which add up to its row" {
+  tab = open_tab("/")
+  expect tab.texts(css(".parts li"))
+    == ["SP790-G25 Absorbing glass, 2.0 mm, $45", "BP690-H25 Hard coating, 3.5 mm, $310"]
+  expect tab.texts(css("tbody td"))[4..6] == ["5.5 mm", "$355"]
+  expect tab.count(css(".pane-log .member")) == 2
+  tab.click("Microscope")
+  expect tab.count(css(".pane-log .member")) == 0
+}
+
+test "the figures in the datasheet and the row are the worst of the downloaded curve" {
+  tab = open_tab("/")
+  tab.click("Download the curve as CSV")
+  file = tab.downloads()[0]
+  expect file.name == "SP790-G25 + BP690-H25 at 0 degrees.csv"
+  text = file.text()
+  values = text.lines()[1..].filter_map(line => {
+    (wavelength, od) = line.cut(',')
+    (try od?.to_float(), try wavelength.to_int())
+  })
+
+  expect values.size == 751
+
+  // OD 0.0665 lets 85.80% through.
+  expect values.filter(it => 650 <= it.1 <= 735).max() == some((0.0665, 718))
+  expect values.filter(it => 527 <= it.1 <= 537).min() == some((6.3435, 527))
+  expect values.filter(it => 1058 <= it.1 <= 1070).min() == some((6.0507, 1070))
+  expect tab.texts(css(".worst")) == ["85.8% at 718 nm", "OD 6.34 at 527 nm", "OD 6.05 at 1070 nm"]
+  expect tab.texts(css("tbody td"))[1..3] == ["85.8%", "OD 6.05"]
+}
+
+test "a near miss shows which band it fails" {
+  tab = open_tab("/")
+  enter(tab, "Depth in mm", "4")
+  expect tab.count(css(".checks .met")) == 2
+  expect tab.count(css(".checks li:last-child .missed")) == 1
+  expect tab.texts(css("#tolerance")) == ["No tilt makes it meet every band."]
+}
+
+test "a filter is a finalist at just the tilts that its datasheet names" {
+  tab = open_tab("/")
+  tab.click("Tilted sodium line")
+  expect tab.texts(css("#tolerance")) == ["Meets every band at a tilt of 19–25°."]
+  for (tilt, is_finalist) in [(18, false), (19, true), (25, true), (26, false)] {
+    tab.type("Tilt", "{tilt}")
+    expect tab.is_visible("1 single filter meets every band") == is_finalist
+  }
+}
