@@ -4,34 +4,42 @@ import ./filters { Diameter, Mount, Tilted }
 import ./listings { Listing }
 import ./request { Request }
 import ./search
+import ./spectrum
 import ./weakest
 
 // A pair has to miss by this much less than its members do. Any clear filter adds a little density,
 // so otherwise the best single filter would be listed again with each of them.
-const least_gain = 1000
+const least_gain = spectrum.units_per_od / 10
+
+// This is more than any one miss.
+const failed_band_cost = spectrum.units_per_od * 100
 
 // The filters and pairs that fit the mount and miss by the least. It's for a request that has bands
 // but no finalists.
 pub fn nearest(stock: [Tilted], request: Request, count: Size) -> List<Listing> {
-  alone = List.filled_by(stock.size, i => margin_of(stock, [i], request.bands))
+  alone = List.filled_by(stock.size, i => score_of(stock, [i], request.bands))
   var tried = List<(Int, List<Int>)>()
   for i, first in stock {
     if request.mount.holds(first.filter) { tried.push((alone[i], [i])) }
     for j in i..stock.size {
       if not request.mount.holds_both(first.filter, stock[j].filter) { continue }
-      together = margin_of(stock, [i, j], request.bands)
+      together = score_of(stock, [i, j], request.bands)
       if together >= max(alone[i], alone[j]) + least_gain { tried.push((together, [i, j])) }
     }
   }
 
-  tried.sort_by(((margin, _)) => -margin)
+  tried.sort_by(((score, _)) => -score)
   tried.truncate(count)
   tried.map(((_, members)) => listings.describe(stock, members, request))
 }
 
-fn margin_of(stock: [Tilted], members: [Int], bands: [Band]) -> Int {
-  weakest.overall(bands, listings.curve_of(stock, members))?.margin()
-    else panic("there are no bands")
+// Higher is closer. Failing fewer bands counts first, since a gray filter that's halfway to every
+// band is of no use to anyone.
+fn score_of(stock: [Tilted], members: [Int], bands: [Band]) -> Int {
+  curve = listings.curve_of(stock, members)
+  margins = bands.map(band => weakest.in_band(band, curve).margin())
+  worst = margins.min() else panic("there are no bands")
+  worst - margins.count(margin => margin < 0) * failed_band_cost
 }
 
 // For each diameter, the shallowest mount that would hold something that meets the bands.

@@ -1,6 +1,5 @@
 import ./filters { Depth, Filter }
 import ./optics { Design }
-import ./spectrum
 
 // A filter that has one density everywhere.
 fn gray(code: Str, density: Int, thickness: Depth, diameter: Diameter = :standard) -> Tilted {

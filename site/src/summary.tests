@@ -22,6 +22,15 @@ test "near misses say where they fail, and a suggested mount finds a finalist" {
   expect codes(tab) == ["SP790-G25 + BP690-H25"] and tab.count(css(".weakest .missed")) == 0
 }
 
+test "a near miss fails as few bands as it can" {
+  tab = open_tab("/")
+  enter(tab, "Depth in mm", "4")
+  for code in codes(tab) {
+    tab.click(code)
+    expect tab.count(css(".checks .missed")) == 1
+  }
+}
+
 test "a mount that holds nothing has no near misses" {
   tab = open_tab("/")
   enter(tab, "Depth in mm", "1")
