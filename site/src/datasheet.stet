@@ -19,6 +19,7 @@ pub view Datasheet(trace: Trace) {
     <ul class="parts">
       for i, part in @parts key i { <Part part={part}/> }
     </ul>
+    if trace.listing.fit.problem is some(problem) { <p class="missed">"{problem}."</p> }
     if @parts.size == 2 {
       <p class="hint">"The dashed curves show each of the two by itself."</p>
     }

@@ -7,7 +7,11 @@ import ./spectrum { Curve, Density }
 import ./weakest { Reading }
 import ./words
 
-pub type Fit = fits | wrong_diameter | too_thick
+pub table Fit    | problem: Str? {
+  fits           | none
+  wrong_diameter | "Wrong diameter for the mount"
+  too_thick      | "Too thick for the mount"
+}
 
 pub data Listing {
   key code: Text,
@@ -37,6 +41,10 @@ pub fn finalists(stock: [Tilted], request: Request) -> Finalists {
     singles: singles.map(i => describe(stock, [i], request)).sorted_by(it => it.price),
     pairs: pairs.map(((i, j)) => describe(stock, [i, j], request)).sorted_by(it => it.price),
   }
+}
+
+pub fn whole_stock(stock: [Tilted], request: Request) -> List<Listing> {
+  List.filled_by(stock.size, i => describe(stock, [i], request))
 }
 
 pub fn describe(stock: [Tilted], members: [Int], request: Request) -> Listing {

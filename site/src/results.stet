@@ -24,6 +24,13 @@ pub data Trace { key place: Int, listing: Listing, curve: Curve }
 
 pub type Outcome = no_bands | singles | pairs_only | contradiction(Band, Band) | nothing
 
+pub table Shelf | label: Str {
+  finalists     | "Finalists"
+  catalog       | "Whole catalog"
+}
+
+pub var shelf = Shelf.finalists
+
 // Pairs are always listed when no single filter will do. This asks for them at other times too.
 pub var wants_pairs = false
 var chosen_code: Text? = none
@@ -38,6 +45,7 @@ pub live finalists = listings.finalists(@stock, editor.asked)
 pub live outcome = outcome_of(@finalists, editor.asked.bands)
 
 pub live rows: List<Listing> = match @outcome {
+  _ if @shelf == :catalog => listings.whole_stock(@stock, editor.asked)
   :singles if not @wants_pairs => @finalists.singles
   :singles | :pairs_only => @finalists.singles + @finalists.pairs
   :nothing => misses.nearest(@stock, editor.asked, rows_per_page)
@@ -60,6 +68,13 @@ fn outcome_of(found: listings.Finalists, bands: [Band]) -> Outcome {
   if not found.pairs.is_empty() { return :pairs_only }
   (passed, blocked) = misses.contradiction(bands) else return :nothing
   :contradiction(passed, blocked)
+}
+
+// The query starts over, so that a search of the catalog can't hide finalists.
+pub fn show(shelf: Shelf) {
+  if shelf == @shelf { return }
+  @shelf = shelf
+  @query = Query { page_size: rows_per_page }
 }
 
 pub fn want_pairs(is_wanted: Bool) { @wants_pairs = is_wanted }

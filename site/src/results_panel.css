@@ -1,7 +1,15 @@
 .lines { display: grid; line-height: 1.3 }
 .lines small { color: var(--muted-foreground); font-size: 0.75rem }
 
-footer { display: flex; flex-wrap: wrap; align-items: center; justify-content: space-between }
+header, footer {
+  display: flex;
+  flex-wrap: wrap;
+  align-items: center;
+  justify-content: space-between;
+  gap: 0.25rem 1rem;
+}
+.panel.results { gap: 0.5rem; padding-top: 0.6rem }
+.shelf { display: grid; gap: 0.5rem; grid-template-columns: minmax(0, 1fr); margin: 0; padding: 0 }
 
 .name, .name:hover { display: flex; align-items: center; gap: 0.6rem; background: none; text-align: start }
 .swatch { flex: none; width: 1.25rem; height: 3px; margin-left: 0.5rem; border-radius: 2px; background: var(--trace) }

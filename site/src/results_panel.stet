@@ -1,20 +1,37 @@
 // The table of results, under a sentence that sums them up.
 import extra/data_table
 import extra/data_table/pagination { Pagination }
+import widgets/tabs
 import ./listings { Listing }
-import ./results
+import ./results { Shelf }
 import ./summary { Advice, Headline }
 import ./weakest { Reading }
 import ./words
 
 pub view ResultsPanel() {
   <section class="panel results" aria-label="Results">
-    <Headline/>
-    <Advice/>
-    if not results.rows.is_empty() {
-      <data_table.Table table={results.table} label="Filters" class="in-pane" cell={Cell}/>
-      <Pages table={results.table}/>
-    }
+    <header>
+      <Headline/>
+      <tabs.Tabs
+        id="shelves"
+        aria-label="What to list"
+        items={Shelf.all}
+        selected={results.shelf}
+        on.select={results.show(value)}
+      >
+        view label(shelf) { {shelf.label} }
+      </tabs.Tabs>
+    </header>
+    <tabs.Panel id="shelves" class="shelf">
+      match results.shelf {
+        :finalists => <Advice/>
+        :catalog => <data_table.Search table={results.table} label="Search by name or code"/>
+      }
+      if not results.rows.is_empty() {
+        <data_table.Table table={results.table} label="Filters" class="in-pane" cell={Cell}/>
+        <Pages table={results.table}/>
+      }
+    </tabs.Panel>
   </section>
 }
 
@@ -58,7 +75,12 @@ view Name(listing: Listing) {
     <span class="swatch"></span>
     <span class="lines">
       <strong>{listing.name}</strong>
-      <small class="code">{listing.code}</small>
+      <small>
+        <span class="code">{listing.code}</span>
+        if listing.fit.problem is some(problem) {
+          " · " <span class="missed misfit">{problem}</span>
+        }
+      </small>
     </span>
   </button>
 }

@@ -1,0 +1,46 @@
+import test_tabs { css, open_tab, wait }
+import ./helpers { codes, enter }
+
+with test_tabs
+
+test "the catalog lists every filter, and says why one isn't a finalist" {
+  tab = open_tab("/")
+  enter(tab, "Depth in mm", "3")
+  tab.click("Whole catalog")
+  expect tab.texts(css("#range")) == ["Plotting 1–5 of 94"]
+  tab.type("Search by name or code", "BP690")
+  wait(1s)
+  expect codes(tab) == ["BP690-H25", "BP690-H12", "BP690-H50"]
+  expect tab.texts(css(".misfit"))
+    == ["Too thick for the mount", "Wrong diameter for the mount", "Wrong diameter for the mount"]
+  expect tab.texts(css(".weakest span"))[0] == "Fails at 1070 nm"
+}
+
+test "a search of the catalog doesn't hide finalists" {
+  tab = open_tab("/")
+  tab.click("Whole catalog")
+  tab.type("Search by name or code", "unobtainium")
+  wait(each(0s, 1s))
+  tab.click("Finalists")
+  wait(1s)
+  expect tab.texts(css("#range")) == ["Plotting 1–5 of 18"]
+}
+
+test "sorting brings other rows to the table and the plot" {
+  tab = open_tab("/")
+  tab.click("Price")
+  tab.click("Price")
+  expect tab.texts(css("tbody td:last-child"))[..3] == ["$1,350", "$1,350", "$1,120"]
+  expect tab.texts(css(".parts strong")).join(" + ") == codes(tab)[0]
+}
+
+test "no pair is on two pages, in either order" {
+  tab = open_tab("/")
+  var seen = Set<List<Text>>()
+  for page in 1..=4 {
+    tab.click("Page {page}")
+    for code in codes(tab) { seen.add(code.words().list().map(word => "{word}").sorted()) }
+  }
+
+  expect seen.size == 18
+}
