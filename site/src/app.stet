@@ -11,6 +11,8 @@ import ./mount_panel { MountPanel }
 import ./plot { Plot }
 import ./results
 import ./results_panel { ResultsPanel }
+import ./scales
+import ./zoom
 
 const config = site.Config { base: "./" }
 
@@ -81,6 +83,12 @@ view Tools() {
   </div>
 }
 
+fn open(example: Example) {
+  editor.set(example.request())
+  results.show(:finalists)
+  zoom.show(scales.whole_spectrum)
+}
+
 view Examples() {
   <nav class="examples" aria-label="Examples">
     <span class="hint">"Try"</span>
@@ -88,7 +96,7 @@ view Examples() {
       <button
         class="small"
         aria-pressed={editor.asked == example.request()}
-        on.click={editor.set(example.request())}
+        on.click={open(example)}
       >
         {example.label}
       </button>

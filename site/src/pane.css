@@ -58,3 +58,16 @@ polyline.member { stroke: #8b96a5; stroke-width: 1; stroke-dasharray: 4 4; opaci
 .callout.upward { top: auto; bottom: calc(50% + 12px) }
 .mark.failing { border-style: dotted }
 .failing .callout { background: var(--missed) }
+
+.crosshair { position: absolute; inset-block: 0; border-left: 1px solid #ffffff50; pointer-events: none }
+.crosshair span {
+  position: absolute;
+  bottom: 4px;
+  left: 4px;
+  z-index: 2;
+  padding: 0 0.35rem;
+  border-radius: 4px;
+  background: #2a2f38;
+  white-space: nowrap;
+}
+.crosshair .leftward { left: auto; right: 4px }

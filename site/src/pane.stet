@@ -4,6 +4,7 @@ import ./editor
 import ./gate { Gate }
 import ./results { Trace }
 import ./scales { Scale, Span }
+import ./spectrum { Wavelength }
 import ./words
 
 // A press that moves fewer pixels than this is a click, which changes nothing.
@@ -13,6 +14,7 @@ type Press { pointer: Int, x: F64, y: F64, has_moved: Bool = false }
 
 // The panes share this, so that a second finger can't start a drag during another.
 var press: Press? = none
+var hovered: Wavelength? = none
 
 pub view Pane(scale: Scale, span: Span) {
   // A band's grip hears a press first, and leaves word here as the press bubbles up to the pane.
@@ -29,6 +31,7 @@ pub view Pane(scale: Scale, span: Span) {
     class="pane pane-{scale.name}"
     on.pointerdown={start(event)}
     on.pointermove={follow(event, span)}
+    on.pointerleave={@hovered = none}
     on.pointerup={if release(event) { editor.keep_preview() }}
     on.pointercancel={if release(event) { editor.drop_preview() }}
   >
@@ -40,6 +43,7 @@ pub view Pane(scale: Scale, span: Span) {
       <Curves scale={scale} span={span}/>
     </div>
     for trace in results.traces { <Mark trace={trace} scale={scale} span={span}/> }
+    <Crosshair scale={scale} span={span}/>
   </div>
 }
 
@@ -51,6 +55,7 @@ fn spot_of(event: PointerEvent, span: Span) -> Spot {
 }
 
 fn follow(event: PointerEvent, span: Span) {
+  @hovered = spot_of(event, span).wavelength
   held = @press else return
   if held.pointer != event.id { return }
   if held.has_moved or (event.x - held.x).hypot(event.y - held.y) >= drag_threshold {
@@ -117,6 +122,24 @@ view Mark(trace: Trace, scale: Scale, span: Span) {
           "{reading.wavelength} nm · {words.measured(reading)}"
         </span>
       }
+    </div>
+  }
+}
+
+// Reads off the chosen curve at the wavelength under the pointer.
+view Crosshair(scale: Scale, span: Span) {
+  if @hovered is some(wavelength) and span.has(wavelength) {
+    x = span.x_of(wavelength)
+    <div class="crosshair" style.left="{x}%">
+      <span class.leftward={x > 55.0}>
+        "{wavelength} nm"
+        if results.chosen?.curve.at(wavelength) is some(density) {
+          match scale {
+            :linear => " · {words.percent(spectrum.percent_of(density))}"
+            :log => " · {words.od(density)}"
+          }
+        }
+      </span>
     </div>
   }
 }

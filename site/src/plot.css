@@ -1,5 +1,6 @@
 .panel.plot { gap: 0.5rem; padding: 0.75rem 1.5rem 0.75rem 3.75rem; background: #0a0c10 }
 
+header { display: flex; flex-wrap: wrap; align-items: center; justify-content: space-between; gap: 0.25rem 1rem }
 .caption { display: flex; flex-wrap: wrap; align-items: baseline; gap: 0 0.6rem }
 
 .spectrum { position: relative; height: 1.4rem; font-size: 0.75rem; user-select: none }

@@ -3,15 +3,19 @@ import ./hues
 import ./pane { Pane }
 import ./scales { Span }
 import ./spectrum
+import ./zoom { Zoom }
 
 pub view Plot() {
-  span = scales.whole_spectrum
+  span = zoom.span
 
   <section class="panel plot" aria-label="Transmission curves">
-    <p class="caption">
-      <strong>"Pass this"</strong>
-      <span class="hint">"Drag across the upper plot to mark light to keep."</span>
-    </p>
+    <header>
+      <p class="caption">
+        <strong>"Pass this"</strong>
+        <span class="hint">"Drag across the upper plot to mark light to keep."</span>
+      </p>
+      <Zoom/>
+    </header>
     <Pane scale={:linear} span={span}/>
     <Spectrum span={span}/>
     <Pane scale={:log} span={span}/>

@@ -1,5 +1,5 @@
 // Where things go on the plot. A position is a percentage of a pane, from its top left corner.
-import ./bands { Demand }
+import ./bands { Band, Demand }
 import ./spectrum { Curve, Density, Wavelength }
 
 // Anything darker is drawn along the bottom of the logarithmic pane.
@@ -56,6 +56,20 @@ pub fn Scale.points(self, curve: Curve) -> Text {
 pub data Span { from: Wavelength, to: Wavelength } where from < to
 
 pub const whole_spectrum = Span { from: spectrum.shortest, to: spectrum.longest }
+
+const narrowest_span = 10
+
+// This keeps to the spectrum, and widens a range that's too narrow to draw.
+pub fn Span.covering(low: Int, high: Int) -> Span {
+  from = low.clamp(spectrum.shortest, spectrum.longest - narrowest_span)
+  Span { from, to: high.clamp(from + narrowest_span, spectrum.longest) }
+}
+
+pub fn Span.around(bands: [Band]) -> Span {
+  low = bands.map(band => band.from).min() else spectrum.shortest
+  high = bands.map(band => band.to).max() else spectrum.longest
+  Span.covering(low - 20, high + 20)
+}
 
 pub fn Span.width(self) -> Int { @to - @from }
 
