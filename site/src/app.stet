@@ -2,7 +2,9 @@
 import icons { Icon }
 import site
 import widgets/shortcuts { Command }
+import widgets/toasts { ToastList }
 import widgets/tooltips { Tooltips }
+import ./address
 import ./bands_panel { BandsPanel }
 import ./datasheet { Datasheet }
 import ./editor
@@ -57,6 +59,7 @@ view Page() {
     </main>
     <footer class="hint">"Every filter here is made up, and so is its price."</footer>
     <Tooltips/>
+    <ToastList/>
   </div>
 }
 
@@ -79,6 +82,14 @@ view Tools() {
       on.click={editor.redo()}
     >
       <Icon name={icons.redo_2}/>
+    </button>
+    <button
+      class="ghost icon"
+      aria-label="Copy link"
+      data-tip="Copy a link to this search"
+      on.click={address.copy_link()}
+    >
+      <Icon name={icons.link}/>
     </button>
   </div>
 }

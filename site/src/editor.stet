@@ -1,12 +1,12 @@
 // The request that's being edited. Other files change it only by the functions here.
 import extra/undo { History }
+import ./address
 import ./bands { Band }
 import ./drags { Drag, Spot }
-import ./examples { Example }
 import ./filters { Mount }
 import ./request { Request }
 
-pub var settled = Example.diamond.request()
+pub var settled = address.linked_request()
 
 // The request as it would be if the drag that's under way ended now.
 var draft: Request? = none

@@ -1,0 +1,45 @@
+// Keeps the request in the page's address, so that a reload or a shared link brings it back.
+import browser
+import router
+import widgets/toasts
+import ./editor
+import ./examples { Example }
+import ./links
+import ./request { Request }
+
+// A bare address stands for the first example, and a damaged one for an empty request.
+pub fn linked_request() -> Request {
+  text = router.query("find") else return Example.diamond.request()
+  links.read(text) else Request {}
+}
+
+task report_damaged_link {
+  if router.query("find") is some(text) and links.read(text) is none {
+    toasts.show(
+      "That link is damaged, so its bands couldn't be loaded.",
+      kind: :error,
+      duration: 0s,
+    )
+  }
+}
+
+task follow_request {
+  restart on editor.settled
+
+  // Some browsers limit how often the address may change, which a held key would exceed.
+  await sleep(300ms)
+  if editor.settled != linked_request() { write_address() }
+}
+
+fn write_address() { router.replace("?find={links.write(editor.settled)}") }
+
+pub action copy_link() {
+  skip if running
+
+  write_address()
+  if await Clipboard.write(browser.window.location.href) {
+    toasts.show("Copied a link to this search.", kind: :success)
+  } else {
+    toasts.show("This browser wouldn't copy it. The link is in the address bar.", kind: :error)
+  }
+}
