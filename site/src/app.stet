@@ -57,7 +57,10 @@ view Page() {
       </div>
       <div class="stage"><Plot/><ResultsPanel/></div>
     </main>
-    <footer class="hint">"Every filter here is made up, and so is its price."</footer>
+    <footer class="hint">
+      "Every filter here is made up, and so is its price. Curves are tested at each whole nanometer, "
+      "and the table gives the worst values in your bands, never averages."
+    </footer>
     <Tooltips/>
     <ToastList/>
   </div>

@@ -18,3 +18,29 @@ test "another example brings its own mount and its own finalists" {
   expect tab.texts(css("#summary")) == ["2 single filters meet every band"]
   expect tab.texts(css(".code")) == ["BP656-S50", "BP656-H50"]
 }
+
+test "an example's story shows only while its bands do" {
+  tab = open_tab("/")
+  tab.click("Microscope")
+  expect tab.texts(css(".told")) == ["Image a green fluorescent protein under bright blue light."]
+  tab.click("Remove band 1")
+  expect tab.count(css(".told")) == 0
+}
+
+test "the page fits a phone and a small laptop" {
+  tab = open_tab("/")
+  for width in [360, 700, 1050] {
+    tab.resize(width, 800)
+    for shelf in ["Whole catalog", "Finalists"] {
+      tab.click(shelf)
+      expect not tab.overflows_horizontally(css("html"))
+      prices = tab.bounding_boxes(css("tbody td:last-child"))
+      expect prices.size == 5 and prices.all(box => box.x + box.width < F64(width))
+    }
+  }
+}
+
+test "random clicking and typing breaks nothing" {
+  set_time_limit(120s)
+  open_tab("/").run_random_steps(60)
+}

@@ -4,9 +4,9 @@ import ./spectrum { Curve, Density, Wavelength }
 pub const max_percent = 99
 pub const max_od = 10
 
-pub type Percent = Int where 1 <= it <= max_percent, "Enter a whole number from 1 to 99."
+pub type Percent = Int where 1 <= it <= max_percent
 pub type Tenths = Decimal(1)
-pub type Od = Tenths where 0.1 <= it <= 10.0, "Enter a density from 0.1 to 10."
+pub type Od = Tenths where 0.1 <= it <= 10.0
 
 // Either at least this much of the light gets through, or the filter is at least this dark.
 pub type Demand = pass(Percent) | block(Od)

@@ -6,7 +6,8 @@
   padding-left: 0.5rem;
   border-left: 4px solid var(--tint);
 }
-.band input { width: 100%; min-width: 0; padding-inline: 0.1rem; text-align: center }
+.band input { width: 100%; min-width: 0; padding-inline: 0.1rem; text-align: center; appearance: textfield }
+.band input::-webkit-inner-spin-button { display: none }
 
 .buttons { display: flex; gap: 0.4rem }
 .buttons > :last-child { margin-left: auto }

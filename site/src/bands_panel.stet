@@ -4,6 +4,7 @@ import ./bands { Band, Demand }
 import ./editor
 import ./hues
 import ./request { Request }
+import ./spectrum { Wavelength }
 import ./words
 
 const new_pass = Band { from: 680, to: 700, demand: :pass(80) }
@@ -40,17 +41,15 @@ view BandRow(index: Int, band: Band) {
 
   <div class="band" style.--tint="rgb({color.red} {color.green} {color.blue})">
     <strong>{words.verb(band.demand)}</strong>
-    <input
-      inputmode="numeric"
-      aria-label="{name} from"
-      value={band.from}
+    <WavelengthField
+      label="{name} from"
+      wavelength={band.from}
       on.change={editor.set_band(index, band.starting_at(value))}
     />
     <span class="hint">"–"</span>
-    <input
-      inputmode="numeric"
-      aria-label="{name} to"
-      value={band.to}
+    <WavelengthField
+      label="{name} to"
+      wavelength={band.to}
       on.change={editor.set_band(index, band.ending_at(value))}
     />
     <span class="hint">"nm, ≥"</span>
@@ -69,11 +68,24 @@ view BandRow(index: Int, band: Band) {
   </div>
 }
 
+view WavelengthField(label: Str, wavelength: Wavelength, on.change: Wavelength) {
+  <input
+    type="number"
+    min={spectrum.shortest}
+    max={spectrum.longest}
+    aria-label={label}
+    value={wavelength}
+    on.change={on.change(value)}
+  />
+}
+
 view DemandField(name: Str, demand: Demand, on.change: Demand) {
   match demand {
     :pass(percent) => {
       <input
-        inputmode="numeric"
+        type="number"
+        min="1"
+        max={bands.max_percent}
         aria-label="{name} least percent"
         value={percent}
         on.change={on.change(:pass(value))}
@@ -82,7 +94,10 @@ view DemandField(name: Str, demand: Demand, on.change: Demand) {
     }
     :block(od) => {
       <input
-        inputmode="decimal"
+        type="number"
+        min="0.1"
+        max={bands.max_od}
+        step="0.1"
         aria-label="{name} least density"
         value={od}
         on.change={on.change(:block(value))}

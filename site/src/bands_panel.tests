@@ -1,4 +1,4 @@
-import test_tabs { open_tab }
+import test_tabs { open_tab, role }
 import ./helpers { band_rows, codes, diamond_rows, enter, summary }
 
 with test_tabs
@@ -35,6 +35,13 @@ test "an entry that makes no sense changes nothing" {
   tab.focus("Tilt")
   expect band_rows(tab) == diamond_rows and tab.value("Depth in mm") == "7.0"
   expect tab.is_disabled("Undo")
+}
+
+test "an entry that's out of range is told the limit" {
+  tab = open_tab("/")
+  tab.type("Band 1 from", "200")
+  tab.press("tab")
+  expect tab.has_text(role(:alert), "350")
 }
 
 test "removing a band keeps what was being typed in a later one" {

@@ -12,7 +12,7 @@ pub type Millimeters = Decimal(1)
 
 pub const max_depth: Millimeters = 20.0
 
-pub type Depth = Millimeters where 1.0 <= it <= max_depth, "Enter a depth from 1 to 20 mm."
+pub type Depth = Millimeters where 1.0 <= it <= max_depth
 
 // The price is in whole dollars.
 pub data Filter { code: Text, design: Design, diameter: Diameter, thickness: Depth, price: Int }

@@ -28,6 +28,8 @@
   font-weight: 600;
   white-space: nowrap;
 }
+.at-left .demand { translate: -20% -50% }
+.at-right .demand { translate: -80% -50% }
 
 /* The edges' grips lie outside the band, so that even a narrow one has all four. */
 .grip { position: absolute; border-radius: 3px }
@@ -38,7 +40,7 @@
 .grip-from_edge, .grip-to_edge { inset-block: 0; width: 9px; cursor: ew-resize }
 .grip-from_edge { left: -8px }
 .grip-to_edge { right: -8px }
-.grip-level { inset-inline: -8px; height: 14px; cursor: ns-resize }
+.grip-level { z-index: 2; inset-inline: -8px; height: 14px; cursor: ns-resize }
 .pass .grip-level { top: -8px }
 .block .grip-level { bottom: -8px }
 

@@ -8,11 +8,14 @@ import ./words
 // A band is drawn as the region that a curve has to stay out of.
 pub view Gate(band: Band, scale: Scale, span: Span, on.grab: Part) {
   color = hues.color_of(band)
+  center = span.x_of((band.from + band.to) / 2)
 
   <div
     class="gate"
     class.pass={band.demand is :pass(_)}
     class.block={band.demand is :block(_)}
+    class.at-left={center < 10.0}
+    class.at-right={center > 90.0}
     style.left="{span.x_of(band.from)}%"
     style.right="{100.0 - span.x_of(band.to)}%"
     style.--limit="{scale.y_of(band.demand.limit())}%"

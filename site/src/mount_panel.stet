@@ -24,7 +24,10 @@ pub view MountPanel() {
       <label>
         "Depth in mm"
         <input
-          inputmode="decimal"
+          type="number"
+          min="1"
+          max="{filters.max_depth}"
+          step="0.1"
           value={mount.depth}
           on.change={editor.set_mount(Mount { ..mount, depth: value })}
         />

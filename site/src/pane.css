@@ -28,20 +28,22 @@ polyline {
   stroke-width: 1.25;
   stroke-linejoin: round;
   vector-effect: non-scaling-stroke;
-  opacity: 0.6;
+  opacity: 0.75;
 }
 polyline.chosen { stroke-width: 2.5; opacity: 1 }
 polyline.member { stroke: #8b96a5; stroke-width: 1; stroke-dasharray: 4 4; opacity: 0.8 }
 
 .mark {
   position: absolute;
+  z-index: 1;
   width: var(--ring-size);
   height: var(--ring-size);
   translate: -50% -50%;
   border: 1.5px solid var(--trace);
   border-radius: 50%;
+  background: radial-gradient(circle, var(--trace) 2px, transparent 2.5px);
 }
-.mark.chosen { z-index: 1; border-width: 2.5px; box-shadow: 0 0 10px var(--trace) }
+.mark.chosen { z-index: 2; border-width: 2.5px; box-shadow: 0 0 10px var(--trace) }
 
 .callout {
   position: absolute;

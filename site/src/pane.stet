@@ -117,7 +117,7 @@ view Mark(trace: Trace, scale: Scale, span: Span) {
       style.top="{y}%"
     >
       if is_home and results.is_chosen(trace.listing) {
-        <span class="callout" class.leftward={x > 55.0} class.upward={y > 75.0}>
+        <span class="callout" class.leftward={x > 48.0} class.upward={y > 75.0}>
           if not reading.is_met() { "Fails at " }
           "{reading.wavelength} nm · {words.measured(reading)}"
         </span>
@@ -131,7 +131,7 @@ view Crosshair(scale: Scale, span: Span) {
   if @hovered is some(wavelength) and span.has(wavelength) {
     x = span.x_of(wavelength)
     <div class="crosshair" style.left="{x}%">
-      <span class.leftward={x > 55.0}>
+      <span class.leftward={x > 48.0}>
         "{wavelength} nm"
         if results.chosen?.curve.at(wavelength) is some(density) {
           match scale {

@@ -93,3 +93,10 @@ test "a second finger doesn't disturb the first one's drag" {
   tab.finger_up()
   expect band_rows(tab) == diamond_rows + ["Block 800 950 6.0"]
 }
+
+test "a shallow band's label doesn't cover the grip that deepens it" {
+  tab = open_wide()
+  drag(tab, :log, (800, 0.5), (900, 0.04))
+  drag(tab, :log, (850, 0.04), (850, 0.25))
+  expect band_rows(tab)[3] == "Block 800 900 3.0"
+}

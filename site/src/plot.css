@@ -8,3 +8,9 @@ header { display: flex; flex-wrap: wrap; align-items: center; justify-content: s
 .spectrum span { position: absolute; top: 50%; line-height: 1.25 }
 .unit { right: calc(100% + 0.5rem); translate: 0 -50%; color: var(--muted-foreground) }
 .tick { translate: -50% -50%; padding: 0 0.2rem; border-radius: 3px; background: #0a0c10b0 }
+
+@media (max-width: 40rem) {
+  .panel.plot { padding-inline: 3.25rem 1.1rem }
+  header, .plot > .caption { margin-left: -2.4rem }
+  .tick:nth-of-type(odd) { display: none }
+}

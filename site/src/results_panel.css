@@ -1,5 +1,5 @@
 .lines { display: grid; line-height: 1.3 }
-.lines small { color: var(--muted-foreground); font-size: 0.75rem }
+.lines small { color: var(--muted-foreground); font-size: 0.75rem; font-weight: normal }
 
 header, footer {
   display: flex;
@@ -20,3 +20,13 @@ header, footer {
 .results :global(th) { background: var(--card) }
 .results :global(tbody tr) { cursor: pointer }
 .results :global(tr:has([aria-pressed="true"])) { --row-background: #22262e }
+
+/* A narrow table drops its Thickness column, which the datasheet repeats. */
+@media (40rem < width < 52rem), (1040px < width < 1240px) {
+  .results :global(tr > :nth-child(5)) { display: none }
+}
+
+@media (max-width: 40rem) {
+  .results :global(tbody tr) { padding-inline: 0.5rem }
+  .swatch { margin-left: 0 }
+}

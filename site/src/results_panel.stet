@@ -19,7 +19,10 @@ pub view ResultsPanel() {
         selected={results.shelf}
         on.select={results.show(value)}
       >
-        view label(shelf) { {shelf.label} }
+        view label(shelf) {
+          has_only_misses = shelf == :finalists and results.outcome == :nothing
+          if has_only_misses { "Near misses" } else { "{shelf.label}" }
+        }
       </tabs.Tabs>
     </header>
     <tabs.Panel id="shelves" class="shelf">
@@ -28,7 +31,7 @@ pub view ResultsPanel() {
         :catalog => <data_table.Search table={results.table} label="Search by name or code"/>
       }
       if not results.rows.is_empty() {
-        <data_table.Table table={results.table} label="Filters" class="in-pane" cell={Cell}/>
+        <data_table.Table table={results.table} label="Filters" cell={Cell}/>
         <Pages table={results.table}/>
       }
     </tabs.Panel>

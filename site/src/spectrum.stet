@@ -6,7 +6,7 @@ pub const longest = 1100
 const table_size = longest - shortest + 1
 
 // In nanometers. Every curve is tabulated at each of these.
-pub type Wavelength = Int where shortest <= it <= longest, "Enter a whole number from 350 to 1100."
+pub type Wavelength = Int where shortest <= it <= longest
 
 pub fn nearest_wavelength(nanometers: F64) -> Wavelength {
   nanometers.round().to_int_clamped(shortest, longest)

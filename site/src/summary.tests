@@ -15,7 +15,7 @@ test "when a single filter will do, pairs are listed only on request" {
 test "near misses say where they fail, and a suggested mount finds a finalist" {
   tab = open_tab("/")
   enter(tab, "Depth in mm", "4")
-  expect codes(tab)[0] == "BP690-H25"
+  expect tab.is_visible("Near misses") and codes(tab)[0] == "BP690-H25"
   expect tab.texts(css(".weakest span"))[0] == "Fails at 1070 nm"
   expect tab.count(css(".weakest .missed")) == 5 and tab.count(css(".pane-log .failing")) == 5
   tab.click("25 mm wide, 5.5 mm deep")

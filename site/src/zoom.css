@@ -1,1 +1,7 @@
-.zoom { display: grid; flex: 0 1 24rem; grid-template-columns: 1fr 7.5rem; align-items: center; gap: 0.75rem }
+.zoom {
+  display: grid;
+  flex: 0 1 22rem;
+  grid-template-columns: auto 1fr 7.5rem;
+  align-items: center;
+  gap: 0.6rem;
+}

@@ -1,4 +1,5 @@
 // Which wavelengths the plot shows.
+import icons { Icon }
 import widgets/range_slider { Range, Slider }
 import ./editor
 import ./scales { Span }
@@ -15,6 +16,7 @@ pub view Zoom() {
   next = if is_zoomed { scales.whole_spectrum } else { Span.around(editor.asked.bands) }
 
   <div class="zoom">
+    <Icon name={icons.zoom_in}/>
     <Slider
       aria-label="Zoom"
       low_label="Shortest wavelength in view"
