@@ -35,15 +35,9 @@ pub fn pairs(stock: [Tilted], bands: [Band], mount: Mount) -> List<(Int, Int)> {
 
   var found = List<(Int, Int)>()
   for i in 0..stock.size {
-    invariant every (first, _) in found { first < i }
-    invariant every a in 0..i {
-      every b in a..stock.size {
-        if is_good_pair(stock[a], stock[b], bands, mount) { found.has((a, b)) }
-      }
-    }
-
     // This starts at i, since two of the same filter make a pair too.
     for j in i..stock.size {
+      // The pairs are found in order, so none comes twice, and every good one so far is there.
       invariant every (first, second) in found { first < i or (first == i and second < j) }
       invariant every a in 0..=i {
         every b in a..if a < i { stock.size } else { j } {
