@@ -51,3 +51,13 @@ test "a filter is a finalist at just the tilts that its datasheet names" {
     expect tab.is_visible("1 single filter meets every band") == is_finalist
   }
 }
+
+test "a pair takes only the tilts that both of its members do" {
+  // The longpass edge only gets further from the glow, but the shortpass edge reaches it at 39°.
+  tab = open_tab("/")
+  tab.type("Tilt", "35")
+  tab.click("LP642-U25 + SP775-H25")
+  expect tab.texts(css("#tolerance")) == ["Meets every band at a tilt of 0–38°."]
+  expect tab.count(css(".degrees .works")) == 39
+  expect tab.count(css(".degrees .works:nth-of-type(39), .degrees .current:nth-of-type(36)")) == 2
+}

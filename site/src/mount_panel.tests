@@ -41,3 +41,10 @@ test "the chosen row stays in sight as the tilt changes, and other results start
   tab.click("Remove band 3")
   expect codes(tab)[0] == "BP690-H25"
 }
+
+test "a chosen row at the foot of its page stays in sight too" {
+  tab = open_tab("/")
+  tab.click("BP690-H25 + BP690-H25")
+  tab.type("Tilt", "1")
+  expect tab.attribute("BP690-H25 + BP690-H25", "aria-pressed") == "true"
+}

@@ -27,6 +27,14 @@ fn open_wide() -> BrowserTab {
   tab
 }
 
+fn open_touch_screen() -> BrowserTab {
+  tab = open_blank_tab()
+  tab.add_touch_screen()
+  tab.visit("/")
+  tab.resize(1500, 1000)
+  tab
+}
+
 test "a drag marks a passed band above and a blocked one below, in either direction" {
   tab = open_wide()
   tab.click("Clear")
@@ -79,10 +87,7 @@ test "undoing the band that's being dragged ends the drag" {
 }
 
 test "a second finger doesn't disturb the first one's drag" {
-  tab = open_blank_tab()
-  tab.add_touch_screen()
-  tab.visit("/")
-  tab.resize(1500, 1000)
+  tab = open_touch_screen()
   pane = css(".pane-log")
   box = tab.bounding_box(pane)
   tab.finger_down(pane, box.width * 0.6, box.height / 2.0)
@@ -99,4 +104,13 @@ test "a shallow band's label doesn't cover the grip that deepens it" {
   drag(tab, :log, (800, 0.5), (900, 0.04))
   drag(tab, :log, (850, 0.04), (850, 0.25))
   expect band_rows(tab)[3] == "Block 800 900 3.0"
+}
+
+test "a finger that scrolls the page marks nothing" {
+  tab = open_touch_screen()
+  pane = css(".pane-log")
+  tab.finger_down(pane, 600.0, 200.0)
+  for y in [192.0, 170.0, 100.0] { tab.finger_move(pane, 600.0, y) }
+  tab.finger_up()
+  expect band_rows(tab) == diamond_rows and tab.is_disabled("Undo")
 }

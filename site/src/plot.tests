@@ -64,3 +64,36 @@ test "a click at the far end of a row chooses it too" {
   tab.pointer_up()
   expect tab.texts(css(".datasheet h2")) == ["Bandpass 690/104 + Bandpass 690/104"]
 }
+
+test "the dashed curves are the chosen pair's members, at the mount's tilt" {
+  tab = open_tab("/")
+  tab.type("Tilt", "10")
+  glass = Design { shape: :shortpass(790), make: :glass, od: 3.0 }.curve(10)
+  bandpass = Design { shape: :bandpass(690, 104), make: :hard, od: 6.0 }.curve(10)
+  expect points(tab, ".pane-log .member:has(+ .member)").join(" ") == scales.Scale.log.points(glass)
+  expect points(tab, ".pane-log .member + .member").join(" ") == scales.Scale.log.points(bandpass)
+}
+
+test "a weak spot in a passed band is ringed on both panes" {
+  tab = open_tab("/")
+  tab.click("Raman probe")
+  expect tab.texts(css(".weakest span")) == ["787 nm", "787 nm", "816 nm", "821 nm", "827 nm"]
+  expect centers(tab, ".mark").map(center => center.0) == [787.0, 787.0, 816.0, 821.0, 827.0]
+  expect tab.count(css(".pane-linear .mark")) == 3
+}
+
+test "each level line is at the density that it's labeled with" {
+  tab = open_tab("/")
+  expect tab.texts(css(".pane-log .level"))
+    == ["OD 0", "OD 2", "OD 4", "OD 6", "OD 8", "OD 10", "≥ 12"]
+  expect centers(tab, ".level").map(center => center.1)
+    == [0.0, 20.0, 40.0, 60.0, 80.0, 100.0, 120.0]
+}
+
+test "a passed band stands on the floor of the upper pane, as high as its percentage" {
+  tab = open_tab("/")
+  pane = tab.bounding_box(css(".pane-linear"))
+  zone = tab.bounding_box(css(".pane-linear .zone"))
+  expect [zone.y - pane.y, zone.height].map(it => (it * 100.0 / pane.height).round())
+    == [20.0, 80.0]
+}
