@@ -22,6 +22,16 @@ test "near misses say where they fail, and a suggested mount finds a finalist" {
   expect codes(tab) == ["SP790-G25 + BP690-H25"] and tab.count(css(".weakest .missed")) == 0
 }
 
+test "near misses let through the light that was asked for" {
+  tab = open_tab("/?find=25_7.0_0_pass-650-735-95_block-527-537-8.0_block-1058-1070-6.0")
+  expect codes(tab) == [
+    "BP690-H25 + BP690-H25", "LP642-U25 + NF1064-H25", "NF532-H25 + NF1064-H25",
+    "BP690-H25 + NF1064-H25", "SP950-H25 + BP690-H25",
+  ]
+  expect tab.texts(css(".weakest span"))[0] == "Fails at 1070 nm"
+  expect tab.texts(css(".weakest small"))[0] == "OD 5.02, needs OD 6"
+}
+
 test "a near miss fails as few bands as it can" {
   tab = open_tab("/")
   enter(tab, "Depth in mm", "4")
