@@ -3,7 +3,7 @@ import fields
 import ./filters { Tilted }
 import ./request { Request }
 import ./search
-import ./spectrum { Curve, Density }
+import ./spectrum { Curve, Density, Wavelength }
 import ./weakest { Reading }
 import ./words
 
@@ -69,6 +69,10 @@ pub fn describe(stock: [Tilted], members: [Int], request: Request) -> Listing {
 }
 
 pub fn curve_of(stock: [Tilted], members: [Int]) -> Curve {
+  claim every wavelength: Wavelength {
+    result.at(wavelength) == members.sum(i => stock[i].curve.at(wavelength))
+  }
+
   match members {
     [only] => stock[only].curve
     [first, second] => stock[first].curve.stacked_with(stock[second].curve)

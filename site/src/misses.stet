@@ -1,5 +1,6 @@
 // Help for when nothing meets the bands: what comes closest, and what could be changed.
 import ./bands { Band }
+import ./closeness
 import ./filters { Diameter, Mount, Tilted }
 import ./listings { Listing }
 import ./request { Request }
@@ -17,6 +18,28 @@ const failed_band_cost = spectrum.units_per_od * 100
 // The filters and pairs that fit the mount and miss by the least. It's for a request that has bands
 // but no finalists.
 pub fn nearest(stock: [Tilted], request: Request, count: Size) -> List<Listing> {
+  // No row shuts out the light that's wanted, or looks as if it would do.
+  claim every row in result { keeps_half_the_light(stock, row.members, request.bands) }
+  claim every row in result { row.weakest is some(reading) and not reading.is_met() }
+
+  // Each row is a near miss, and they're listed once each, in order.
+  claim result.size <= count
+  claim every row in result { is_near_miss(stock, row.members, request) }
+  claim every later, row in result {
+    every earlier in 0..later {
+      result[earlier].members != row.members
+        and may_precede(stock, result[earlier].members, row.members, request.bands)
+    }
+  }
+
+  // A near miss is left out only when the list is full of ones that are at least as good.
+  claim every members: List<Int> {
+    if is_near_miss(stock, members, request) and every row in result { row.members != members } {
+      result.size == count
+        and every row in result { may_precede(stock, row.members, members, request.bands) }
+    }
+  }
+
   alone = List.filled_by(stock.size, i => score_of(stock, [i], request.bands))
   var tried = List<(Int, List<Int>)>()
   for i, first in stock {
@@ -32,6 +55,52 @@ pub fn nearest(stock: [Tilted], request: Request, count: Size) -> List<Listing> 
   tried.truncate(count)
   tried.map(((_, members)) => listings.describe(stock, members, request))
 }
+
+spec fn keeps_half_the_light(stock: [Tilted], members: [Int], bands: [Band]) -> Bool {
+  every band in bands {
+    if band.demand is :pass(_) {
+      every wavelength in band.from..=band.to {
+        closeness.gives_half(band.demand, members.sum(i => stock[i].curve.at(wavelength)))
+      }
+    }
+  }
+}
+
+spec fn is_near_miss(stock: [Tilted], members: [Int], request: Request) -> Bool {
+  if not fits(stock, members, request.mount) { return false }
+  shortfall = shortfall_of(stock, members, request.bands)
+  beats_each_member = every i in members {
+    closeness.shortfall(request.bands, stock[i].curve) - shortfall >= least_gain
+  }
+
+  shortfall > 0
+    and closeness.is_close(request.bands, listings.curve_of(stock, members))
+    and (members.size == 1 or beats_each_member)
+}
+
+// A pair is named in the stock's order alone, so that it can't be listed both ways round.
+spec fn fits(stock: [Tilted], members: [Int], mount: Mount) -> Bool {
+  is_in_stock = match members {
+    [only] => 0 <= only < stock.size
+    [first, second] => 0 <= first <= second < stock.size
+    else => false
+  }
+
+  is_in_stock
+    and members.all(i => stock[i].filter.diameter == mount.diameter)
+    and members.sum(i => stock[i].filter.thickness.units) <= mount.depth.units
+}
+
+spec fn may_precede(stock: [Tilted], first: [Int], second: [Int], bands: [Band]) -> Bool {
+  lead = shortfall_of(stock, second, bands) - shortfall_of(stock, first, bands)
+  lead > 0 or (lead == 0 and price_of(stock, first) <= price_of(stock, second))
+}
+
+spec fn shortfall_of(stock: [Tilted], members: [Int], bands: [Band]) -> Int {
+  closeness.shortfall(bands, listings.curve_of(stock, members))
+}
+
+spec fn price_of(stock: [Tilted], members: [Int]) -> Int { members.sum(i => stock[i].filter.price) }
 
 // Higher is closer. Failing fewer bands counts first, since a gray filter that's halfway to every
 // band is of no use to anyone.
