@@ -34,6 +34,23 @@ server, written in Stet. Stet's pages are experimental, and this one has been tr
 - *The physics is simple.* A pair's densities add. Reflections between filters, polarization and the
   longer path through tilted glass are left out.
 
+## Near misses
+
+When nothing meets every band, and no two bands contradict each other, the table lists near misses.
+
+- A near miss fits the mount. Throughout every pass band, it gives at least half the percentage
+  asked. If there are block bands, it gives at least half the OD asked throughout one or more of them.
+- Its *shortfall* is the sum of each band's worst miss, in OD, to four decimal places. A band that's
+  met adds nothing. Giving 45% for 90% adds about 0.30.
+- A pair's shortfall must be at least OD 0.1 less than each member's alone, whether or not that
+  member is a near miss itself.
+- Five at most are listed, least shortfall first, with ties going to the cheaper. How many bands
+  fail doesn't count.
+
+**The rule's limit:** closeness is a matter of judgment, and only one block band has to be half met.
+So a near miss, even the first, may let nearly all the light through in another. Its Blocks figure
+shows that.
+
 ## The rules
 
 These are **proved,** for any curves, bands and mount:
@@ -47,11 +64,18 @@ These are **proved,** for any curves, bands and mount:
   exactly when the curve fails somewhere. The proof covers a margin's sign, and assumes that working
   it out doesn't panic. Its size is only tested.
 - If two bands are said to contradict each other, no curve meets both.
+- No near miss is darker, anywhere in a pass band, than the limit for half the percentage asked.
+- Each near miss follows the rule above, so it fits the mount. It's listed once, and its weakest
+  wavelength is one at which it fails.
+- Near misses are in order of shortfall, and then of price. One is left out only when the list is
+  full of others that are at least as good. The proofs of near misses cover when a shortfall is
+  zero, and assume that working one out doesn't panic. Its size is only tested.
 
-These are **only tested:** turning a percentage or an OD into a band's limit; the curves and their
-shift; the way from the search's answers to the table's rows and figures; near misses, suggested
-mounts and tilt ranges; links; and all that's drawn, dragged or typed. The six examples are also
-searched by a slow model, which multiplies transmissions, and has to give the same answers.
+These are **only tested:** turning a percentage, half of one, or an OD into a limit; the curves and
+their shift; the way from the search's answers and near misses to the table's rows and figures;
+suggested mounts and tilt ranges; links; and all that's drawn, dragged or typed. The six examples are
+also searched by a slow model, which multiplies transmissions, and has to give the same answers.
+Another model gives the near misses for stricter versions of them.
 
 ## The code
 
@@ -59,9 +83,9 @@ It's all in site/src.
 
 | Part | Files |
 |-|-|
-| The proved rules | spectrum, bands, weakest, search |
+| The proved rules | spectrum, bands, weakest, search, closeness, misses |
 | The filters | optics, filters, catalog |
-| Other plain functions | request, examples, listings, misses, tolerance, drags, scales, hues, links, words |
+| Other plain functions | request, examples, listings, tolerance, drags, scales, hues, links, words |
 | The state | editor, results, address, zoom |
 | The views | app, plot, pane, gate, datasheet, summary, and the three panels |
 

@@ -5,18 +5,13 @@ import ./filters { Diameter, Mount, Tilted }
 import ./listings { Listing }
 import ./request { Request }
 import ./search
-import ./spectrum
-import ./weakest
+import ./spectrum { Density }
 
-// A pair has to miss by this much less than its members do. Any clear filter adds a little density,
-// so otherwise the best single filter would be listed again with each of them.
+// A pair's shortfall has to be this much less than each member's. Any clear filter adds a little
+// density, so otherwise the best single filter would be listed again with each of them.
 const least_gain = spectrum.units_per_od / 10
 
-// This is more than any one miss.
-const failed_band_cost = spectrum.units_per_od * 100
-
-// The filters and pairs that fit the mount and miss by the least. It's for a request that has bands
-// but no finalists.
+// The near misses that have the least shortfall, with ties going to the cheaper.
 pub fn nearest(stock: [Tilted], request: Request, count: Size) -> List<Listing> {
   // No row shuts out the light that's wanted, or looks as if it would do.
   claim every row in result { keeps_half_the_light(stock, row.members, request.bands) }
@@ -40,20 +35,10 @@ pub fn nearest(stock: [Tilted], request: Request, count: Size) -> List<Listing> 
     }
   }
 
-  alone = List.filled_by(stock.size, i => score_of(stock, [i], request.bands))
-  var tried = List<(Int, List<Int>)>()
-  for i, first in stock {
-    if request.mount.holds(first.filter) { tried.push((alone[i], [i])) }
-    for j in i..stock.size {
-      if not request.mount.holds_both(first.filter, stock[j].filter) { continue }
-      together = score_of(stock, [i, j], request.bands)
-      if together >= max(alone[i], alone[j]) + least_gain { tried.push((together, [i, j])) }
-    }
-  }
-
-  tried.sort_by(((score, _)) => -score)
-  tried.truncate(count)
-  tried.map(((_, members)) => listings.describe(stock, members, request))
+  var found = all_near_misses(stock, request)
+  found.sort_by(miss => (miss.shortfall, miss.price))
+  found.truncate(count)
+  found.map(miss => listings.describe(stock, miss.members, request))
 }
 
 spec fn keeps_half_the_light(stock: [Tilted], members: [Int], bands: [Band]) -> Bool {
@@ -102,13 +87,96 @@ spec fn shortfall_of(stock: [Tilted], members: [Int], bands: [Band]) -> Int {
 
 spec fn price_of(stock: [Tilted], members: [Int]) -> Int { members.sum(i => stock[i].filter.price) }
 
-// Higher is closer. Failing fewer bands counts first, since a gray filter that's halfway to every
-// band is of no use to anyone.
-fn score_of(stock: [Tilted], members: [Int], bands: [Band]) -> Int {
+data Miss { members: List<Int>, shortfall: Density, price: Int }
+
+spec fn has_true_figures(stock: [Tilted], miss: Miss, bands: [Band]) -> Bool {
+  miss.shortfall == shortfall_of(stock, miss.members, bands)
+    and miss.price == price_of(stock, miss.members)
+}
+
+fn all_near_misses(stock: [Tilted], request: Request) -> List<Miss> {
+  claim every miss in result {
+    is_near_miss(stock, miss.members, request) and has_true_figures(stock, miss, request.bands)
+  }
+
+  claim every members: List<Int> {
+    if is_near_miss(stock, members, request) { result.any(miss => miss.members == members) }
+  }
+
+  claim every later, miss in result {
+    every earlier in 0..later { result[earlier].members != miss.members }
+  }
+
+  alone = stock.map(item => closeness.shortfall(request.bands, item.curve))
+  stacks = stacks_that_fit(stock, request.mount)
+  var found = List<Miss>()
+  for at, members in stacks {
+    invariant every miss in found { stacks[..at].has(miss.members) }
+    invariant every tried in stacks[..at] {
+      if is_near_miss(stock, tried, request) { found.any(miss => miss.members == tried) }
+    }
+
+    if as_near_miss(stock, members, request, alone) is some(miss) { found.push(miss) }
+  }
+
+  found
+}
+
+// `alone` has each filter's own shortfall, so that it isn't worked out again for every pair.
+fn as_near_miss(stock: [Tilted], members: [Int], request: Request, alone: [Density]) -> Miss? {
+  proved require fits(stock, members, request.mount)
+  proved require alone.size == stock.size
+  proved require every i, item in stock {
+    alone[i] == closeness.shortfall(request.bands, item.curve)
+  }
+
+  claim (result is not none) == is_near_miss(stock, members, request)
+  claim if result is some(miss) {
+    miss.members == members and has_true_figures(stock, miss, request.bands)
+  }
+
   curve = listings.curve_of(stock, members)
-  margins = bands.map(band => weakest.in_band(band, curve).margin())
-  worst = margins.min() else panic("there are no bands")
-  worst - margins.count(margin => margin < 0) * failed_band_cost
+  if not closeness.is_close(request.bands, curve) { return none }
+  shortfall = closeness.shortfall(request.bands, curve)
+  if shortfall == 0 { return none }
+  if members.size == 2 and members.any(i => shortfall > alone[i] - least_gain) { return none }
+  Miss { members, shortfall, price: members.sum(i => stock[i].filter.price) }
+}
+
+// The members of each filter and each pair that the mount holds.
+fn stacks_that_fit(stock: [Tilted], mount: Mount) -> List<List<Int>> {
+  claim every members in result { fits(stock, members, mount) }
+  claim every members: List<Int> {
+    if fits(stock, members, mount) { result.has(members) }
+  }
+
+  claim every later, members in result {
+    every earlier in 0..later { result[earlier] != members }
+  }
+
+  var found = List<List<Int>>()
+  for i, first in stock {
+    invariant every members in found { members[0] < i }
+    invariant every members: List<Int> {
+      if fits(stock, members, mount) and members[0] < i { found.has(members) }
+    }
+
+    if mount.holds(first.filter) { found.push([i]) }
+    for j in i..stock.size {
+      invariant every members in found { is_tried_before(members, i, j) }
+      invariant every members: List<Int> {
+        if fits(stock, members, mount) and is_tried_before(members, i, j) { found.has(members) }
+      }
+
+      if mount.holds_both(first.filter, stock[j].filter) { found.push([i, j]) }
+    }
+  }
+
+  found
+}
+
+spec fn is_tried_before(members: [Int], i: Int, j: Int) -> Bool {
+  members[0] < i or (members[0] == i and (members.size == 1 or members[1] < j))
 }
 
 // For each diameter, the shallowest mount that would hold something that meets the bands.

@@ -32,13 +32,36 @@ test "near misses let through the light that was asked for" {
   expect tab.texts(css(".weakest small"))[0] == "OD 5.02, needs OD 6"
 }
 
-test "a near miss fails as few bands as it can" {
-  tab = open_tab("/")
-  enter(tab, "Depth in mm", "4")
-  for code in codes(tab) {
-    tab.click(code)
-    expect tab.count(css(".checks .missed")) == 1
-  }
+test "near misses go by their shortfall, however many bands they fail" {
+  tab = open_tab("/?find=25_4.0_0_pass-650-735-95_block-527-537-6.0_block-1058-1070-4.0")
+  expect codes(tab) == ["BP690-H25", "NF532-H25", "LP642-U25", "LP540-U25", "LP600-S25 + SP790-G25"]
+  expect tab.count(css(".weakest .missed")) == 5 and tab.count(css(".misfit")) == 0
+}
+
+test "a near miss may leave one blocked band open" {
+  tab = open_tab(
+    "/?find=25_7.0_10_pass-637-800-90_block-530-534-8.0_block-1058-1070-4.0_block-806-810-4.0"
+  )
+  expect codes(tab).size == 5 and codes(tab)[0] == "LP540-U25 + SP950-H25"
+  expect tab.texts(css("tbody td"))[1] == "90.5%"
+  expect tab.texts(css(".weakest span"))[0] == "Fails at 810 nm"
+  expect tab.texts(css(".weakest small"))[0] == "OD 0.02, needs OD 4"
+}
+
+test "the list isn't filled up with filters that don't come close" {
+  tab = open_tab("/?find=25_7.0_0_pass-587-591-90_block-520-560-5.0_block-620-700-5.0")
+  expect codes(tab) == ["BP590-S25", "LP570-G25 + SP600-H25", "SP600-H25"]
+  expect tab.texts(css(".advice"))
+    == ["These come closest, but each of them fails. Try asking for less, or another tilt."]
+}
+
+test "there are near misses for one kind of band alone" {
+  tab = open_tab("/?find=25_3.0_0_block-527-537-10.0")
+  expect codes(tab)[0] == "ND3-G25 + ND3-G25"
+  expect tab.texts(css("tbody td"))[1..3] == ["", "OD 6.22"]
+  other = open_tab("/?find=25_7.0_0_pass-650-735-99")
+  expect codes(other)[0] == "LP540-U25"
+  expect other.texts(css("tbody td"))[1..3] == ["96.1%", ""]
 }
 
 test "a mount that holds nothing has no near misses" {
