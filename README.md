@@ -46,6 +46,7 @@ When nothing meets every band, and no two bands contradict each other, the table
   member is a near miss itself.
 - Five at most are listed, least shortfall first, with ties going to the cheaper. How many bands
   fail doesn't count.
+- If there's none, there are no rows, and the advice begins "Nothing comes close."
 
 **The rule's limit:** closeness is a matter of judgment, and only one block band has to be half met.
 So a near miss, even the first, may let nearly all the light through in another. Its Blocks figure

@@ -51,7 +51,11 @@ view OtherMounts() {
   live mounts = misses.mounts_that_would_do(results.stock, editor.asked.bands)
 
   <p class="advice">
-    if not results.rows.is_empty() { "These come closest, but each of them fails. " }
+    if results.rows.is_empty() {
+      "Nothing comes close. "
+    } else {
+      "These come closest, but each of them fails. "
+    }
     if @mounts.is_empty() {
       "Try asking for less, or another tilt."
     } else {

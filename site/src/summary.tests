@@ -64,6 +64,20 @@ test "there are near misses for one kind of band alone" {
   expect other.texts(css("tbody td"))[1..3] == ["96.1%", ""]
 }
 
+test "when only gray filters fit, nothing comes close, and other mounts are suggested" {
+  tab = open_tab("/?find=25_1.5_0_pass-650-735-80_block-527-537-6.0_block-1058-1070-4.0")
+  mounts = ["12.5 mm wide, 7.0 mm deep", "25 mm wide, 5.5 mm deep", "50 mm wide, 7.0 mm deep"]
+  expect codes(tab).is_empty()
+  expect tab.texts(css(".advice"))
+    == ["Nothing comes close. Another mount would do:{mounts.join("")}"]
+}
+
+test "nothing comes close if what passes the light gets halfway in no blocked band" {
+  tab = open_tab("/?find=50_5.0_20_pass-655-657-70_block-450-630-4.0_block-685-900-4.0")
+  expect codes(tab).is_empty()
+  expect tab.texts(css(".advice")) == ["Nothing comes close. Try asking for less, or another tilt."]
+}
+
 test "a mount that holds nothing has no near misses" {
   tab = open_tab("/")
   enter(tab, "Depth in mm", "1")
