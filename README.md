@@ -17,7 +17,8 @@ server, written in Stet. Stet's pages are experimental, and this one has been tr
 - **Set the mount's** diameter, depth and tilt. A tilt shifts coated filters toward the blue.
 - **Compare the finalists.** The five on the table's page are overlaid on the plot, each with a ring
   at its weakest wavelength. Choose one for its worst value in each band, the tilts at which it
-  works, and its curve as CSV.
+  works, and its curve as CSV. Passes and Blocks are the worst values in any band of that kind. Under
+  each is its wavelength, the shortest if tied.
 - **If nothing will do,** the page shows where the nearest misses fail, and any mount that would help.
 - **To keep or share a search,** copy its address.
 

@@ -1,5 +1,5 @@
 import test_tabs { css, open_tab }
-import ./helpers { enter }
+import ./helpers { enter, figures }
 
 with test_tabs
 
@@ -31,7 +31,7 @@ test "the figures in the datasheet and the row are the worst of the downloaded c
   expect values.filter(it => 527 <= it.1 <= 537).min() == some((6.3435, 527))
   expect values.filter(it => 1058 <= it.1 <= 1070).min() == some((6.0507, 1070))
   expect tab.texts(css(".worst")) == ["85.8% at 718 nm", "OD 6.34 at 527 nm", "OD 6.05 at 1070 nm"]
-  expect tab.texts(css("tbody td"))[1..3] == ["85.8%", "OD 6.05"]
+  expect figures(tab)[..2] == ["85.8% at 718 nm", "OD 6.05 at 1070 nm"]
 }
 
 test "a near miss shows which band it fails" {

@@ -9,6 +9,11 @@ pub fn summary(tab: BrowserTab) -> Text { tab.texts(css("#summary")).join("") }
 
 pub fn codes(tab: BrowserTab) -> List<Text> { tab.texts(css(".code")) }
 
+// The Passes and Blocks figures, row by row, as in "85.8% at 718 nm".
+pub fn figures(tab: BrowserTab) -> List<Text> {
+  tab.texts(css(".figure > *")).chunks(2).map(lines => lines.join(" "))
+}
+
 // What the bands' fields say, as in "Pass 650 735 80".
 pub fn band_rows(tab: BrowserTab) -> List<Text> {
   var rows = List<Text>()

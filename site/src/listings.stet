@@ -19,7 +19,9 @@ pub data Listing {
   members: List<Int>,  // These are positions in the stock.
   fit: Fit,
   least_passed: F64?,  // This is a percentage.
+  least_passed_at: Wavelength?,
   least_blocked: Density?,
+  least_blocked_at: Wavelength?,
   weakest: Reading?,
   margin: Int?,
   thickness: filters.Millimeters,
@@ -53,14 +55,18 @@ pub fn describe(stock: [Tilted], members: [Int], request: Request) -> Listing {
   readings = request.bands.map(band => weakest.in_band(band, curve))
   passed = readings.filter(reading => reading.demand is :pass(_))
   blocked = readings.filter(reading => reading.demand is :block(_))
+  darkest = passed.min_by(reading => (-reading.density, reading.wavelength))
+  brightest = blocked.min_by(reading => (reading.density, reading.wavelength))
   weakest_reading = weakest.overall(request.bands, curve)
   Listing {
     code: parts.map(part => part.code).join(" + "),
     name: parts.map(part => words.filter_name(part.design)).join(" + "),
     members,
     fit: fit_of(parts, request.mount),
-    least_passed: passed.map(reading => reading.density).max().map(spectrum.percent_of),
-    least_blocked: blocked.map(reading => reading.density).min(),
+    least_passed: darkest.map(reading => spectrum.percent_of(reading.density)),
+    least_passed_at: darkest?.wavelength,
+    least_blocked: brightest?.density,
+    least_blocked_at: brightest?.wavelength,
     weakest: weakest_reading,
     margin: weakest_reading?.margin(),
     thickness: thickness_of(parts),

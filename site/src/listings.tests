@@ -35,8 +35,33 @@ test "a pair's figures are its worst in any band, and its members' totals" {
   expect (pair.code, pair.name) == ("long + short", "Longpass 100 + Longpass 30")
   expect pair.least_passed.map(words.percent) == "50.0%"
   expect pair.least_blocked == 30_000
+  expect pair.least_passed_at == 700 and pair.least_blocked_at == 900
   expect pair.weakest == Reading { wavelength: 500, density: 63_000, demand: :block(6.0) }
   expect pair.thickness == 5.0 and pair.price == 130
+}
+
+type Level = Int where 0 <= it <= 2
+
+// With so few levels, ties are common, both within a band and between bands in any order.
+test "a figure's wavelength is the shortest at which it occurs" (
+  request: Request,
+  levels: [Level; 4],
+) {
+  item = stepped("any", 1, levels.map(level => level * 3000))
+  var passed = List<(Int, Int)>(), blocked = List<(Int, Int)>()
+  for band in request.bands {
+    for wavelength in band.from..=band.to {
+      density = item.curve.at(wavelength)
+      match band.demand {
+        :pass(_) => passed.push((-density, wavelength))
+        :block(_) => blocked.push((density, wavelength))
+      }
+    }
+  }
+
+  listing = describe([item], [0], request)
+  expect listing.least_passed_at == passed.min().map(it => it.1)
+  expect listing.least_blocked_at == blocked.min().map(it => it.1)
 }
 
 test "finalists are listed with the cheapest first" {

@@ -4,6 +4,7 @@ import extra/data_table/pagination { Pagination }
 import widgets/tabs
 import ./listings { Listing }
 import ./results { Shelf }
+import ./spectrum { Wavelength }
 import ./summary { Advice, Headline }
 import ./weakest { Reading }
 import ./words
@@ -57,8 +58,12 @@ view Pages(table: data_table.table<Listing>) {
 view Cell(listing: Listing, field: Text) {
   match field {
     "name" => <Name listing={listing}/>
-    "least_passed" => if listing.least_passed is some(share) { {words.percent(share)} }
-    "least_blocked" => if listing.least_blocked is some(density) { {words.od(density)} }
+    "least_passed" => if listing.least_passed is some(share) {
+      <Figure text={words.percent(share)} at={listing.least_passed_at}/>
+    }
+    "least_blocked" => if listing.least_blocked is some(density) {
+      <Figure text={words.od(density)} at={listing.least_blocked_at}/>
+    }
     "margin" => if listing.weakest is some(reading) { <Weakest reading={reading}/> }
     "thickness" => "{listing.thickness} mm"
     else => "${listing.price.with_commas()}"
@@ -86,6 +91,13 @@ view Name(listing: Listing) {
       </small>
     </span>
   </button>
+}
+
+view Figure(text: Text, at: Wavelength?) {
+  <div class="lines figure">
+    <span>{text}</span>
+    if at is some(wavelength) { <small>"at {wavelength} nm"</small> }
+  </div>
 }
 
 view Weakest(reading: Reading) {

@@ -1,7 +1,15 @@
 import test_tabs { css, open_tab, wait }
-import ./helpers { codes, enter }
+import ./helpers { codes, enter, figures }
 
 with test_tabs
+
+test "each figure says where it's from, which needn't be the weakest wavelength" {
+  tab = open_tab("/")
+  expect tab.texts(css("#range")) == ["Plotting 1–5 of 18"]
+  expect codes(tab)[0] == "SP790-G25 + BP690-H25"
+  expect figures(tab).size == 10 and figures(tab)[..2] == ["85.8% at 718 nm", "OD 6.05 at 1070 nm"]
+  expect tab.texts(css(".weakest span"))[0] == "527 nm"
+}
 
 test "the catalog lists every filter, and says why one isn't a finalist" {
   tab = open_tab("/")

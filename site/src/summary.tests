@@ -1,5 +1,5 @@
 import test_tabs { css, open_tab }
-import ./helpers { codes, enter, summary }
+import ./helpers { codes, enter, figures, summary }
 
 with test_tabs
 
@@ -43,7 +43,7 @@ test "a near miss may leave one blocked band open" {
     "/?find=25_7.0_10_pass-637-800-90_block-530-534-8.0_block-1058-1070-4.0_block-806-810-4.0"
   )
   expect codes(tab).size == 5 and codes(tab)[0] == "LP540-U25 + SP950-H25"
-  expect tab.texts(css("tbody td"))[1] == "90.5%"
+  expect figures(tab)[..2] == ["90.5% at 767 nm", "OD 0.02 at 810 nm"]
   expect tab.texts(css(".weakest span"))[0] == "Fails at 810 nm"
   expect tab.texts(css(".weakest small"))[0] == "OD 0.02, needs OD 4"
 }
@@ -58,10 +58,10 @@ test "the list isn't filled up with filters that don't come close" {
 test "there are near misses for one kind of band alone" {
   tab = open_tab("/?find=25_3.0_0_block-527-537-10.0")
   expect codes(tab)[0] == "ND3-G25 + ND3-G25"
-  expect tab.texts(css("tbody td"))[1..3] == ["", "OD 6.22"]
+  expect tab.texts(css("tbody td"))[1] == "" and figures(tab)[0] == "OD 6.22 at 527 nm"
   other = open_tab("/?find=25_7.0_0_pass-650-735-99")
   expect codes(other)[0] == "LP540-U25"
-  expect other.texts(css("tbody td"))[1..3] == ["96.1%", ""]
+  expect other.texts(css("tbody td"))[2] == "" and figures(other)[0] == "96.1% at 650 nm"
 }
 
 test "when only gray filters fit, nothing comes close, and other mounts are suggested" {
