@@ -73,11 +73,11 @@ These are **proved,** for any curves, bands and mount:
   full of others that are at least as good. The proofs of near misses cover when a shortfall is
   zero, and assume that working one out doesn't panic. Its size is only tested.
 
-These are **only tested:** turning a percentage, half of one, or an OD into a limit; the curves and
-their shift; the way from the search's answers and near misses to the table's rows and figures;
-suggested mounts and tilt ranges; links; and all that's drawn, dragged or typed. The six examples are
-also searched by a slow model, which multiplies transmissions, and has to give the same answers.
-Another model gives the near misses for stricter versions of them.
+These are **only tested:** turning a percentage or an OD, or half of either, into a limit; the curves
+and their shift; the way from the search's answers and near misses to the table's rows and figures,
+and that five fill the list; suggested mounts and tilt ranges; links; and all that's drawn, dragged or
+typed. The six examples are also searched by a slow model, which multiplies transmissions, and has
+to give the same answers. Another model gives the near misses for stricter versions of them.
 
 ## The code
 

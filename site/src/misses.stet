@@ -55,7 +55,7 @@ spec fn is_near_miss(stock: [Tilted], members: [Int], request: Request) -> Bool 
   if not fits(stock, members, request.mount) { return false }
   shortfall = shortfall_of(stock, members, request.bands)
   beats_each_member = every i in members {
-    closeness.shortfall(request.bands, stock[i].curve) - shortfall >= least_gain
+    closeness.shortfall(request.bands, stock[i].curve) - shortfall >= 1000  // This is OD 0.1.
   }
 
   shortfall > 0
