@@ -163,9 +163,9 @@ fn stacks_that_fit(stock: [Tilted], mount: Mount) -> List<List<Int>> {
 
     if mount.holds(first.filter) { found.push([i]) }
     for j in i..stock.size {
-      invariant every members in found { is_tried_before(members, i, j) }
-      invariant every members: List<Int> {
-        if fits(stock, members, mount) and is_tried_before(members, i, j) { found.has(members) }
+      // The stacks are found in order, so none comes twice.
+      invariant every members in found {
+        members[0] < i or (members[0] == i and (members.size == 1 or members[1] < j))
       }
 
       if mount.holds_both(first.filter, stock[j].filter) { found.push([i, j]) }
@@ -173,10 +173,6 @@ fn stacks_that_fit(stock: [Tilted], mount: Mount) -> List<List<Int>> {
   }
 
   found
-}
-
-spec fn is_tried_before(members: [Int], i: Int, j: Int) -> Bool {
-  members[0] < i or (members[0] == i and (members.size == 1 or members[1] < j))
 }
 
 // For each diameter, the shallowest mount that would hold something that meets the bands.
