@@ -1,4 +1,5 @@
 // What someone asks of the light in a range of wavelengths, and whether a curve gives it.
+import ./rules { is_met_by_stack, is_met_everywhere }
 import ./spectrum { Curve, Density, Wavelength }
 
 pub const max_percent = 99
@@ -31,6 +32,8 @@ const darkest_passing: List<Density> =
 
 // The density at which the demand is only just met.
 pub fn Demand.limit(self) -> Density {
+  claim result == rules.limit_of(self)
+
   match self {
     :pass(percent) => darkest_passing[percent - 1]
     :block(od) => od.units * (spectrum.units_per_od / 10)
@@ -38,19 +41,16 @@ pub fn Demand.limit(self) -> Density {
 }
 
 pub fn Demand.allows(self, density: Density) -> Bool {
+  claim result == rules.satisfies(density, self)
+
   match self {
     :pass(_) => density <= @limit()
     :block(_) => density >= @limit()
   }
 }
 
-// The rule for a band: it's met at every tabulated wavelength in it, whatever the average is.
-pub spec fn is_met_everywhere(band: Band, curve: Curve) -> Bool {
-  every wavelength in band.from..=band.to { band.demand.allows(curve.at(wavelength)) }
-}
-
 pub fn are_met(bands: [Band], curve: Curve) -> Bool {
-  claim result == every band in bands { is_met_everywhere(band, curve) }
+  claim result == every band in bands { is_met_everywhere(band, curve.densities) }
 
   for band in bands {
     for wavelength in band.from..=band.to {
@@ -61,21 +61,9 @@ pub fn are_met(bands: [Band], curve: Curve) -> Bool {
   true
 }
 
-// The same rule, for two filters whose densities add up.
-pub spec fn is_met_by_stack(band: Band, first: Curve, second: Curve) -> Bool {
-  every wavelength in band.from..=band.to {
-    total = first.at(wavelength) + second.at(wavelength)
-    if band.demand is :pass(_) {
-      total <= band.demand.limit()
-    } else {
-      total >= band.demand.limit()
-    }
-  }
-}
-
 // Most pairs fail at once, so this doesn't build their whole curve.
 pub fn are_met_together(bands: [Band], first: Curve, second: Curve) -> Bool {
-  claim result == every band in bands { is_met_by_stack(band, first, second) }
+  claim result == every band in bands { is_met_by_stack(band, first.densities, second.densities) }
 
   for band in bands {
     for wavelength in band.from..=band.to {
@@ -89,7 +77,9 @@ pub fn are_met_together(bands: [Band], first: Curve, second: Curve) -> Bool {
 // Whether two bands ask for opposite things at some wavelength, so that nothing could meet both.
 pub fn contradict(passed: Band, blocked: Band) -> Bool {
   claim every curve: Curve {
-    not (result and is_met_everywhere(passed, curve) and is_met_everywhere(blocked, curve))
+    not (result
+      and is_met_everywhere(passed, curve.densities)
+      and is_met_everywhere(blocked, curve.densities))
   }
 
   passed.demand is :pass(_)

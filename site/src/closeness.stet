@@ -1,5 +1,6 @@
 // Whether a curve that fails comes close, and by how much it falls short.
-import ./bands { Band, Demand, is_met_everywhere, max_percent }
+import ./bands { Band, Demand, max_percent }
+import ./rules { gives_half_everywhere, is_met_everywhere }
 import ./spectrum { Curve, Density }
 import ./weakest
 
@@ -9,26 +10,24 @@ const darkest_passing_half: List<Density> =
   List.filled_by(max_percent, i => { spectrum.density_of((200.0 / F64(i + 1)).log10()) })
 
 // Whether this density gives at least half of the percentage, or of the OD, that's asked for.
-pub fn gives_half(demand: Demand, density: Density) -> Bool {
+fn gives_half(demand: Demand, density: Density) -> Bool {
+  claim result == rules.half_satisfies(density, demand)
+
   match demand {
     :pass(percent) => density <= darkest_passing_half[percent - 1]
     :block(_) => density >= demand.limit() / 2
   }
 }
 
-spec fn gives_half_everywhere(band: Band, curve: Curve) -> Bool {
-  every wavelength in band.from..=band.to { gives_half(band.demand, curve.at(wavelength)) }
-}
-
 // A curve comes close if it gives half throughout every passed band, and throughout one blocked
 // band if there are any.
 pub fn is_close(bands: [Band], curve: Curve) -> Bool {
   spec passes_all = every band in bands {
-    if band.demand is :pass(_) { gives_half_everywhere(band, curve) }
+    if band.demand is :pass(_) { gives_half_everywhere(band, curve.densities) }
   }
 
   spec blocks_one = any band in bands {
-    band.demand is :block(_) and gives_half_everywhere(band, curve)
+    band.demand is :block(_) and gives_half_everywhere(band, curve.densities)
   }
 
   claim result == (passes_all and (blocks_one or every band in bands { band.demand is :pass(_) }))
@@ -40,7 +39,7 @@ pub fn is_close(bands: [Band], curve: Curve) -> Bool {
 }
 
 fn is_half_met(band: Band, curve: Curve) -> Bool {
-  claim result == gives_half_everywhere(band, curve)
+  claim result == gives_half_everywhere(band, curve.densities)
 
   for wavelength in band.from..=band.to {
     if not gives_half(band.demand, curve.at(wavelength)) { return false }
@@ -52,14 +51,14 @@ fn is_half_met(band: Band, curve: Curve) -> Bool {
 // The sum of each band's worst miss.
 pub fn shortfall(bands: [Band], curve: Curve) -> Density {
   claim result >= 0
-  claim (result == 0) == every band in bands { is_met_everywhere(band, curve) }
+  claim (result == 0) == every band in bands { is_met_everywhere(band, curve.densities) }
 
   bands.sum(band => worst_miss(band, curve))
 }
 
 fn worst_miss(band: Band, curve: Curve) -> Density {
   claim result >= 0
-  claim (result == 0) == is_met_everywhere(band, curve)
+  claim (result == 0) == is_met_everywhere(band, curve.densities)
 
   max(0, -weakest.in_band(band, curve).margin())
 }

@@ -4,6 +4,7 @@ import ./closeness
 import ./filters { Diameter, Mount, Tilted }
 import ./listings { Listing }
 import ./request { Request }
+import ./rules
 import ./search
 import ./spectrum { Density }
 
@@ -45,7 +46,8 @@ spec fn keeps_half_the_light(stock: [Tilted], members: [Int], bands: [Band]) -> 
   every band in bands {
     if band.demand is :pass(_) {
       every wavelength in band.from..=band.to {
-        closeness.gives_half(band.demand, members.sum(i => stock[i].curve.at(wavelength)))
+        total = members.sum(i => rules.density_at(stock[i].curve.densities, wavelength))
+        rules.half_satisfies(total, band.demand)
       }
     }
   }

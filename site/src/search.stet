@@ -1,6 +1,7 @@
 // Finds the filters and the pairs that will do. Each filter is known by its position in `stock`.
-import ./bands { Band, are_met, are_met_together, is_met_by_stack, is_met_everywhere }
+import ./bands { Band, are_met, are_met_together }
 import ./filters { Mount, Tilted }
+import ./rules { is_met_by_stack, is_met_everywhere }
 import ./spectrum { Curve }
 
 pub fn singles(stock: [Tilted], bands: [Band], mount: Mount) -> List<Int> {
@@ -65,7 +66,7 @@ fn should_offer(first: Tilted, second: Tilted, bands: [Band], mount: Mount) -> B
 }
 
 spec fn passes(curve: Curve, bands: [Band]) -> Bool {
-  every band in bands { is_met_everywhere(band, curve) }
+  every band in bands { is_met_everywhere(band, curve.densities) }
 }
 
 spec fn is_good_single(item: Tilted, bands: [Band], mount: Mount) -> Bool {
@@ -78,6 +79,9 @@ spec fn is_good_pair(first: Tilted, second: Tilted, bands: [Band], mount: Mount)
     and second.filter.diameter == mount.diameter
     and first.filter.thickness + second.filter.thickness <= mount.depth
   neither_passes_alone = not passes(first.curve, bands) and not passes(second.curve, bands)
-  pass_together = every band in bands { is_met_by_stack(band, first.curve, second.curve) }
+  pass_together = every band in bands {
+    is_met_by_stack(band, first.curve.densities, second.curve.densities)
+  }
+
   both_fit and neither_passes_alone and pass_together
 }

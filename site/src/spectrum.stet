@@ -1,4 +1,5 @@
 // Wavelengths, and how much light gets through at each of them.
+import ./rules
 
 pub const shortest = 350
 pub const longest = 1100
@@ -29,19 +30,26 @@ pub fn density_of(od: F64) -> Density {
 pub fn percent_of(density: Density) -> F64 { 10.0.pow(2.0 - od_of(density)) }
 
 // A transmission curve.
-pub type Curve { densities: List<Density> } where densities.size == table_size
+pub type Curve { pub readonly densities: List<Density> } where densities.size == table_size
 
 pub fn Curve.tabulate(density_at: fn(Wavelength) -> Density) -> Curve {
+  claim every wavelength in 350..=1100 {
+    rules.density_at(result.densities, wavelength) == density_at(wavelength)
+  }
+
   Curve { densities: List.filled_by(table_size, i => density_at(shortest + i)) }
 }
 
-pub fn Curve.at(self, wavelength: Wavelength) -> Density { @densities[wavelength - shortest] }
+pub fn Curve.at(self, wavelength: Wavelength) -> Density {
+  claim never panics
+  claim result == rules.density_at(@densities, wavelength)
+
+  @densities[wavelength - shortest]
+}
 
 // The curve of two filters, one behind the other.
 pub fn Curve.stacked_with(self, other: Curve) -> Curve {
-  claim every wavelength: Wavelength {
-    result.at(wavelength) == @at(wavelength) + other.at(wavelength)
-  }
+  claim every i, density in result.densities { density == @densities[i] + other.densities[i] }
 
   Curve { densities: List.filled_by(table_size, i => @densities[i] + other.densities[i]) }
 }

@@ -1,5 +1,6 @@
 // Where a curve comes closest to failing, or fails worst.
-import ./bands { Band, Demand, is_met_everywhere }
+import ./bands { Band, Demand }
+import ./rules { is_met_everywhere }
 import ./spectrum { Curve, Density, Wavelength }
 
 // This is more than any limit, so two densities never round to the same share of one.
@@ -33,7 +34,7 @@ pub fn Reading.margin(self) -> Int {
 pub fn in_band(band: Band, curve: Curve) -> Reading {
   claim is_reading_of(result, band, curve)
   claim is_nothing_weaker(result, band, curve)
-  claim result.is_met() == is_met_everywhere(band, curve)
+  claim result.is_met() == is_met_everywhere(band, curve.densities)
 
   var weakest = read_at(band.from, band, curve)
   for wavelength in band.from..=band.to {
@@ -56,7 +57,7 @@ pub fn overall(bands: [Band], curve: Curve) -> Reading? {
 
   // The mark never reassures anyone about a curve that fails somewhere else.
   claim if result is some(found) {
-    found.is_met() == every band in bands { is_met_everywhere(band, curve) }
+    found.is_met() == every band in bands { is_met_everywhere(band, curve.densities) }
   }
 
   bands.map(band => in_band(band, curve)).min_by(reading => reading.margin())

@@ -1,0 +1,74 @@
+// The rules, in the words that the claims use. Nothing here calls the code that the page runs, or
+// uses its constants, so one slip can't change both.
+import ./bands { Band, Demand }
+
+// For p from 1% to 99%, the greatest density d that lets p% through. That's the greatest for which
+// p^10000 × 10^d <= 100^10000. It was worked out in whole numbers, where the code takes logarithms.
+const pass_limits: List<Int> = [
+  20000, 16989, 15228, 13979, 13010, 12218, 11549, 10969, 10457, 10000,
+  9586, 9208, 8860, 8538, 8239, 7958, 7695, 7447, 7212, 6989,
+  6777, 6575, 6382, 6197, 6020, 5850, 5686, 5528, 5376, 5228,
+  5086, 4948, 4814, 4685, 4559, 4436, 4317, 4202, 4089, 3979,
+  3872, 3767, 3665, 3565, 3467, 3372, 3279, 3187, 3098, 3010,
+  2924, 2839, 2757, 2676, 2596, 2518, 2441, 2365, 2291, 2218,
+  2146, 2076, 2006, 1938, 1870, 1804, 1739, 1674, 1611, 1549,
+  1487, 1426, 1366, 1307, 1249, 1191, 1135, 1079, 1023, 969,
+  915, 861, 809, 757, 705, 655, 604, 555, 506, 457,
+  409, 362, 315, 268, 222, 177, 132, 87, 43,
+]
+
+// The same for half of p%, with 200 in place of 100.
+const half_pass_limits: List<Int> = [
+  23010, 20000, 18239, 16989, 16020, 15228, 14559, 13979, 13467, 13010,
+  12596, 12218, 11870, 11549, 11249, 10969, 10705, 10457, 10222, 10000,
+  9788, 9586, 9393, 9208, 9030, 8860, 8696, 8538, 8386, 8239,
+  8096, 7958, 7825, 7695, 7569, 7447, 7328, 7212, 7099, 6989,
+  6882, 6777, 6675, 6575, 6478, 6382, 6289, 6197, 6108, 6020,
+  5934, 5850, 5767, 5686, 5606, 5528, 5451, 5376, 5301, 5228,
+  5157, 5086, 5016, 4948, 4881, 4814, 4749, 4685, 4621, 4559,
+  4497, 4436, 4377, 4317, 4259, 4202, 4145, 4089, 4034, 3979,
+  3925, 3872, 3819, 3767, 3716, 3665, 3615, 3565, 3516, 3467,
+  3419, 3372, 3325, 3279, 3233, 3187, 3142, 3098, 3053,
+]
+
+// Here a curve is just its table, which has a density for each nanometer from 350 on.
+pub spec fn density_at(densities: [Int], wavelength: Int) -> Int { densities[wavelength - 350] }
+
+// An OD is asked for in tenths, and a density is in ten-thousandths.
+pub spec fn limit_of(demand: Demand) -> Int {
+  match demand {
+    :pass(percent) => pass_limits[percent - 1]
+    :block(od) => od.units * 1000
+  }
+}
+
+pub spec fn satisfies(density: Int, demand: Demand) -> Bool {
+  if demand is :pass(_) { density <= limit_of(demand) } else { density >= limit_of(demand) }
+}
+
+pub spec fn half_satisfies(density: Int, demand: Demand) -> Bool {
+  match demand {
+    :pass(percent) => density <= half_pass_limits[percent - 1]
+    :block(od) => density >= od.units * 500
+  }
+}
+
+// The rule for a band: it's met at every tabulated wavelength in it, whatever the average is.
+pub spec fn is_met_everywhere(band: Band, densities: [Int]) -> Bool {
+  every wavelength in band.from..=band.to {
+    satisfies(density_at(densities, wavelength), band.demand)
+  }
+}
+
+// The same rule, for two filters whose densities add up.
+pub spec fn is_met_by_stack(band: Band, first: [Int], second: [Int]) -> Bool {
+  every wavelength in band.from..=band.to {
+    satisfies(density_at(first, wavelength) + density_at(second, wavelength), band.demand)
+  }
+}
+
+pub spec fn gives_half_everywhere(band: Band, densities: [Int]) -> Bool {
+  every wavelength in band.from..=band.to {
+    half_satisfies(density_at(densities, wavelength), band.demand)
+  }
+}
