@@ -19,18 +19,8 @@ fn gives_half(demand: Demand, density: Density) -> Bool {
   }
 }
 
-// A curve comes close if it gives half throughout every passed band, and throughout one blocked
-// band if there are any.
 pub fn is_close(bands: [Band], curve: Curve) -> Bool {
-  spec passes_all = every band in bands {
-    if band.demand is :pass(_) { gives_half_everywhere(band, curve.densities) }
-  }
-
-  spec blocks_one = any band in bands {
-    band.demand is :block(_) and gives_half_everywhere(band, curve.densities)
-  }
-
-  claim result == (passes_all and (blocks_one or every band in bands { band.demand is :pass(_) }))
+  claim result == rules.comes_close(bands, curve.densities)
 
   passed = bands.filter(band => band.demand is :pass(_))
   blocked = bands.filter(band => band.demand is :block(_))
@@ -50,6 +40,7 @@ fn is_half_met(band: Band, curve: Curve) -> Bool {
 
 // The sum of each band's worst miss.
 pub fn shortfall(bands: [Band], curve: Curve) -> Density {
+  claim result == rules.shortfall_of(bands, curve.densities)
   claim result >= 0
   claim (result == 0) == every band in bands { is_met_everywhere(band, curve.densities) }
 
@@ -57,6 +48,7 @@ pub fn shortfall(bands: [Band], curve: Curve) -> Density {
 }
 
 fn worst_miss(band: Band, curve: Curve) -> Density {
+  claim result == rules.worst_miss_up_to(band.to, band, curve.densities)
   claim result >= 0
   claim (result == 0) == is_met_everywhere(band, curve.densities)
 

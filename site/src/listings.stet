@@ -2,6 +2,7 @@
 import fields
 import ./filters { Tilted }
 import ./request { Request }
+import ./rules
 import ./search
 import ./spectrum { Curve, Density, Wavelength }
 import ./weakest { Reading }
@@ -50,6 +51,8 @@ pub fn whole_stock(stock: [Tilted], request: Request) -> List<Listing> {
 }
 
 pub fn describe(stock: [Tilted], members: [Int], request: Request) -> Listing {
+  claim result.members == members
+
   curve = curve_of(stock, members)
   parts = members.map(i => stock[i].filter)
   readings = request.bands.map(band => weakest.in_band(band, curve))
@@ -75,9 +78,7 @@ pub fn describe(stock: [Tilted], members: [Int], request: Request) -> Listing {
 }
 
 pub fn curve_of(stock: [Tilted], members: [Int]) -> Curve {
-  claim every wavelength: Wavelength {
-    result.at(wavelength) == members.sum(i => stock[i].curve.at(wavelength))
-  }
+  claim result.densities == rules.stacked(stock, members)
 
   match members {
     [only] => stock[only].curve

@@ -38,7 +38,22 @@ pub fn nearest(stock: [Tilted], request: Request, count: Size) -> List<Listing> 
 
   var found = all_near_misses(stock, request)
   found.sort_by(miss => (miss.shortfall, miss.price))
+  prove every miss in found {
+    is_near_miss(stock, miss.members, request) and has_true_figures(stock, miss, request.bands)
+  }
+
+  prove every later, miss in found {
+    every earlier in 0..later {
+      found[earlier].members != miss.members
+        and may_precede(stock, found[earlier].members, miss.members, request.bands)
+    }
+  }
+
   found.truncate(count)
+  prove every miss in found { keeps_half_the_light(stock, miss.members, request.bands) } by {
+    near_miss_keeps_half(stock, miss.members, request)
+  }
+
   found.map(miss => listings.describe(stock, miss.members, request))
 }
 
@@ -53,15 +68,23 @@ spec fn keeps_half_the_light(stock: [Tilted], members: [Int], bands: [Band]) -> 
   }
 }
 
+proof fn near_miss_keeps_half(stock: [Tilted], members: [Int], request: Request) {
+  require is_near_miss(stock, members, request)
+  claim keeps_half_the_light(stock, members, request.bands)
+}
+
 spec fn is_near_miss(stock: [Tilted], members: [Int], request: Request) -> Bool {
+  opaque
+
   if not fits(stock, members, request.mount) { return false }
   shortfall = shortfall_of(stock, members, request.bands)
   beats_each_member = every i in members {
-    closeness.shortfall(request.bands, stock[i].curve) - shortfall >= 1000  // This is OD 0.1.
+    // This is OD 0.1.
+    rules.shortfall_of(request.bands, stock[i].curve.densities) - shortfall >= 1000
   }
 
   shortfall > 0
-    and closeness.is_close(request.bands, listings.curve_of(stock, members))
+    and rules.comes_close(request.bands, rules.stacked(stock, members))
     and (members.size == 1 or beats_each_member)
 }
 
@@ -79,12 +102,14 @@ spec fn fits(stock: [Tilted], members: [Int], mount: Mount) -> Bool {
 }
 
 spec fn may_precede(stock: [Tilted], first: [Int], second: [Int], bands: [Band]) -> Bool {
+  opaque
+
   lead = shortfall_of(stock, second, bands) - shortfall_of(stock, first, bands)
   lead > 0 or (lead == 0 and price_of(stock, first) <= price_of(stock, second))
 }
 
 spec fn shortfall_of(stock: [Tilted], members: [Int], bands: [Band]) -> Int {
-  closeness.shortfall(bands, listings.curve_of(stock, members))
+  rules.shortfall_of(bands, rules.stacked(stock, members))
 }
 
 spec fn price_of(stock: [Tilted], members: [Int]) -> Int { members.sum(i => stock[i].filter.price) }
@@ -129,7 +154,7 @@ fn as_near_miss(stock: [Tilted], members: [Int], request: Request, alone: [Densi
   proved require fits(stock, members, request.mount)
   proved require alone.size == stock.size
   proved require every i, item in stock {
-    alone[i] == closeness.shortfall(request.bands, item.curve)
+    alone[i] == rules.shortfall_of(request.bands, item.curve.densities)
   }
 
   claim (result is not none) == is_near_miss(stock, members, request)

@@ -1,6 +1,8 @@
 // The rules, in the words that the claims use. Nothing here calls the code that the page runs, or
 // uses its constants, so one slip can't change both.
 import ./bands { Band, Demand }
+import ./filters { Tilted }
+import ./weakest { Reading }
 
 // For p from 1% to 99%, the greatest density d that lets p% through. That's the greatest for which
 // p^10000 × 10^d <= 100^10000. It was worked out in whole numbers, where the code takes logarithms.
@@ -31,8 +33,24 @@ const half_pass_limits: List<Int> = [
   3419, 3372, 3325, 3279, 3233, 3187, 3142, 3098, 3053,
 ]
 
-// Here a curve is just its table, which has a density for each nanometer from 350 on.
-pub spec fn density_at(densities: [Int], wavelength: Int) -> Int { densities[wavelength - 350] }
+// Here a curve is just its table, which has a density for each nanometer from 350 on. No band
+// reaches outside that table, so the 0 only saves each claim from having to show as much.
+pub spec fn density_at(densities: [Int], wavelength: Int) -> Int {
+  densities.get(wavelength - 350) else 0
+}
+
+// The table of the filters at these positions in the stock, one behind the other.
+pub spec fn stacked(stock: [Tilted], members: [Int]) -> [Int] {
+  opaque
+
+  range_list(350, 1101).map(wavelength => {
+    members.sum(i => if 0 <= i < stock.size {
+      density_at(stock[i].curve.densities, wavelength)
+    } else {
+      0
+    })
+  })
+}
 
 // An OD is asked for in tenths, and a density is in ten-thousandths.
 pub spec fn limit_of(demand: Demand) -> Int {
@@ -71,4 +89,89 @@ pub spec fn gives_half_everywhere(band: Band, densities: [Int]) -> Bool {
   every wavelength in band.from..=band.to {
     half_satisfies(density_at(densities, wavelength), band.demand)
   }
+}
+
+// A curve comes close if it gives half throughout every passed band, and throughout one blocked
+// band if there are any.
+pub spec fn comes_close(bands: [Band], densities: [Int]) -> Bool {
+  passes_all = every band in bands {
+    if band.demand is :pass(_) { gives_half_everywhere(band, densities) }
+  }
+
+  blocks_one = any band in bands {
+    band.demand is :block(_) and gives_half_everywhere(band, densities)
+  }
+
+  passes_all and (blocks_one or every band in bands { band.demand is :pass(_) })
+}
+
+// How much density there is to spare. For a miss, this is negative.
+pub spec fn spare_of(density: Int, demand: Demand) -> Int {
+  if demand is :pass(_) { limit_of(demand) - density } else { density - limit_of(demand) }
+}
+
+// A miss counts by its size in density, and room to spare in millionths of the limit.
+pub spec fn margin_of(density: Int, demand: Demand) -> Int {
+  claim if satisfies(density, demand) { result >= 0 } else { result < 0 }
+
+  spare = spare_of(density, demand)
+  if spare < 0 { spare } else { spare * 1_000_000 / limit_of(demand) }
+}
+
+// Rounding to millionths never hides which of two densities in one band is the worse.
+pub proof fn margins_keep_order(first: Int, second: Int, demand: Demand) {
+  about margin_of(first, demand), margin_of(second, demand)
+  claim (margin_of(first, demand) < margin_of(second, demand))
+    == (spare_of(first, demand) < spare_of(second, demand))
+
+  prove 0 < limit_of(demand) <= 100_000
+}
+
+pub spec fn is_reading_of(reading: Reading, band: Band, densities: [Int]) -> Bool {
+  band.from <= reading.wavelength <= band.to
+    and reading.density == density_at(densities, reading.wavelength)
+    and reading.demand == band.demand
+}
+
+pub spec fn is_nothing_weaker(reading: Reading, band: Band, densities: [Int]) -> Bool {
+  every wavelength in band.from..=band.to {
+    margin_of(reading.density, reading.demand)
+      <= margin_of(density_at(densities, wavelength), band.demand)
+  }
+}
+
+// Nothing in a passed band is darker than the curve is at `worst`, and nothing in a blocked band is
+// brighter. What ties with it isn't at a shorter wavelength. This doesn't rely on margins.
+pub spec fn is_nothing_worse(worst: Int, band: Band, densities: [Int]) -> Bool {
+  every wavelength in band.from..=band.to {
+    darker_by = density_at(densities, wavelength) - density_at(densities, worst)
+    is_better = if band.demand is :pass(_) { darker_by < 0 } else { darker_by > 0 }
+    is_better or (darker_by == 0 and wavelength >= worst)
+  }
+}
+
+// The largest miss from the band's start up to `last`, or 0 if there's none.
+pub spec fn worst_miss_up_to(last: Int, band: Band, densities: [Int]) -> Int {
+  decreases max(0, last - band.from + 1)
+  claim result >= 0
+  claim every wavelength in band.from..=last {
+    result >= -spare_of(density_at(densities, wavelength), band.demand)
+  }
+
+  claim result == 0 or any wavelength in band.from..=last {
+    result == -spare_of(density_at(densities, wavelength), band.demand)
+  }
+
+  if last < band.from { return 0 }
+  miss = -spare_of(density_at(densities, last), band.demand)
+  max(miss, worst_miss_up_to(last - 1, band, densities))
+}
+
+pub spec fn shortfall_of(bands: [Band], densities: [Int]) -> Int {
+  opaque
+
+  claim result >= 0
+  claim (result == 0) == every band in bands { is_met_everywhere(band, densities) }
+
+  bands.sum(band => worst_miss_up_to(band.to, band, densities))
 }

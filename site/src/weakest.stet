@@ -1,6 +1,6 @@
 // Where a curve comes closest to failing, or fails worst.
 import ./bands { Band, Demand }
-import ./rules { is_met_everywhere }
+import ./rules { is_met_everywhere, is_nothing_weaker, is_nothing_worse, is_reading_of }
 import ./spectrum { Curve, Density, Wavelength }
 
 // This is more than any limit, so two densities never round to the same share of one.
@@ -13,12 +13,17 @@ fn read_at(wavelength: Wavelength, band: Band, curve: Curve) -> Reading {
   Reading { wavelength, density: curve.at(wavelength), demand: band.demand }
 }
 
-pub fn Reading.is_met(self) -> Bool { @demand.allows(@density) }
+pub fn Reading.is_met(self) -> Bool {
+  claim result == rules.satisfies(@density, @demand)
+
+  @demand.allows(@density)
+}
 
 // The lower this is, the weaker the reading. A miss counts by its size in density, which is its
 // distance from the limit on the logarithmic plot. Room to spare counts as a share of the limit.
 // Otherwise a passed band would always be the weakest, as all of 80% to 100% is under 0.1 OD.
 pub fn Reading.margin(self) -> Int {
+  claim result == rules.margin_of(@density, @demand)
   claim (result >= 0) == @is_met()
 
   limit = @demand.limit()
@@ -32,12 +37,20 @@ pub fn Reading.margin(self) -> Int {
 
 // Of equally weak wavelengths, this gives the shortest.
 pub fn in_band(band: Band, curve: Curve) -> Reading {
-  claim is_reading_of(result, band, curve)
-  claim is_nothing_weaker(result, band, curve)
+  claim is_reading_of(result, band, curve.densities)
+  claim is_nothing_weaker(result, band, curve.densities)
+  claim is_nothing_worse(result.wavelength, band, curve.densities)
   claim result.is_met() == is_met_everywhere(band, curve.densities)
 
   var weakest = read_at(band.from, band, curve)
   for wavelength in band.from..=band.to {
+    invariant is_reading_of(weakest, band, curve.densities) and weakest.wavelength <= wavelength
+    invariant every earlier in band.from..wavelength {
+      lead = rules.spare_of(rules.density_at(curve.densities, earlier), band.demand)
+        - rules.spare_of(weakest.density, band.demand)
+      lead > 0 or (lead == 0 and earlier >= weakest.wavelength)
+    }
+
     reading = read_at(wavelength, band, curve)
     if reading.margin() < weakest.margin() { weakest = reading }
   }
@@ -48,11 +61,11 @@ pub fn in_band(band: Band, curve: Curve) -> Reading {
 pub fn overall(bands: [Band], curve: Curve) -> Reading? {
   claim (result is none) == bands.is_empty()
   claim if result is some(found) {
-    any band in bands { is_reading_of(found, band, curve) }
+    any band in bands { is_reading_of(found, band, curve.densities) }
   }
 
   claim if result is some(found) {
-    every band in bands { is_nothing_weaker(found, band, curve) }
+    every band in bands { is_nothing_weaker(found, band, curve.densities) }
   }
 
   // The mark never reassures anyone about a curve that fails somewhere else.
@@ -61,16 +74,4 @@ pub fn overall(bands: [Band], curve: Curve) -> Reading? {
   }
 
   bands.map(band => in_band(band, curve)).min_by(reading => reading.margin())
-}
-
-spec fn is_reading_of(reading: Reading, band: Band, curve: Curve) -> Bool {
-  band.from <= reading.wavelength <= band.to
-    and reading.density == curve.at(reading.wavelength)
-    and reading.demand == band.demand
-}
-
-spec fn is_nothing_weaker(reading: Reading, band: Band, curve: Curve) -> Bool {
-  every wavelength in band.from..=band.to {
-    reading.margin() <= read_at(wavelength, band, curve).margin()
-  }
 }
