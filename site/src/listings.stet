@@ -1,5 +1,6 @@
 // A filter or a pair, summed up for a row of the results.
 import fields
+import ./bands { Band }
 import ./filters { Tilted }
 import ./request { Request }
 import ./rules
@@ -47,19 +48,25 @@ pub fn finalists(stock: [Tilted], request: Request) -> Finalists {
 }
 
 pub fn whole_stock(stock: [Tilted], request: Request) -> List<Listing> {
+  claim result.size == stock.size
+  claim every i, row in result { row.members == [i] and is_true_row(row, stock, request) }
+
   List.filled_by(stock.size, i => describe(stock, [i], request))
 }
 
 pub fn describe(stock: [Tilted], members: [Int], request: Request) -> Listing {
   claim result.members == members
+  claim is_true_row(result, stock, request) by {
+    prove has_true_passes(result, request.bands, rules.stacked(stock, members))
+    prove has_true_blocks(result, request.bands, rules.stacked(stock, members))
+    prove has_true_ring(result, request.bands, rules.stacked(stock, members))
+    prove has_true_totals(result, stock, request.mount)
+  }
 
   curve = curve_of(stock, members)
   parts = members.map(i => stock[i].filter)
-  readings = request.bands.map(band => weakest.in_band(band, curve))
-  passed = readings.filter(reading => reading.demand is :pass(_))
-  blocked = readings.filter(reading => reading.demand is :block(_))
-  darkest = passed.min_by(reading => (-reading.density, reading.wavelength))
-  brightest = blocked.min_by(reading => (reading.density, reading.wavelength))
+  darkest = darkest_passed(request.bands, curve)
+  brightest = brightest_blocked(request.bands, curve)
   weakest_reading = weakest.overall(request.bands, curve)
   Listing {
     code: parts.map(part => part.code).join(" + "),
@@ -75,6 +82,30 @@ pub fn describe(stock: [Tilted], members: [Int], request: Request) -> Listing {
     thickness: thickness_of(parts),
     price: parts.sum(part => part.price),
   }
+}
+
+fn darkest_passed(bands: [Band], curve: Curve) -> Reading? {
+  claim (result is none) == passed_bands(bands).is_empty()
+  claim if result is some(worst) {
+    is_worst_reading(worst, passed_bands(bands), curve.densities)
+  }
+
+  bands
+    .filter(band => band.demand is :pass(_))
+    .map(band => weakest.in_band(band, curve))
+    .min_by(reading => (-reading.density, reading.wavelength))
+}
+
+fn brightest_blocked(bands: [Band], curve: Curve) -> Reading? {
+  claim (result is none) == blocked_bands(bands).is_empty()
+  claim if result is some(worst) {
+    is_worst_reading(worst, blocked_bands(bands), curve.densities)
+  }
+
+  bands
+    .filter(band => band.demand is :block(_))
+    .map(band => weakest.in_band(band, curve))
+    .min_by(reading => (reading.density, reading.wavelength))
 }
 
 pub fn curve_of(stock: [Tilted], members: [Int]) -> Curve {
@@ -94,4 +125,68 @@ fn thickness_of(parts: [filters.Filter]) -> filters.Millimeters {
 fn fit_of(parts: [filters.Filter], mount: filters.Mount) -> Fit {
   if parts.any(part => part.diameter != mount.diameter) { return :wrong_diameter }
   if thickness_of(parts) > mount.depth { :too_thick } else { :fits }
+}
+
+// All that a row says is true of its own members, and of their curve.
+pub spec fn is_true_row(row: Listing, stock: [Tilted], request: Request) -> Bool {
+  opaque
+
+  densities = rules.stacked(stock, row.members)
+  has_true_passes(row, request.bands, densities)
+    and has_true_blocks(row, request.bands, densities)
+    and has_true_ring(row, request.bands, densities)
+    and has_true_totals(row, stock, request.mount)
+}
+
+spec fn has_true_passes(row: Listing, bands: [Band], densities: [Int]) -> Bool {
+  passed = passed_bands(bands)
+  worst = row.least_passed_at else return passed.is_empty() and row.least_passed is none
+  is_worst_in(passed, worst, densities) and any density: Density {
+    density == rules.density_at(densities, worst)
+      and identical(row.least_passed, some(spectrum.percent_of(density)))
+  }
+}
+
+spec fn has_true_blocks(row: Listing, bands: [Band], densities: [Int]) -> Bool {
+  blocked = blocked_bands(bands)
+  worst = row.least_blocked_at else return blocked.is_empty() and row.least_blocked is none
+  is_worst_in(blocked, worst, densities)
+    and row.least_blocked is some(density)
+    and density == rules.density_at(densities, worst)
+}
+
+spec fn passed_bands(bands: [Band]) -> [Band] { bands.filter(band => band.demand is :pass(_)) }
+
+spec fn blocked_bands(bands: [Band]) -> [Band] { bands.filter(band => band.demand is :block(_)) }
+
+spec fn is_worst_reading(reading: Reading, bands: [Band], densities: [Int]) -> Bool {
+  is_worst_in(bands, reading.wavelength, densities)
+    and reading.density == rules.density_at(densities, reading.wavelength)
+}
+
+spec fn is_worst_in(bands: [Band], wavelength: Int, densities: [Int]) -> Bool {
+  opaque
+
+  is_in_a_band = any band in bands { band.from <= wavelength <= band.to }
+  is_in_a_band and every band in bands { rules.is_nothing_worse(wavelength, band, densities) }
+}
+
+spec fn has_true_ring(row: Listing, bands: [Band], densities: [Int]) -> Bool {
+  ring = row.weakest else return bands.is_empty() and row.margin is none
+  is_on_the_curve = any band in bands { rules.is_reading_of(ring, band, densities) }
+  is_weakest = every band in bands { rules.is_nothing_weaker(ring, band, densities) }
+  is_on_the_curve
+    and is_weakest
+    and row.margin is some(margin)
+    and margin == rules.margin_of(ring.density, ring.demand)
+}
+
+spec fn has_true_totals(row: Listing, stock: [Tilted], mount: filters.Mount) -> Bool {
+  if any i in row.members { i < 0 or i >= stock.size } { return false }
+  parts = row.members.map(i => stock[i].filter)
+  has_diameter = every part in parts { part.diameter == mount.diameter }
+  row.price == parts.sum(part => part.price)
+    and row.thickness.units == parts.sum(part => part.thickness.units)
+    and (row.fit == :wrong_diameter) == not has_diameter
+    and (row.fit == :fits) == (has_diameter and row.thickness <= mount.depth)
 }

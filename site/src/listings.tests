@@ -1,4 +1,3 @@
-import ./bands { Band }
 import ./filters { Filter, Mount }
 import ./optics { Design }
 

@@ -18,6 +18,8 @@ pub fn nearest(stock: [Tilted], request: Request, count: Size) -> List<Listing> 
   claim every row in result { keeps_half_the_light(stock, row.members, request.bands) }
   claim every row in result { row.weakest is some(reading) and not reading.is_met() }
 
+  claim every row in result { listings.is_true_row(row, stock, request) }
+
   // Each row is a near miss, and they're listed once each, in order.
   claim result.size <= count
   claim every row in result { is_near_miss(stock, row.members, request) }
