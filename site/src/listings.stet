@@ -36,15 +36,55 @@ pub Listing is fields.Fields
 pub data Finalists { singles: List<Listing>, pairs: List<Listing> }
 
 pub fn finalists(stock: [Tilted], request: Request) -> Finalists {
+  claim lists_finalists(result.singles, 1, stock, request)
+  claim lists_finalists(result.pairs, 2, stock, request)
+
   // With no bands, nothing has been asked yet.
   if request.bands.is_empty() { return Finalists { singles: [], pairs: [] } }
 
-  singles = search.singles(stock, request.bands, request.mount)
-  pairs = search.pairs(stock, request.bands, request.mount)
+  stacks = search.stacks(stock, request.bands, request.mount)
   Finalists {
-    singles: singles.map(i => describe(stock, [i], request)).sorted_by(it => it.price),
-    pairs: pairs.map(((i, j)) => describe(stock, [i, j], request)).sorted_by(it => it.price),
+    singles: cheapest_first(stock, stacks.filter(members => members.size == 1), request),
+    pairs: cheapest_first(stock, stacks.filter(members => members.size == 2), request),
   }
+}
+
+// The rows are just the finalists that have `size` members, once each and with the cheapest first.
+spec fn lists_finalists(rows: [Listing], size: Int, stock: [Tilted], request: Request) -> Bool {
+  if request.bands.is_empty() { return rows.is_empty() }
+  are_all_right = every row in rows {
+    row.members.size == size
+      and rules.is_finalist(stock, row.members, request.bands, request.mount)
+      and is_true_row(row, stock, request)
+  }
+
+  is_none_missed = every members: List<Int> {
+    if members.size == size and rules.is_finalist(stock, members, request.bands, request.mount) {
+      rows.any(row => row.members == members)
+    }
+  }
+
+  are_all_right and is_none_missed and are_distinct_and_in_order(rows)
+}
+
+spec fn are_distinct_and_in_order(rows: [Listing]) -> Bool {
+  every later, row in rows {
+    every earlier in 0..later {
+      rows[earlier].members != row.members and rows[earlier].price <= row.price
+    }
+  }
+}
+
+fn cheapest_first(stock: [Tilted], stacks: [List<Int>], request: Request) -> List<Listing> {
+  proved require every later, members in stacks {
+    every earlier in 0..later { stacks[earlier] != members }
+  }
+
+  claim every row in result { stacks.has(row.members) and is_true_row(row, stock, request) }
+  claim every members in stacks { result.any(row => row.members == members) }
+  claim are_distinct_and_in_order(result)
+
+  stacks.map(members => describe(stock, members, request)).sorted_by(row => row.price)
 }
 
 pub fn whole_stock(stock: [Tilted], request: Request) -> List<Listing> {

@@ -4,7 +4,7 @@ import ./closeness
 import ./filters { Diameter, Mount, Tilted }
 import ./listings { Listing }
 import ./request { Request }
-import ./rules
+import ./rules { fits, price_of }
 import ./search
 import ./spectrum { Density }
 
@@ -90,19 +90,6 @@ spec fn is_near_miss(stock: [Tilted], members: [Int], request: Request) -> Bool 
     and (members.size == 1 or beats_each_member)
 }
 
-// A pair is named in the stock's order alone, so that it can't be listed both ways round.
-spec fn fits(stock: [Tilted], members: [Int], mount: Mount) -> Bool {
-  is_in_stock = match members {
-    [only] => 0 <= only < stock.size
-    [first, second] => 0 <= first <= second < stock.size
-    else => false
-  }
-
-  is_in_stock
-    and members.all(i => stock[i].filter.diameter == mount.diameter)
-    and members.sum(i => stock[i].filter.thickness.units) <= mount.depth.units
-}
-
 spec fn may_precede(stock: [Tilted], first: [Int], second: [Int], bands: [Band]) -> Bool {
   opaque
 
@@ -113,8 +100,6 @@ spec fn may_precede(stock: [Tilted], first: [Int], second: [Int], bands: [Band])
 spec fn shortfall_of(stock: [Tilted], members: [Int], bands: [Band]) -> Int {
   rules.shortfall_of(bands, rules.stacked(stock, members))
 }
-
-spec fn price_of(stock: [Tilted], members: [Int]) -> Int { members.sum(i => stock[i].filter.price) }
 
 data Miss { members: List<Int>, shortfall: Density, price: Int }
 

@@ -1,7 +1,7 @@
 // The rules, in the words that the claims use. Nothing here calls the code that the page runs, or
 // uses its constants, so one slip can't change both.
 import ./bands { Band, Demand }
-import ./filters { Tilted }
+import ./filters { Mount, Tilted }
 import ./weakest { Reading }
 
 // For p from 1% to 99%, the greatest density d that lets p% through. That's the greatest for which
@@ -174,4 +174,37 @@ pub spec fn shortfall_of(bands: [Band], densities: [Int]) -> Int {
   claim (result == 0) == every band in bands { is_met_everywhere(band, densities) }
 
   bands.sum(band => worst_miss_up_to(band.to, band, densities))
+}
+
+// A pair is named in the stock's order alone, so that it can't be listed both ways round.
+pub spec fn fits(stock: [Tilted], members: [Int], mount: Mount) -> Bool {
+  is_in_stock = match members {
+    [only] => 0 <= only < stock.size
+    [first, second] => 0 <= first <= second < stock.size
+    else => false
+  }
+
+  is_in_stock
+    and members.all(i => stock[i].filter.diameter == mount.diameter)
+    and members.sum(i => stock[i].filter.thickness.units) <= mount.depth.units
+}
+
+pub spec fn price_of(stock: [Tilted], members: [Int]) -> Int {
+  members.sum(i => stock[i].filter.price)
+}
+
+pub spec fn meets_all(bands: [Band], densities: [Int]) -> Bool {
+  every band in bands { is_met_everywhere(band, densities) }
+}
+
+pub spec fn would_do(stock: [Tilted], members: [Int], bands: [Band], mount: Mount) -> Bool {
+  fits(stock, members, mount) and meets_all(bands, stacked(stock, members))
+}
+
+// A pair is offered only when neither member passes alone.
+pub spec fn is_finalist(stock: [Tilted], members: [Int], bands: [Band], mount: Mount) -> Bool {
+  opaque
+
+  would_do(stock, members, bands, mount)
+    and (members.size == 1 or every i in members { not meets_all(bands, stock[i].curve.densities) })
 }

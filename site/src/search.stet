@@ -1,12 +1,33 @@
 // Finds the filters and the pairs that will do. Each filter is known by its position in `stock`.
 import ./bands { Band, are_met, are_met_together }
 import ./filters { Mount, Tilted }
-import ./rules { is_met_by_stack, is_met_everywhere }
-import ./spectrum { Curve }
+import ./rules { is_finalist, is_met_by_stack, meets_all }
+
+// The members of every filter and every pair that will do.
+pub fn stacks(stock: [Tilted], bands: [Band], mount: Mount) -> List<List<Int>> {
+  claim every members in result { is_finalist(stock, members, bands, mount) }
+  claim every members: List<Int> {
+    if is_finalist(stock, members, bands, mount) { result.has(members) }
+  }
+
+  claim every later, members in result {
+    every earlier in 0..later { result[earlier] != members }
+  }
+
+  proof searches_follow_the_rule(stock, bands, mount)
+  alone: List<List<Int>> = singles(stock, bands, mount).map(i => [i])
+  together: List<List<Int>> = pairs(stock, bands, mount).map(((i, j)) => [i, j])
+  alone + together
+}
 
 pub fn singles(stock: [Tilted], bands: [Band], mount: Mount) -> List<Int> {
   claim every i: Int {
     result.has(i) == (0 <= i < stock.size and is_good_single(stock[i], bands, mount))
+  }
+
+  // Each filter is listed once.
+  claim every later, i in result {
+    every earlier in 0..later { result[earlier] != i }
   }
 
   var found = List<Int>()
@@ -65,23 +86,35 @@ fn should_offer(first: Tilted, second: Tilted, bands: [Band], mount: Mount) -> B
     and not are_met(bands, second.curve)
 }
 
-spec fn passes(curve: Curve, bands: [Band]) -> Bool {
-  every band in bands { is_met_everywhere(band, curve.densities) }
-}
-
 spec fn is_good_single(item: Tilted, bands: [Band], mount: Mount) -> Bool {
   fits = item.filter.diameter == mount.diameter and item.filter.thickness <= mount.depth
-  fits and passes(item.curve, bands)
+  fits and meets_all(bands, item.curve.densities)
 }
 
 spec fn is_good_pair(first: Tilted, second: Tilted, bands: [Band], mount: Mount) -> Bool {
   both_fit = first.filter.diameter == mount.diameter
     and second.filter.diameter == mount.diameter
     and first.filter.thickness + second.filter.thickness <= mount.depth
-  neither_passes_alone = not passes(first.curve, bands) and not passes(second.curve, bands)
+  neither_passes_alone =
+    not meets_all(bands, first.curve.densities) and not meets_all(bands, second.curve.densities)
   pass_together = every band in bands {
     is_met_by_stack(band, first.curve.densities, second.curve.densities)
   }
 
   both_fit and neither_passes_alone and pass_together
+}
+
+// The two searches together look for just what the rule calls a finalist.
+proof fn searches_follow_the_rule(stock: [Tilted], bands: [Band], mount: Mount) {
+  claim every i in 0..stock.size {
+    is_finalist(stock, [i], bands, mount) == is_good_single(stock[i], bands, mount)
+  } by {
+    prove rules.stacked(stock, [i]) == stock[i].curve.densities
+  }
+
+  claim every i in 0..stock.size {
+    every j in i..stock.size {
+      is_finalist(stock, [i, j], bands, mount) == is_good_pair(stock[i], stock[j], bands, mount)
+    }
+  }
 }

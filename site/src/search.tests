@@ -1,5 +1,6 @@
 import ./filters { Depth, Diameter, Filter }
 import ./optics { Design }
+import ./spectrum { Curve }
 
 const needs = [
   Band { from: 530, to: 534, demand: :block(6.0) },
