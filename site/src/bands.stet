@@ -76,12 +76,16 @@ pub fn are_met_together(bands: [Band], first: Curve, second: Curve) -> Bool {
 
 // Whether two bands ask for opposite things at some wavelength, so that nothing could meet both.
 pub fn contradict(passed: Band, blocked: Band) -> Bool {
+  claim result == (passed.demand is :pass(_) and rules.are_at_odds(passed, blocked))
   claim every curve: Curve {
     not (result
       and is_met_everywhere(passed, curve.densities)
       and is_met_everywhere(blocked, curve.densities))
   }
 
+  // If any density suits both bands, one of their limits does.
+  prove rules.satisfies(passed.demand.limit(), passed.demand)
+  prove rules.satisfies(blocked.demand.limit(), blocked.demand)
   passed.demand is :pass(_)
     and blocked.demand is :block(_)
     and max(passed.from, blocked.from) <= min(passed.to, blocked.to)

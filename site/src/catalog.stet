@@ -121,8 +121,10 @@ test "no two filters share a code" {
   expect Set.of(all().map(filter => filter.code)).size == all().size
 }
 
+// The claims about tilts assume that working out a curve doesn't panic, so this tries every one.
 test "no filter gives out more light than it's given, at any tilt" {
-  for item in filters.tilt_all(all(), each(0, 20, 45)) {
+  set_time_limit(120s)
+  for item in filters.tilt_all(all(), each(0..=45)) {
     for wavelength in 350..=1100 { expect item.curve.at(wavelength) > 0 }
   }
 }

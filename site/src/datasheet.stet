@@ -12,7 +12,7 @@ import ./weakest
 import ./words
 
 pub view Datasheet(trace: Trace) {
-  live parts = trace.listing.members.map(i => results.stock[i].filter)
+  live parts = trace.listing.members.map(i => results.stock.items[i].filter)
 
   <section class="panel datasheet trace-{trace.place}" aria-label="Datasheet">
     <h2>{trace.listing.name}</h2>

@@ -33,3 +33,24 @@ pub data Tilted { filter: Filter, curve: Curve }
 pub fn tilt_all(filters: [Filter], tilt: Tilt) -> List<Tilted> {
   filters.map(filter => Tilted { filter, curve: filter.design.curve(tilt) })
 }
+
+// Filters at one tilt. Other files can't make or change one, so its curves are always that tilt's.
+pub type Stock { pub readonly tilt: Tilt, pub readonly items: List<Tilted> }
+  claim every item in @items { item.curve == item.filter.design.curve(@tilt) }
+
+pub fn Stock.new(filters: [Filter], tilt: Tilt) -> Stock {
+  claim result.tilt == tilt and result.items.size == filters.size
+  claim every i, filter in filters { identical(result.items[i].filter, filter) }
+
+  Stock { tilt, items: tilt_all(filters, tilt) }
+}
+
+// The page keeps its stock between requests, where no proof can follow it. So each search names
+// its tilt here, and a stale stock is a panic instead of a wrong answer.
+pub fn Stock.at(self, tilt: Tilt) -> [Tilted] {
+  require tilt == @tilt
+  claim identical(result, @items[..])
+  claim every item in result { item.curve == item.filter.design.curve(tilt) }
+
+  @items
+}

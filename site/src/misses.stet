@@ -6,7 +6,7 @@ import ./listings { Listing }
 import ./request { Request }
 import ./rules { fits, price_of }
 import ./search
-import ./spectrum { Density }
+import ./spectrum { Curve, Density }
 
 // A pair's shortfall has to be this much less than each member's. Any clear filter adds a little
 // density, so otherwise the best single filter would be listed again with each of them.
@@ -191,17 +191,94 @@ fn stacks_that_fit(stock: [Tilted], mount: Mount) -> List<List<Int>> {
 
 // For each diameter, the shallowest mount that would hold something that meets the bands.
 pub fn mounts_that_would_do(stock: [Tilted], bands: [Band]) -> List<Mount> {
-  Diameter.all.filter_map(diameter => {
-    deepest = Mount { diameter, depth: filters.max_depth }
-    singles = search.singles(stock, bands, deepest).map(i => stock[i].filter.thickness.units)
-    pairs = search.pairs(stock, bands, deepest)
-      .map(((i, j)) => stock[i].filter.thickness.units + stock[j].filter.thickness.units)
-    Mount { diameter, depth: filters.Millimeters.units(try (singles + pairs).min()) }
-  })
+  claim every mount in result { is_shallowest(mount, stock, bands) }
+  claim every mount: Mount {
+    if has_finalist(mount, stock, bands) { result.any(it => it.diameter == mount.diameter) }
+  }
+
+  claim every later, mount in result {
+    every earlier in 0..later { result[earlier].diameter != mount.diameter }
+  }
+
+  Diameter.all.filter_map(diameter => shallowest_mount(diameter, stock, bands))
+}
+
+fn shallowest_mount(diameter: Diameter, stock: [Tilted], bands: [Band]) -> Mount? {
+  claim if result is some(mount) {
+    mount.diameter == diameter and is_shallowest(mount, stock, bands)
+  }
+
+  claim if result is none {
+    every mount: Mount {
+      if mount.diameter == diameter { not has_finalist(mount, stock, bands) }
+    }
+  }
+
+  deepest = Mount { diameter, depth: filters.max_depth }
+  proof only_thickness_matters(deepest, stock, bands)
+  depths = search.stacks(stock, bands, deepest)
+    .map(members => members.sum(i => stock[i].filter.thickness.units))
+  Mount { diameter, depth: filters.Millimeters.units(try depths.min()) }
+}
+
+spec fn has_finalist(mount: Mount, stock: [Tilted], bands: [Band]) -> Bool {
+  any members: List<Int> { rules.is_finalist(stock, members, bands, mount) }
+}
+
+spec fn is_shallowest(mount: Mount, stock: [Tilted], bands: [Band]) -> Bool {
+  has_finalist(mount, stock, bands) and every other: Mount {
+    if other.diameter == mount.diameter and other.depth < mount.depth {
+      not has_finalist(other, stock, bands)
+    }
+  }
+}
+
+// A mount's finalists are those of a deeper one that are thin enough.
+proof fn only_thickness_matters(deeper: Mount, stock: [Tilted], bands: [Band]) {
+  claim every mount: Mount {
+    every members: List<Int> {
+      if mount.diameter == deeper.diameter and mount.depth <= deeper.depth {
+        rules.is_finalist(stock, members, bands, mount)
+          == (rules.is_finalist(stock, members, bands, deeper) and fits(stock, members, mount))
+      }
+    }
+  }
 }
 
 // A passed band and a blocked one that nothing could meet together.
 pub fn contradiction(all: [Band]) -> (Band, Band)? {
+  claim if result is some((passed, blocked)) {
+    all.has(passed)
+      and all.has(blocked)
+      and passed.demand is :pass(_)
+      and blocked.demand is :block(_)
+      and rules.are_at_odds(passed, blocked)
+  }
+
+  claim if result is none {
+    every first in all {
+      every second in all { not rules.are_at_odds(first, second) }
+    }
+  }
+
+  // Nobody is told to move bands that some curve would meet.
+  claim every curve: Curve {
+    if rules.meets_all(all, curve.densities) { result is none }
+  }
+
+  // Some density suits any two bands of one kind, so it's enough to try a passed and a blocked one.
+  prove every band in all {
+    rules.satisfies(if band.demand is :pass(_) { 0 } else { 100_000 }, band.demand)
+  }
+
+  prove every first in all {
+    every second in all {
+      if rules.are_at_odds(first, second) {
+        rules.are_at_odds(second, first) and (first.demand is :pass(_) or second.demand is :pass(_))
+      }
+    }
+  }
+
   for passed in all {
     if all.first_where(it => bands.contradict(passed, it)) is some(blocked) {
       return (passed, blocked)

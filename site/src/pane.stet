@@ -93,7 +93,7 @@ view Curves(scale: Scale, span: Span) {
     if results.chosen is some(trace) {
       if trace.listing.members.size == 2 {
         for i, member in trace.listing.members key i {
-          <polyline class="member" points={scale.points(results.stock[member].curve)}/>
+          <polyline class="member" points={scale.points(results.stock.items[member].curve)}/>
         }
       }
       <polyline class="chosen trace-{trace.place}" points={scale.points(trace.curve)}/>

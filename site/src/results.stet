@@ -38,17 +38,17 @@ var query = Query { page_size: rows_per_page }
 
 // The tilt is a value of its own, so that the curves are worked out again only when it changes.
 live tilt = editor.asked.tilt
-pub live stock = filters.tilt_all(catalog.all(), @tilt)
+pub live stock = filters.Stock(catalog.all(), @tilt)
 
-pub live finalists = listings.finalists(@stock, editor.asked)
+pub live finalists = listings.finalists(@stock.at(editor.asked.tilt), editor.asked)
 
 pub live outcome = outcome_of(@finalists, editor.asked.bands)
 
 pub live rows: List<Listing> = match @outcome {
-  _ if @shelf == :catalog => listings.whole_stock(@stock, editor.asked)
+  _ if @shelf == :catalog => listings.whole_stock(@stock.at(editor.asked.tilt), editor.asked)
   :singles if not @wants_pairs => @finalists.singles
   :singles | :pairs_only => @finalists.singles + @finalists.pairs
-  :nothing => misses.nearest(@stock, editor.asked, rows_per_page)
+  :nothing => misses.nearest(@stock.at(editor.asked.tilt), editor.asked, rows_per_page)
   :no_bands | :contradiction(_, _) => []
 }
 
@@ -56,7 +56,7 @@ pub live table = data_table.table(@rows, row => row.code, columns, @query, on.qu
 
 pub live traces = List.filled_by(@table.page.size, place => {
   listing = @table.page[place].record
-  Trace { place, listing, curve: listings.curve_of(@stock, listing.members) }
+  Trace { place, listing, curve: listings.curve_of(@stock.items, listing.members) }
 })
 
 // The first row stands in for a chosen one that isn't on this page.

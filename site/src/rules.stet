@@ -208,3 +208,10 @@ pub spec fn is_finalist(stock: [Tilted], members: [Int], bands: [Band], mount: M
   would_do(stock, members, bands, mount)
     and (members.size == 1 or every i in members { not meets_all(bands, stock[i].curve.densities) })
 }
+
+// The bands share a wavelength, and no density there would suit them both.
+pub spec fn are_at_odds(first: Band, second: Band) -> Bool {
+  first.from <= second.to and second.from <= first.to and every density: Int {
+    not (satisfies(density, first.demand) and satisfies(density, second.demand))
+  }
+}

@@ -48,7 +48,7 @@ pub view Advice() {
 }
 
 view OtherMounts() {
-  live mounts = misses.mounts_that_would_do(results.stock, editor.asked.bands)
+  live mounts = misses.mounts_that_would_do(results.stock.at(editor.asked.tilt), editor.asked.bands)
 
   <p class="advice">
     if results.rows.is_empty() {

@@ -1,18 +1,42 @@
 // How far a filter or a pair can be tilted and still meet the bands.
 import ./bands { Band }
-import ./optics { Design }
-import ./spectrum { Curve }
+import ./optics { Design, Tilt }
+import ./rules
 
 // The whole degrees at which these filters, stacked, meet every band.
 pub fn working_tilts(designs: [Design], wanted: [Band]) -> List<Int> {
+  claim every tilt in 0..=45 { result.has(tilt) == works_at(tilt, designs, wanted) }
+  claim every tilt in result { 0 <= tilt <= 45 }
+  claim every at in 1..result.size { result[at - 1] < result[at] }
+
   var working = List<Int>()
   for tilt in 0..=optics.max_tilt {
-    var curve = Curve.tabulate(_ => 0)
-    for design in designs { curve = curve.stacked_with(design.curve(tilt)) }
-    if bands.are_met(wanted, curve) { working.push(tilt) }
+    if is_working(tilt, designs, wanted) { working.push(tilt) }
   }
 
   working
+}
+
+spec fn works_at(tilt: Tilt, designs: [Design], wanted: [Band]) -> Bool {
+  opaque
+
+  match designs {
+    [only] => rules.meets_all(wanted, only.curve(tilt).densities)
+    [first, second] => every band in wanted {
+      rules.is_met_by_stack(band, first.curve(tilt).densities, second.curve(tilt).densities)
+    }
+    else => false
+  }
+}
+
+fn is_working(tilt: Tilt, designs: [Design], wanted: [Band]) -> Bool {
+  claim result == works_at(tilt, designs, wanted)
+
+  match designs {
+    [only] => bands.are_met(wanted, only.curve(tilt))
+    [first, second] => bands.are_met_together(wanted, first.curve(tilt), second.curve(tilt))
+    else => panic("a listing has one filter or two")
+  }
 }
 
 pub fn sentence(tilts: [Int]) -> Text {
