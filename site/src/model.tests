@@ -1,0 +1,104 @@
+// A slow model of the search and its rows. It multiplies shares of light, where the search adds
+// densities.
+import ./bands { Band }
+import ./catalog
+import ./filters { Tilted }
+import ./optics { Tilt }
+import ./request { Request }
+
+// A product that's exactly at a limit may be rounded to either side of it. The smallest step in
+// density is a factor of 1.0002, so allowing for this hides no real miss.
+const rounding = 1.000_000_001
+
+pub fn stock_at(tilt: Tilt) -> List<Tilted> {
+  catalog.all().map(filter => Tilted { filter, curve: filter.design.curve(tilt) })
+}
+
+// The single filters and then the pairs, in the stock's order.
+pub fn finalists(stock: [Tilted], asked: Request) -> List<List<Tilted>> {
+  var singles = List<List<Tilted>>(), pairs = List<List<Tilted>>()
+  for i, first in stock {
+    if would_do([first], asked) { singles.push([first]) }
+    for second in stock[i..] {
+      if not would_do([first, second], asked) { continue }
+      if would_do([first], asked) or would_do([second], asked) { continue }
+      pairs.push([first, second])
+    }
+  }
+
+  singles + pairs
+}
+
+// The same, in the table's order.
+pub fn rows(stock: [Tilted], asked: Request) -> List<List<Tilted>> {
+  finalists(stock, asked).sorted_by(stack => (stack.size, stack.sum(item => item.filter.price)))
+}
+
+pub fn would_do(stack: [Tilted], asked: Request) -> Bool {
+  if stack.any(item => item.filter.diameter != asked.mount.diameter) { return false }
+  if stack.sum(item => item.filter.thickness.units) > asked.mount.depth.units { return false }
+  for band in asked.bands {
+    for wavelength in band.from..=band.to {
+      var share = 1.0
+      for item in stack {
+        share *= 10.0.pow(F64(-item.curve.at(wavelength)) / 10_000.0)
+      }
+
+      is_met = match band.demand {
+        :pass(percent) => share * 100.0 * rounding >= F64(percent)
+        :block(od) => share <= rounding * 10.0.pow(F64(-od.units) / 10.0)
+      }
+
+      if not is_met { return false }
+    }
+  }
+
+  true
+}
+
+pub fn code_of(stack: [Tilted]) -> Text { stack.map(item => item.filter.code).join(" + ") }
+
+// Each density in the band, with its wavelength.
+pub fn values_in(band: Band, stack: [Tilted]) -> List<(Int, Int)> {
+  var values = List<(Int, Int)>()
+  for wavelength in band.from..=band.to {
+    values.push((stack.sum(item => item.curve.densities[wavelength - 350]), wavelength))
+  }
+
+  values
+}
+
+// A finalist's Passes and Blocks figures, as the page writes them.
+pub fn figures_of(stack: [Tilted], bands: [Band]) -> List<Text> {
+  passed = bands.filter(it => it.demand is :pass(_)).flat_map(band => values_in(band, stack))
+  blocked = bands.filter(it => it.demand is :block(_)).flat_map(band => values_in(band, stack))
+  var figures = List<Text>()
+  if passed.min_by(it => (-it.0, it.1)) is some((density, wavelength)) {
+    percent = 10.0.pow(3.0 - F64(density) / 10_000.0).floor() / 10.0
+    figures.push("{percent.to_fixed(1)}% at {wavelength} nm")
+  }
+
+  if blocked.min() is some((density, wavelength)) {
+    figures.push("OD {(F64(density / 100) / 100.0).to_fixed(2)} at {wavelength} nm")
+  }
+
+  figures
+}
+
+// Where a finalist has the least share of its limit to spare, in millionths.
+pub fn ring_of(stack: [Tilted], bands: [Band]) -> Int {
+  var shares = List<(Int, Int)>()
+  for band in bands {
+    limit = match band.demand {
+      :pass(percent) =>
+        (20_000.0 - 10_000.0 * F64(percent).log10()).floor().to_int_clamped(0, 20_000)
+      :block(od) => od.units * 1000
+    }
+
+    for (density, wavelength) in values_in(band, stack) {
+      shares.push(((density - limit).abs() * 1_000_000 / limit, wavelength))
+    }
+  }
+
+  (shares.min_by(it => it.0) else panic("a finalist has met a band")).1
+}
