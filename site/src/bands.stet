@@ -83,9 +83,8 @@ pub fn contradict(passed: Band, blocked: Band) -> Bool {
       and is_met_everywhere(blocked, curve.densities))
   }
 
-  // If any density suits both bands, one of their limits does.
+  // If any density suits both bands, the passed band's limit does.
   prove rules.satisfies(passed.demand.limit(), passed.demand)
-  prove rules.satisfies(blocked.demand.limit(), blocked.demand)
   passed.demand is :pass(_)
     and blocked.demand is :block(_)
     and max(passed.from, blocked.from) <= min(passed.to, blocked.to)

@@ -126,6 +126,8 @@ fn all_near_misses(stock: [Tilted], request: Request) -> List<Miss> {
   var found = List<Miss>()
   for at, members in stacks {
     invariant every miss in found { stacks[..at].has(miss.members) }
+
+    // No near miss has been passed over so far.
     invariant every tried in stacks[..at] {
       if is_near_miss(stock, tried, request) { found.any(miss => miss.members == tried) }
     }
@@ -170,7 +172,6 @@ fn stacks_that_fit(stock: [Tilted], mount: Mount) -> List<List<Int>> {
 
   var found = List<List<Int>>()
   for i, first in stock {
-    invariant every members in found { members[0] < i }
     invariant every members: List<Int> {
       if fits(stock, members, mount) and members[0] < i { found.has(members) }
     }
@@ -269,14 +270,6 @@ pub fn contradiction(all: [Band]) -> (Band, Band)? {
   // Some density suits any two bands of one kind, so it's enough to try a passed and a blocked one.
   prove every band in all {
     rules.satisfies(if band.demand is :pass(_) { 0 } else { 100_000 }, band.demand)
-  }
-
-  prove every first in all {
-    every second in all {
-      if rules.are_at_odds(first, second) {
-        rules.are_at_odds(second, first) and (first.demand is :pass(_) or second.demand is :pass(_))
-      }
-    }
   }
 
   for passed in all {

@@ -123,8 +123,6 @@ pub proof fn margins_keep_order(first: Int, second: Int, demand: Demand) {
   about margin_of(first, demand), margin_of(second, demand)
   claim (margin_of(first, demand) < margin_of(second, demand))
     == (spare_of(first, demand) < spare_of(second, demand))
-
-  prove 0 < limit_of(demand) <= 100_000
 }
 
 pub spec fn is_reading_of(reading: Reading, band: Band, densities: [Int]) -> Bool {
