@@ -55,29 +55,70 @@ shows that.
 
 ## The rules
 
-These are **proved,** for any curves, bands and mount:
+The claims are worded in rules.stet, which calls none of the page's code. It has its own table of
+limits, worked out in whole numbers, and the code's limits are proved to equal those. A proof is
+about a call that returns: none of these rules out a panic, as an enormous density would cause.
 
-- A single filter is found exactly when it fits the mount and is within each band's limit at every
-  tabulated wavelength in that band, ends included.
-- A pair is found exactly when both members fit the mount together, neither passes alone, and their
+### Proved, for any curves, bands and mount
+
+**Finalists,** as far as the two lists that `listings.finalists` gives the page:
+
+- A single filter is listed exactly when it fits the mount and is within each band's limit at every
+  tabulated wavelength in that band, ends included. With no bands, nothing is listed.
+- A pair is listed exactly when both members fit the mount together, neither passes alone, and their
   summed densities meet every band in the same way.
-- The search finds each pair once, whatever its order.
-- The weakest wavelength lies in a band, no wavelength in any band has a lower margin, and it fails
-  exactly when the curve fails somewhere. The proof covers a margin's sign, and assumes that working
-  it out doesn't panic. Its size is only tested.
-- If two bands are said to contradict each other, no curve meets both.
-- No near miss is darker, anywhere in a pass band, than the limit for half the percentage asked.
-- Each near miss follows the rule above, so it fits the mount. It's listed once, and its weakest
-  wavelength is one at which it fails.
-- Near misses are in order of shortfall, and then of price. One is left out only when the list is
-  full of others that are at least as good. The proofs of near misses cover when a shortfall is
-  zero, and assume that working one out doesn't panic. Its size is only tested.
+- Each filter is listed once, and so is each pair, whatever its order. Both lists have the cheapest
+  first.
 
-These are **only tested:** turning a percentage or an OD, or half of either, into a limit; the curves
-and their shift; the way from the search's answers and near misses to the table's rows and figures,
-and that five fill the list; suggested mounts and tilt ranges; links; and all that's drawn, dragged or
-typed. The six examples are also searched by a slow model, which multiplies transmissions, and has
-to give the same answers. Another model gives the near misses for stricter versions of them.
+**Every row,** whether it's a finalist, a near miss or in the whole catalog:
+
+- Passes is taken at the darkest point of the row's own curve in any pass band, and Blocks at the
+  brightest in any block band, each at the shortest wavelength if tied. Turning that density into a
+  percentage is only tested.
+- Its ring is on that curve and in a band, at the largest miss if there's any, and otherwise where
+  the least share of a limit is to spare. Between bands, shares are compared to a millionth.
+- Its thickness and price are its members' totals, and it's said to fit exactly when it does.
+
+**Near misses:**
+
+- None is darker, anywhere in a pass band, than the limit for half the percentage asked.
+- Each follows the rule above, so it fits the mount. It's listed once, and its weakest wavelength is
+  one at which it fails.
+- They're in order of shortfall, which is the sum of each band's worst miss, and then of price. One
+  is left out only when the list is full of others that are at least as good. That five fill it is
+  only tested.
+
+**Advice:**
+
+- A suggested mount has a finalist, and no shallower mount of its diameter has one. A diameter is
+  suggested once if any depth up to 20 mm would do.
+- A contradiction is found exactly when two bands share a wavelength at which no density suits both.
+  The bands that it names are two such, so no curve meets the request.
+- The working tilts are exactly the whole degrees from 0 to 45 at which the filter or the pair meets
+  every band.
+
+**The stock** has each filter that it was given, with its curve at the stock's tilt. This and the
+working tilts take `Design.curve` as given, and assume that it returns. A test runs it for all 94
+filters at every tilt.
+
+### Checked at run time
+
+The page keeps its stock until the tilt changes. Each search checks that the stock's tilt is the
+request's, and panics if it isn't.
+
+### Only tested
+
+- The curves and their shift, and turning a density into a percentage.
+- Which list and which advice the page shows, and what it passes to the proved functions.
+- A row's name and code, how figures are rounded, and how working tilts are written as ranges.
+- Which of two equally weak bands gets the ring, and the order of rows that tie.
+- Links, and all that's drawn, sorted by column, dragged or typed.
+
+A slow model, which multiplies transmissions, has to give the same finalists for the six examples,
+and for drawn requests that a filter or a pair only just meets or misses: by 1%, by OD 0.1, by 0.1 mm
+of depth, or by OD 0.0001 at one wavelength. The page is also opened and tilted for such requests
+over the catalog, and its count and first 15 rows are read against the model. Another model gives
+the near misses for stricter versions of the examples.
 
 ## The code
 
@@ -85,9 +126,10 @@ It's all in site/src.
 
 | Part | Files |
 |-|-|
-| The proved rules | spectrum, bands, weakest, search, closeness, misses |
+| The words that claims use | rules |
+| The proved code | spectrum, bands, weakest, search, listings, closeness, misses, tolerance |
 | The filters | optics, filters, catalog |
-| Other plain functions | request, examples, listings, tolerance, drags, scales, hues, links, words |
+| Other plain functions | request, examples, drags, scales, hues, links, words |
 | The state | editor, results, address, zoom |
 | The views | app, plot, pane, gate, datasheet, summary, and the three panels |
 
