@@ -52,3 +52,12 @@ test "no pair is on two pages, in either order" {
 
   expect seen.size == 18
 }
+
+test "a row that's equally weak in two bands names one wavelength, whichever was marked first" {
+  (near, far) = ("pass-700-710-80", "pass-1000-1010-80")
+  tab = open_tab("/?find=25_7.0_0_{each("{near}_{far}", "{far}_{near}")}")
+
+  // This glass is just as clear in both bands.
+  expect codes(tab)[0] == "LP420-G25" and figures(tab)[0] == "91.2% at 700 nm"
+  expect tab.texts(css(".weakest span"))[0] == "700 nm"
+}
