@@ -85,7 +85,8 @@ pub fn figures_of(stack: [Tilted], bands: [Band]) -> List<Text> {
   figures
 }
 
-// Where a finalist has the least share of its limit to spare, in millionths.
+// Where a finalist has the least share of its limit to spare, in millionths. A tie goes to the
+// shortest wavelength.
 pub fn ring_of(stack: [Tilted], bands: [Band]) -> Int {
   var shares = List<(Int, Int)>()
   for band in bands {
@@ -100,5 +101,5 @@ pub fn ring_of(stack: [Tilted], bands: [Band]) -> Int {
     }
   }
 
-  (shares.min_by(it => it.0) else panic("a finalist has met a band")).1
+  (shares.min() else panic("a finalist has met a band")).1
 }

@@ -131,10 +131,12 @@ pub spec fn is_reading_of(reading: Reading, band: Band, densities: [Int]) -> Boo
     and reading.demand == band.demand
 }
 
+// What ties with the reading isn't at a shorter wavelength, so the order of bands doesn't matter.
 pub spec fn is_nothing_weaker(reading: Reading, band: Band, densities: [Int]) -> Bool {
   every wavelength in band.from..=band.to {
-    margin_of(reading.density, reading.demand)
-      <= margin_of(density_at(densities, wavelength), band.demand)
+    lead = margin_of(density_at(densities, wavelength), band.demand)
+      - margin_of(reading.density, reading.demand)
+    lead > 0 or (lead == 0 and wavelength >= reading.wavelength)
   }
 }
 
