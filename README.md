@@ -31,7 +31,8 @@ server, written in Stet. Stet's pages are experimental, and this one has been tr
 - *Pairs* are always tried. When a single filter will do, a switch lists them as well. Two of the
   same filter count as a pair.
 - *The weakest wavelength* is the one with the least optical density (OD) to spare, as a share of
-  its band's limit. For a curve that fails, it's the one that misses by the most OD.
+  its band's limit. For a curve that fails, it's the one that misses by the most OD. A tie goes to
+  the shortest.
 - *The physics is simple.* A pair's densities add. Reflections between filters, polarization and the
   longer path through tilted glass are left out.
 
@@ -76,7 +77,8 @@ about a call that returns: none of these rules out a panic, as an enormous densi
   brightest in any block band, each at the shortest wavelength if tied. Turning that density into a
   percentage is only tested.
 - Its ring is on that curve and in a band, at the largest miss if there's any, and otherwise where
-  the least share of a limit is to spare. Between bands, shares are compared to a millionth.
+  the least share of a limit is to spare, at the shortest wavelength if tied. Between bands, shares
+  are compared to a millionth.
 - Its thickness and price are its members' totals, and it's said to fit exactly when it does.
 
 **Near misses:**
@@ -111,7 +113,7 @@ request's, and panics if it isn't.
 - The curves and their shift, and turning a density into a percentage.
 - Which list and which advice the page shows, and what it passes to the proved functions.
 - A row's name and code, how figures are rounded, and how working tilts are written as ranges.
-- Which of two equally weak bands gets the ring, and the order of rows that tie.
+- The order of rows that tie.
 - Links, and all that's drawn, sorted by column, dragged or typed.
 
 A slow model, which multiplies transmissions, has to give the same finalists for the six examples,

@@ -73,5 +73,5 @@ pub fn overall(bands: [Band], curve: Curve) -> Reading? {
     found.is_met() == every band in bands { is_met_everywhere(band, curve.densities) }
   }
 
-  bands.map(band => in_band(band, curve)).min_by(reading => reading.margin())
+  bands.map(band => in_band(band, curve)).min_by(reading => (reading.margin(), reading.wavelength))
 }
