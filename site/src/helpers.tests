@@ -1,4 +1,12 @@
-import test_tabs { BrowserTab, css }
+import test_tabs { BrowserTab, css, open_blank_tab }
+
+pub fn open_touch_screen() -> BrowserTab {
+  tab = open_blank_tab()
+  tab.add_touch_screen()
+  tab.visit("/")
+  tab.resize(1500, 1000)
+  tab
+}
 
 pub fn enter(tab: BrowserTab, field: Str, text: Str) {
   tab.type(field, text)

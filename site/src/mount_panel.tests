@@ -1,5 +1,5 @@
 import test_tabs { css, open_tab }
-import ./helpers { codes, enter, summary }
+import ./helpers { codes, enter, open_touch_screen, summary }
 
 with test_tabs
 
@@ -47,4 +47,13 @@ test "a chosen row at the foot of its page stays in sight too" {
   tab.click("BP690-H25 + BP690-H25")
   tab.type("Tilt", "1")
   expect tab.attribute("BP690-H25 + BP690-H25", "aria-pressed") == "true"
+}
+
+test "a slide of the tilt that's interrupted is called off" {
+  tab = open_touch_screen()
+  tab.finger_down("Tilt", 8.0, 8.0)
+  tab.finger_move("Tilt", 100.0, 8.0)
+  expect tab.value("Tilt") != "0"
+  tab.cancel_touch()
+  expect tab.value("Tilt") == "0" and tab.is_disabled("Undo")
 }

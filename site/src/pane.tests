@@ -1,5 +1,5 @@
-import test_tabs { BrowserTab, css, open_blank_tab, open_tab }
-import ./helpers { band_rows, diamond_rows, summary }
+import test_tabs { BrowserTab, css, open_tab }
+import ./helpers { band_rows, diamond_rows, open_touch_screen, summary }
 
 with test_tabs
 
@@ -23,14 +23,6 @@ fn drag(tab: BrowserTab, scale: Scale, from: (Int, F64), to: (Int, F64)) {
 
 fn open_wide() -> BrowserTab {
   tab = open_tab("/")
-  tab.resize(1500, 1000)
-  tab
-}
-
-fn open_touch_screen() -> BrowserTab {
-  tab = open_blank_tab()
-  tab.add_touch_screen()
-  tab.visit("/")
   tab.resize(1500, 1000)
   tab
 }
