@@ -1,5 +1,5 @@
-import test_tabs { open_tab, wait }
-import ./helpers { band_rows, codes, diamond_rows }
+import test_tabs { css, open_tab, wait }
+import ./helpers { band_rows, codes, diamond_rows, open_touch_screen }
 
 with test_tabs
 
@@ -40,4 +40,29 @@ test "updating the address leaves alone what's being typed" {
   tab.type("Band 1 to", "7")
   wait(1s)
   expect tab.is_focused("Band 1 to") and tab.value("Band 1 to") == "7"
+}
+
+type Ending = lifted | canceled | escaped | moved_back | undone_and_moved_back
+
+test "however a gesture ends, the address has the request that's on the page" {
+  set_time_limit(120s)
+  tab = open_touch_screen()
+  tab.type("Tilt", "17")
+  (target, x, y) = each(
+    ("Tilt", 100.0, 8.0),
+    (css(".pane-log"), 600.0, 100.0),
+    (css(".pass .grip-whole"), 20.0, 60.0),
+  )
+  tab.finger_down(target, x, y)
+  tab.finger_move(target, x + 60.0, y)
+  ending = each(Ending.all)
+  if ending == :escaped { tab.press("escape") }
+  if ending == :undone_and_moved_back { tab.press("ctrl+z") }
+  if ending is :moved_back | :undone_and_moved_back { tab.finger_move(target, x, y) }
+  if ending == :canceled { tab.cancel_touch() } else { tab.finger_up() }
+
+  shown = (band_rows(tab), tab.value("Tilt"))
+  wait(1s)
+  tab.reload()
+  expect (band_rows(tab), tab.value("Tilt")) == shown
 }
