@@ -36,6 +36,7 @@ pub view MountPanel() {
     <div class="tilt">
       <label>
         <span>"Tilt " <strong>"{tilt}°"</strong></span>
+        // A slide has no change event if it's canceled, or if it ends where it began.
         <input
           type="range"
           aria-label="Tilt"
@@ -44,6 +45,8 @@ pub view MountPanel() {
           value={tilt}
           on.input={editor.preview(Request { ..editor.asked, tilt: value })}
           on.change={editor.keep_preview()}
+          on.pointerup={editor.keep_preview()}
+          on.pointercancel={editor.drop_preview()}
         />
       </label>
       <Sketch tilt={tilt}/>

@@ -57,3 +57,15 @@ test "a slide of the tilt that's interrupted is called off" {
   tab.cancel_touch()
   expect tab.value("Tilt") == "0" and tab.is_disabled("Undo")
 }
+
+test "a whole slide of the tilt is one step to undo" {
+  tab = open_tab("/")
+  tab.resize(1500, 1000)
+  tab.point_at("Tilt", 8.0, 8.0)
+  tab.pointer_down()
+  for x in [50.0, 100.0] { tab.point_at("Tilt", x, 8.0) }
+  tab.pointer_up()
+  expect tab.value("Tilt") != "0"
+  tab.click("Undo")
+  expect tab.value("Tilt") == "0" and tab.is_disabled("Undo")
+}
