@@ -19,6 +19,14 @@ test "a reload keeps the request, even one with no bands" {
   expect band_rows(tab) == before
 }
 
+test "a reload straight after a change keeps it" {
+  tab = open_tab("/")
+  wait(1s)
+  tab.click("Remove band 3")
+  tab.reload()
+  expect band_rows(tab) == diamond_rows[..2]
+}
+
 test "the copied link has the very latest change" {
   tab = open_tab("/")
   tab.click("Remove band 3")
