@@ -1,5 +1,5 @@
 import test_tabs { css, open_tab, wait }
-import ./helpers { band_rows, codes, diamond_rows, open_touch_screen }
+import ./helpers { band_rows, codes, diamond_rows, enter, open_touch_screen }
 
 with test_tabs
 
@@ -25,6 +25,29 @@ test "a reload straight after a change keeps it" {
   tab.click("Remove band 3")
   tab.reload()
   expect band_rows(tab) == diamond_rows[..2]
+}
+
+// In each tenth of a second, the mount is either made deeper or left alone.
+test "the address keeps up with any run of changes, without changing too often" (
+  deepens: [Bool; 12],
+) {
+  set_time_limit(120s)
+  tab = open_tab("/?find=25_1.0_0")
+  var asked: List<Int> = [1], kept: List<Int> = [1]
+  for tick, is_deepened in deepens {
+    depth = asked[tick] + if is_deepened { 1 } else { 0 }
+    if is_deepened { enter(tab, "Depth in mm", "{depth}") }
+    linked = links.read(tab.address().cut('=').1 else "") else panic("the address has a request")
+    asked.push(depth)
+    kept.push(linked.mount.depth.units / 10)
+
+    // A change is kept at once if it follows a pause, and otherwise within 0.4 s.
+    if asked[max(0, tick - 7)] == asked[tick] { expect kept[tick + 1] == depth }
+    expect kept[tick + 1] >= asked[max(0, tick - 3)]
+    wait(100ms)
+  }
+
+  expect Set.of(kept[1..]).size <= 5
 }
 
 test "the copied link has the very latest change" {
