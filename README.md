@@ -20,7 +20,8 @@ server, written in Stet. Stet's pages are experimental, and this one has been tr
   works, and its curve as CSV. Passes and Blocks are the worst values in any band of that kind. Under
   each is its wavelength, the shortest if tied.
 - **If nothing will do,** the page shows where the nearest misses fail, and any mount that would help.
-- **To keep or share a search,** copy its address.
+- **To keep or share a search,** copy its address. That follows a change at once, or within 0.3 s if
+  several come quickly.
 
 ## Where the brief was open
 

@@ -26,9 +26,18 @@ task report_damaged_link {
 task follow_request {
   restart on editor.settled
 
-  // Some browsers limit how often the address may change, which a held key would exceed.
-  await sleep(300ms)
-  if editor.settled != linked_request() { write_address() }
+  catch_up()
+}
+
+action catch_up() {
+  skip if running
+
+  while editor.settled != linked_request() {
+    write_address()
+
+    // Some browsers limit how often the address may change, which a held key would exceed.
+    await sleep(300ms)
+  }
 }
 
 fn write_address() { router.replace("?find={links.write(editor.settled)}") }

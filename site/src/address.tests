@@ -52,7 +52,9 @@ test "the address keeps up with any run of changes, without changing too often" 
 
 test "the copied link has the very latest change" {
   tab = open_tab("/")
-  tab.click("Remove band 3")
+
+  // The last change is still waiting for its turn in the address.
+  for button in ["Pass band", "Remove band 4", "Remove band 3"] { tab.click(button) }
   tab.click("Copy link")
   link = tab.copied() else panic("nothing was copied")
   expect link.starts_with("http")
@@ -67,9 +69,13 @@ test "a damaged link says so, and offers no filters" {
 
 test "updating the address leaves alone what's being typed" {
   tab = open_tab("/")
-  tab.click("Remove band 3")
+
+  // The second change reaches the address only after the typing has begun.
+  for button in ["Remove band 3", "Remove band 2"] { tab.click(button) }
   tab.type("Band 1 to", "7")
+  before = tab.address()
   wait(1s)
+  expect tab.address() != before
   expect tab.is_focused("Band 1 to") and tab.value("Band 1 to") == "7"
 }
 
