@@ -61,3 +61,14 @@ test "a row that's equally weak in two bands names one wavelength, whichever was
   expect codes(tab)[0] == "LP420-G25" and figures(tab)[0] == "91.2% at 700 nm"
   expect tab.texts(css(".weakest span"))[0] == "700 nm"
 }
+
+test "after a sort, a small change leaves the table and the datasheet where they are" {
+  tab = open_tab("/")
+  tab.click("SP775-H25 + BP690-H25")
+  tab.click("Price")
+  tab.click("Price")
+  expect tab.texts(css(".datasheet h2")) == ["Longpass 540 + Notch 1064/40"]
+  tab.type("Tilt", "1")
+  expect tab.texts(css(".datasheet h2")) == ["Longpass 540 + Notch 1064/40"]
+  expect tab.texts(css("#range")) == ["Plotting 1–5 of 18"]
+}
