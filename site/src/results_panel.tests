@@ -1,4 +1,4 @@
-import test_tabs { css, open_tab, wait }
+import test_tabs { BrowserTab, css, open_tab, wait }
 import ./helpers { codes, enter, figures }
 
 with test_tabs
@@ -71,4 +71,31 @@ test "after a sort, a small change leaves the table and the datasheet where they
   tab.type("Tilt", "1")
   expect tab.texts(css(".datasheet h2")) == ["Longpass 540 + Notch 1064/40"]
   expect tab.texts(css("#range")) == ["Plotting 1–5 of 18"]
+}
+
+type Step = choose | turn_page | sort | sort_twice | search
+
+fn take_step(tab: BrowserTab, step: Step) {
+  match step {
+    :choose => tab.click(codes(tab)[1])
+    :turn_page => tab.click("Next page")
+    :sort => tab.click("Price")
+    :sort_twice => for _ in 0..2 { tab.click("Price") }
+    :search => {
+      tab.click("Whole catalog")
+      tab.type("Search by name or code", "pass")
+      wait(1s)
+    }
+  }
+}
+
+// The diamond sensor has the same finalists at 0° and at 1°.
+test "however the table is used, a change that keeps its rows keeps its page and its choice" {
+  tab = open_tab("/")
+  tab.click(each("Finalists", "Whole catalog"))
+  for _ in 0..2 { take_step(tab, each(Step.all)) }
+
+  shown = (codes(tab), tab.texts(css(".parts strong")))
+  tab.type("Tilt", "1")
+  expect (codes(tab), tab.texts(css(".parts strong"))) == shown
 }
