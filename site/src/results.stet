@@ -52,7 +52,8 @@ pub live rows: List<Listing> = match @outcome {
   :no_bands | :contradiction(_, _) => []
 }
 
-pub live table = data_table.table(@rows, row => row.code, columns, @query, on.query: @query = value)
+pub live table =
+  data_table.table(@rows, row => row.code, columns, @query, on.query: rearrange(value))
 
 pub live traces = List.filled_by(@table.page.size, place => {
   listing = @table.page[place].record
@@ -82,6 +83,12 @@ pub fn want_pairs(is_wanted: Bool) { @wants_pairs = is_wanted }
 pub fn is_chosen(listing: Listing) -> Bool { @chosen?.listing.code == listing.code }
 
 pub fn choose(listing: Listing) { @chosen_code = listing.code }
+
+// If a sort or a search takes the chosen row off the page, it's no longer the one to follow.
+fn rearrange(query: Query) {
+  @query = query
+  if @chosen?.listing.code != @chosen_code { @chosen_code = none }
+}
 
 pub fn turn_to(page_number: Int) {
   @query.page = page_number
