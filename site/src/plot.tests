@@ -97,3 +97,15 @@ test "a passed band stands on the floor of the upper pane, as high as its percen
   expect [zone.y - pane.y, zone.height].map(it => (it * 100.0 / pane.height).round())
     == [20.0, 80.0]
 }
+
+// Whether the one band's label is all inside the pane, which cuts off whatever isn't.
+fn is_label_whole(tab: BrowserTab) -> Bool {
+  (label, pane) = (tab.bounding_box(css(".demand")), tab.bounding_box(css(".pane-log")))
+  label.x >= pane.x - 1.0 and label.x + label.width <= pane.x + pane.width + 1.0
+}
+
+test "a band at the end of the spectrum has all of its label" {
+  tab = open_tab("/?find=25_7.0_0_block-1095-1100-10.0")
+  tab.resize(1500, 1000)
+  expect is_label_whole(tab)
+}
