@@ -1,4 +1,5 @@
 import test_tabs { BrowserTab, css, open_tab }
+import ./helpers { enter }
 import ./optics { Design }
 
 with test_tabs
@@ -108,4 +109,22 @@ test "a band at the end of the spectrum has all of its label" {
   tab = open_tab("/?find=25_7.0_0_block-1095-1100-10.0")
   tab.resize(1500, 1000)
   expect is_label_whole(tab)
+}
+
+test "any band that's in view has all of its label, at any zoom, on a phone too" {
+  set_time_limit(120s)
+  tab = open_tab("/?find=25_7.0_0_block-350-350-9.5")
+  tab.resize(each(360, 1500), 1000)
+  for (low, high) in [(350, 1100), (600, 700)] {
+    tab.type("Shortest wavelength in view", "{low}")
+    tab.type("Longest wavelength in view", "{high}")
+    for (from, to) in [(350, low), (350, low + 10), (350, 1100), (high - 10, high), (high, 1100)] {
+      enter(tab, "Band 1 from", "{from}")
+      enter(tab, "Band 1 to", "{to}")
+      expect is_label_whole(tab)
+    }
+  }
+
+  enter(tab, "Band 1 from", "701")
+  expect tab.count(css(".demand")) == 0
 }
