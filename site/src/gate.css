@@ -19,17 +19,14 @@
 .demand {
   position: absolute;
   top: 45%;
-  left: 50%;
   z-index: 1;
-  translate: -50% -50%;
+  translate: var(--lean) -50%;
   padding: 0 0.3rem;
   border-radius: 4px;
   background: #0a0c10c0;
   font-weight: 600;
   white-space: nowrap;
 }
-.at-left .demand { translate: -20% -50% }
-.at-right .demand { translate: -80% -50% }
 
 /* The edges' grips lie outside the band, so that even a narrow one has all four. */
 .grip { position: absolute; border-radius: 3px }
