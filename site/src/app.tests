@@ -40,6 +40,13 @@ test "the page fits a phone and a small laptop" {
   }
 }
 
+test "every tooltip is on a control that the keyboard can reach" {
+  tab = open_tab("/")
+  tab.click(each("Finalists", "Whole catalog"))
+  expect tab.count(css("[data-tip]")) > 0
+  expect tab.count(css("[data-tip]:not(a, button, input, select)")) == 0
+}
+
 test "random clicking and typing breaks nothing" {
   set_time_limit(120s)
   open_tab("/").run_random_steps(60)
