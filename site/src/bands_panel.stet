@@ -102,7 +102,7 @@ view DemandField(name: Str, demand: Demand, on.change: Demand) {
         value={od}
         on.change={on.change(:block(value))}
       />
-      <span class="hint" data-tip="Optical density. OD 6 lets a millionth through.">"OD"</span>
+      <span class="hint">"OD"</span>
     }
   }
 }

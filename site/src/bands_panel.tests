@@ -1,4 +1,4 @@
-import test_tabs { open_tab, role, wait }
+import test_tabs { open_tab, role }
 import ./helpers { band_rows, codes, diamond_rows, enter, summary }
 
 with test_tabs
@@ -61,12 +61,4 @@ test "clearing and adding can be undone and redone" {
   expect band_rows(tab) == diamond_rows and tab.is_disabled("Undo")
   tab.click("Redo")
   expect band_rows(tab).is_empty() and codes(tab).is_empty()
-}
-
-test "someone with only a keyboard can find out what OD stands for" {
-  tab = open_tab("/")
-  tab.focus("Band 2 to")
-  tab.press("tab")
-  wait(1s)
-  expect tab.is_visible("Optical density. OD 6 lets a millionth through.")
 }

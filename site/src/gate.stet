@@ -33,7 +33,9 @@ pub view Gate(band: Band, scale: Scale, span: Span, on.grab: Part) {
 // the pane, which would cut off its digits.
 view Label(band: Band, span: Span, on.grab) {
   (from, to) = (max(band.from, span.from), min(band.to, span.to))
+
   if from > to { return }
+
   middle = (from + to) / 2
 
   <span

@@ -22,7 +22,8 @@ pub view Plot() {
     <p class="caption">
       <strong>"Block that"</strong>
       <span class="hint">
-        "Drag across the lower plot. Each OD cuts the light to a tenth. A ring marks where a curve is weakest."
+        "Drag across the lower plot. Each unit of optical density (OD) cuts the light to a tenth. "
+        "A ring marks where a curve is weakest."
       </span>
     </p>
   </section>

@@ -128,3 +128,7 @@ test "any band that's in view has all of its label, at any zoom, on a phone too"
   enter(tab, "Band 1 from", "701")
   expect tab.count(css(".demand")) == 0
 }
+
+test "someone with only a keyboard can find out what OD stands for" {
+  expect open_tab("/").screen().contains("optical density (OD)")
+}
