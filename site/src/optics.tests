@@ -1,3 +1,5 @@
+import ./catalog
+
 // The first and last wavelengths at which about half of the light gets through.
 fn half_power(design: Design, tilt: Tilt) -> (Int?, Int?) {
   curve = design.curve(tilt)
@@ -15,6 +17,36 @@ test "a tilt moves a coating's edges toward the blue" {
   // 726.2.
   design = Design { shape: :bandpass(700, 100), make: :hard, od: 6.0 }
   expect half_power(design, 30) == (630, 726)
+}
+
+// Where the curve crosses OD 1, to the nearest half nanometer.
+fn edges(curve: Curve) -> List<F64> {
+  List
+    .filled_by(750, i => 350 + i)
+    .filter(wavelength => (curve.at(wavelength) < 10_000) != (curve.at(wavelength + 1) < 10_000))
+    .map(wavelength => F64(wavelength) + 0.5)
+}
+
+// The claims and the search's model take these curves as given. By Snell's law, a coating's edges
+// go by the cosine of the ray inside it.
+test "every edge in the catalog moves as its coating says, at every tilt" {
+  set_time_limit(120s)
+  tilt = each(1..=45)
+  sine = F64(tilt).to_radians().sin()
+  for filter in catalog.all() {
+    factor = match filter.design.make {
+      :steep => (sine / 2.1).asin().cos()
+      :hard => (sine / 2.0).asin().cos()
+      :soft => (sine / 1.5).asin().cos()
+      :glass => 1.0
+    }
+
+    (untilted, tilted) = (edges(filter.design.curve(0)), edges(filter.design.curve(tilt)))
+    expect filter.design.shape == :neutral or not untilted.is_empty()
+    for expected in untilted.map(edge => edge * factor).filter(edge => edge > 351.0) {
+      expect tilted.any(edge => (edge - expected).abs() <= 1.0)
+    }
+  }
 }
 
 test "a soft coating shifts further than a hard one" {
