@@ -80,7 +80,8 @@ about a call that returns: none of these rules out a panic, as an enormous densi
 - Its ring is on that curve and in a band, at the largest miss if there's any, and otherwise where
   the least share of a limit is to spare, at the shortest wavelength if tied. Between bands, shares
   are compared to a millionth.
-- Its thickness and price are its members' totals, and it's said to fit exactly when it does.
+- Its code is its members' codes, its thickness and price are their totals, and it's said to fit
+  exactly when it does.
 
 **Near misses:**
 
@@ -113,7 +114,7 @@ request's, and panics if it isn't.
 
 - The curves and their shift, and turning a density into a percentage.
 - Which list and which advice the page shows, and what it passes to the proved functions.
-- A row's name and code, how figures are rounded, and how working tilts are written as ranges.
+- A row's name, how figures are rounded, and how working tilts are written as ranges.
 - The order of rows that tie.
 - Links, and all that's drawn, sorted by column, dragged or typed.
 

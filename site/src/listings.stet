@@ -101,6 +101,7 @@ pub fn describe(stock: [Tilted], members: [Int], request: Request) -> Listing {
     prove has_true_blocks(result, request.bands, rules.stacked(stock, members))
     prove has_true_ring(result, request.bands, rules.stacked(stock, members))
     prove has_true_totals(result, stock, request.mount)
+    prove has_true_code(result, stock)
   }
 
   curve = curve_of(stock, members)
@@ -176,6 +177,7 @@ pub spec fn is_true_row(row: Listing, stock: [Tilted], request: Request) -> Bool
     and has_true_blocks(row, request.bands, densities)
     and has_true_ring(row, request.bands, densities)
     and has_true_totals(row, stock, request.mount)
+    and has_true_code(row, stock)
 }
 
 spec fn has_true_passes(row: Listing, bands: [Band], densities: [Int]) -> Bool {
@@ -229,4 +231,14 @@ spec fn has_true_totals(row: Listing, stock: [Tilted], mount: filters.Mount) -> 
     and row.thickness.units == parts.sum(part => part.thickness.units)
     and (row.fit == :wrong_diameter) == not has_diameter
     and (row.fit == :fits) == (has_diameter and row.thickness <= mount.depth)
+}
+
+// People order by the code, so it has to name the filters that were tested.
+spec fn has_true_code(row: Listing, stock: [Tilted]) -> Bool {
+  if any i in row.members { i < 0 or i >= stock.size } { return false }
+  match row.members {
+    [only] => row.code == stock[only].filter.code
+    [first, second] => row.code == "{stock[first].filter.code} + {stock[second].filter.code}"
+    else => false
+  }
 }
