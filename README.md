@@ -9,6 +9,21 @@ server, written in Stet. Stet's pages are experimental, and this one has been tr
     stet prove          # proves the claims
     stet release        # writes the site to site/dist
 
+## Questions for the owner
+
+1. **Should a near miss have to block something in every block band?** Today one will do. For
+   `?find=25_3.5_0_pass-650-735-80_block-527-537-4.0_block-1058-1070-10.0`, four of the five rows let
+   through over 90% of the green laser. Three of those are ringed in the infrared, where they miss by
+   more OD, so only their Blocks figure and their datasheet show it. Asking for half the OD in every
+   block band would drop them, and would say "Nothing comes close" more often.
+2. **Should a link that's been cut short be refused?** One that's cut between bands, or inside its last
+   number, reads as an easier search with no warning, as when `block-527-537-10.0` becomes
+   `block-527-537-1`. A mark at the end would catch that, but links that exist today have none.
+3. **Should "Weakest at" sort by wavelength?** It sorts by the room to spare, so its wavelengths look
+   unsorted. Sorting by them would leave no way to rank rows by how safely they pass.
+4. **Are five finalists at a time enough on the plot?** The brief says that finalists are overlaid, and
+   there can be hundreds. The rest could be drawn in gray behind those on the table's page.
+
 ## Using it
 
 - **Mark bands.** Drag across the upper plot for light to pass, and across the lower, logarithmic
@@ -57,9 +72,11 @@ shows that.
 
 ## The rules
 
-The claims are worded in rules.stet, which calls none of the page's code. It has its own table of
-limits, worked out in whole numbers, and the code's limits are proved to equal those. A proof is
-about a call that returns: none of these rules out a panic, as an enormous density would cause.
+The claims take their terms from rules.stet, which calls none of the page's code. It has its own
+table of limits, worked out in whole numbers, and the code's limits are proved to equal those. Some
+claims also share `Design.curve` or `percent_of` with the code, so they'd miss a slip in those two. A
+proof is about a call that returns: none of these rules out a panic, as an enormous density would
+cause.
 
 ### Proved, for any curves, bands and mount
 
@@ -112,7 +129,9 @@ request's, and panics if it isn't.
 
 ### Only tested
 
-- The curves and their shift, and turning a density into a percentage.
+- The curves, and turning a density into a percentage.
+- Their shift. At every tilt, each edge in the catalog has to be within 1 nm of where Snell's law
+  puts it.
 - Which list and which advice the page shows, and what it passes to the proved functions.
 - A row's name, how figures are rounded, and how working tilts are written as ranges.
 - The order of rows that tie.
