@@ -9,20 +9,11 @@ server, written in Stet. Stet's pages are experimental, and this one has been tr
     stet prove          # proves the claims
     stet release        # writes the site to site/dist
 
-## Questions for the owner
+## What must hold
 
-1. **Should a near miss have to block something in every block band?** Today one will do. For
-   `?find=25_3.5_0_pass-650-735-80_block-527-537-4.0_block-1058-1070-10.0`, four of the five rows let
-   through over 90% of the green laser. Three of those are ringed in the infrared, where they miss by
-   more OD, so only their Blocks figure and their datasheet show it. Asking for half the OD in every
-   block band would drop them, and would say "Nothing comes close" more often.
-2. **Should a link that's been cut short be refused?** One that's cut between bands, or inside its last
-   number, reads as an easier search with no warning, as when `block-527-537-10.0` becomes
-   `block-527-537-1`. A mark at the end would catch that, but links that exist today have none.
-3. **Should "Weakest at" sort by wavelength?** It sorts by the room to spare, so its wavelengths look
-   unsorted. Sorting by them would leave no way to rank rows by how safely they pass.
-4. **Are five finalists at a time enough on the plot?** The brief says that finalists are overlaid, and
-   there can be hundreds. The rest could be drawn in gray behind those on the table's page.
+- A row names every band that it fails, once, and none that it meets.
+- A slide that's called off leaves no trace.
+- The CSV is exactly the curve that was tested for the chosen row, at the current tilt and uncut.
 
 ## Using it
 
@@ -35,10 +26,28 @@ server, written in Stet. Stet's pages are experimental, and this one has been tr
   works, and its curve as CSV. Passes and Blocks are the worst values in any band of that kind. Under
   each is its wavelength, the shortest if tied.
 - **If nothing will do,** the page shows where the nearest misses fail, and any mount that would help.
+- **See all that a row fails.** Under "Fails at", a near miss or a row of the whole catalog has an
+  "Also at" line for each other band that it fails. That gives the band's worst wavelength, the
+  shortest if tied. The largest miss in OD comes first, and then the shortest wavelength. Bands that
+  overlap have a line each, even if those read the same.
+- **On a phone,** or wherever the page is one column, the headline's sentence is repeated directly
+  under the plot. Nothing moves under a finger when it changes, and a screen reader hears it once.
 - **To keep or share a search,** copy its address. That follows a change at once, or within 0.3 s if
   several come quickly.
 
 ## Where the brief was open
+
+The owner has accepted the choices about near misses and ties, and settled these four:
+
+- *A near miss* has to half meet only one block band. Of 200 failing searches, 33 have no near miss,
+  and 90 would have none if every block band had to be half met.
+- *A link* has no end mark, since the page shows every band that it searched. **The limit:** a link
+  that's cut short may read as an easier search, as when `block-527-537-10.0` becomes
+  `block-527-537-1`.
+- *"Weakest at"* sorts by the room to spare, and not by the wavelength that it shows.
+- *Five curves* at a time are enough on the plot.
+
+The other choices are these:
 
 - *Tabulated* means at each whole nanometer from 350 to 1100. A curve comes from a formula, which is
   shifted for the tilt and then tabulated, so the table that's tested is the one that's drawn.
@@ -67,8 +76,8 @@ When nothing meets every band, and no two bands contradict each other, the table
 - If there's none, there are no rows, and the advice begins "Nothing comes close."
 
 **The rule's limit:** closeness is a matter of judgment, and only one block band has to be half met.
-So a near miss, even the first, may let nearly all the light through in another. Its Blocks figure
-shows that.
+So a near miss, even the first, may let nearly all the light through in another. Its row names that
+band, as it does every band that it fails.
 
 ## The rules
 
