@@ -69,3 +69,28 @@ test "a whole slide of the tilt is one step to undo" {
   tab.click("Undo")
   expect tab.value("Tilt") == "0" and tab.is_disabled("Undo")
 }
+
+test "Escape calls off a whole slide, and the next one works as usual" {
+  tab = open_tab("/")
+  tab.resize(1500, 1000)
+  tab.point_at("Tilt", 8.0, 8.0)
+  tab.pointer_down()
+  tab.point_at("Tilt", 100.0, 8.0)
+  expect tab.value("Tilt") == "17"
+  tab.press("escape")
+  for x in [102.0, 150.0] {
+    tab.point_at("Tilt", x, 8.0)
+    expect tab.value("Tilt") == "0"
+  }
+
+  tab.pointer_up()
+  expect tab.value("Tilt") == "0" and tab.is_disabled("Undo")
+  expect summary(tab) == "No single filter will do, but 18 stacked pairs meet every band"
+
+  tab.pointer_down()
+  tab.point_at("Tilt", 100.0, 8.0)
+  tab.pointer_up()
+  expect tab.value("Tilt") == "17"
+  tab.click("Undo")
+  expect tab.value("Tilt") == "0" and tab.is_disabled("Undo")
+}
