@@ -1,0 +1,76 @@
+import test_tabs { BrowserTab, css, open_tab, wait }
+import ./helpers { band_rows, open_touch_screen }
+
+with test_tabs
+
+type Pointer = mouse | finger
+
+// A pointer, and the place on its target where it goes down.
+data Hand { tab: BrowserTab, pointer: Pointer, target: Text, x: F64, y: F64 }
+
+fn Hand.press(self) {
+  if @pointer == :finger { return @tab.finger_down(@target, @x, @y) }
+  @tab.point_at(@target, @x, @y)
+  @tab.pointer_down()
+}
+
+fn Hand.move_by(self, across: F64, down: F64 = 0.0) {
+  match @pointer {
+    :mouse => @tab.point_at(@target, @x + across, @y + down)
+    :finger => @tab.finger_move(@target, @x + across, @y + down)
+  }
+}
+
+fn Hand.lift(self) {
+  if @pointer == :finger { @tab.finger_up() } else { @tab.pointer_up() }
+}
+
+// All that a gesture could leave its mark on.
+fn state_of(tab: BrowserTab) -> List<Text> {
+  steps = "{tab.is_enabled("Undo")} {tab.is_enabled("Redo")}"
+  [tab.value("Tilt"), tab.address(), steps]
+    + band_rows(tab)
+    + tab.texts(css("[aria-label=Mount], .results, .datasheet"))
+}
+
+test "a gesture that's called off leaves no trace, and the next one is one step" {
+  set_time_limit(120s)
+  tab = open_touch_screen()
+  (target, x, y) = each(
+    ("Tilt", 8.0, 8.0),
+    (css(".pane-log"), 600.0, 100.0),
+    (css(".pass .grip-whole"), 20.0, 60.0),
+  )
+  hand = Hand { tab, pointer: each(Pointer.all), target, x, y }
+
+  // There is a step to redo and none to undo.
+  tab.click("Remove band 3")
+  tab.click("Undo")
+  wait(1s)
+  before = state_of(tab)
+
+  hand.press()
+  if each(true, false) {
+    hand.move_by(90.0)
+    expect state_of(tab) != before
+  }
+
+  tab.press(each("escape", "ctrl+z"))
+  expect state_of(tab) == before
+
+  // The last of these is off the target.
+  for (across, down) in [(92.0, 0.0), (150.0, 0.0), (150.0, 200.0)] {
+    hand.move_by(across, down: down)
+    expect state_of(tab) == before
+  }
+
+  hand.lift()
+  wait(1s)
+  expect state_of(tab) == before
+
+  hand.press()
+  for across in [50.0, 90.0] { hand.move_by(across) }
+  hand.lift()
+  tab.click("Undo")
+  expect tab.is_disabled("Undo") and tab.value("Tilt") == "0"
+}
