@@ -21,6 +21,8 @@ server, written in Stet. Stet's pages are experimental, and this one has been tr
   one for light to block. The pointer's height says how much. Drag a band, its edges or its limit to
   change it, or type its numbers. Escape calls off a drag, and Undo takes back any change.
 - **Set the mount's** diameter, depth and tilt. A tilt shifts coated filters toward the blue.
+  Escape calls off a slide of Tilt, which then stays put until the pointer lifts. Undo and Redo end a
+  slide in the same way, as they do a drag.
 - **Compare the finalists.** The five on the table's page are overlaid on the plot, each with a ring
   at its weakest wavelength. Choose one for its worst value in each band, the tilts at which it
   works, and its curve as CSV. Passes and Blocks are the worst values in any band of that kind. Under

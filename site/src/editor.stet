@@ -4,13 +4,15 @@ import ./address
 import ./bands { Band }
 import ./drags { Drag, Spot }
 import ./filters { Mount }
+import ./optics { Tilt }
 import ./request { Request }
 
 pub var settled = address.linked_request()
 
-// The request as it would be if the drag that's under way ended now.
+// The request as it would be if the drag or the slide that's under way ended now.
 var draft: Request? = none
 var drag: Drag? = none
+var is_sliding = false
 var history = History<Request>.new()
 
 pub live asked = @draft else @settled
@@ -23,14 +25,16 @@ pub fn set(request: Request) {
   drop_preview()
 }
 
-pub fn preview(request: Request) { @draft = request }
+fn preview(request: Request) { @draft = request }
 
 pub fn keep_preview() { set(@asked) }
 
-// This ends a drag too, since the band that it holds may be about to change or go.
+// This ends a drag or a slide too, so that its next move can't bring the preview back. The band
+// that a drag holds may also be about to change or go.
 pub fn drop_preview() {
   @draft = none
   @drag = none
+  @is_sliding = false
 }
 
 pub fn start_drag(started: Drag) {
@@ -40,6 +44,15 @@ pub fn start_drag(started: Drag) {
 
 pub fn drag_to(spot: Spot) {
   if @drag is some(drag) { preview(drag.applied_to(@settled, spot)) }
+}
+
+pub fn start_slide() {
+  drop_preview()
+  @is_sliding = true
+}
+
+pub fn slide_to(tilt: Tilt) {
+  if @is_sliding { preview(Request { ..@settled, tilt }) }
 }
 
 pub fn undo() {
@@ -53,6 +66,8 @@ pub fn redo() {
 }
 
 pub fn set_mount(mount: Mount) { set(Request { ..@asked, mount }) }
+
+pub fn set_tilt(tilt: Tilt) { set(Request { ..@asked, tilt }) }
 
 pub fn add_band(band: Band) { set(@asked.adding(band)) }
 

@@ -2,7 +2,6 @@
 import ./editor
 import ./filters { Diameter, Mount }
 import ./optics { Make, Tilt }
-import ./request { Request }
 
 pub view MountPanel() {
   (mount, tilt) = (editor.asked.mount, editor.asked.tilt)
@@ -36,18 +35,7 @@ pub view MountPanel() {
     <div class="tilt">
       <label>
         <span>"Tilt " <strong>"{tilt}°"</strong></span>
-        // A slide has no change event if it's canceled, or if it ends where it began.
-        <input
-          type="range"
-          aria-label="Tilt"
-          min="0"
-          max={optics.max_tilt}
-          value={tilt}
-          on.input={editor.preview(Request { ..editor.asked, tilt: value })}
-          on.change={editor.keep_preview()}
-          on.pointerup={editor.keep_preview()}
-          on.pointercancel={editor.drop_preview()}
-        />
+        <TiltSlider tilt={tilt}/>
       </label>
       <Sketch tilt={tilt}/>
     </div>
@@ -59,6 +47,45 @@ pub view MountPanel() {
       }
     </p>
   </section>
+}
+
+view TiltSlider(tilt: Tilt) {
+  // The pointer that's down on the slider, even if its slide has been called off.
+  var pointer: Int? = none
+
+  fn start(event: PointerEvent) {
+    if event.button != 0 or (@pointer is some(other) and other != event.id) { return }
+    @pointer = event.id
+    editor.start_slide()
+  }
+
+  // Returns false if this isn't the pointer that's sliding.
+  fn release(event: PointerEvent) -> Bool {
+    if @pointer != event.id { return false }
+    @pointer = none
+    true
+  }
+
+  // A mouse's menu swallows the end of the press. A resting finger sends this too, with no menu.
+  fn yield_to_menu(event: PointerEvent) {
+    if event.touch { return }
+    @pointer = none
+    editor.drop_preview()
+  }
+
+  // With an `on.change`, the thumb would go on following a slide that's been called off.
+  <input
+    type="range"
+    aria-label="Tilt"
+    min="0"
+    max={optics.max_tilt}
+    value={tilt}
+    on.pointerdown={start(event)}
+    on.input={if @pointer is none { editor.set_tilt(value) } else { editor.slide_to(value) }}
+    on.pointerup={if release(event) { editor.keep_preview() }}
+    on.pointercancel={if release(event) { editor.drop_preview() }}
+    on.contextmenu={yield_to_menu(event)}
+  />
 }
 
 fn shift(make: Make, tilt: Tilt) -> Text {

@@ -94,3 +94,41 @@ test "Escape calls off a whole slide, and the next one works as usual" {
   tab.click("Undo")
   expect tab.value("Tilt") == "0" and tab.is_disabled("Undo")
 }
+
+test "the arrow keys work after a slide that's called off, even if it ends far from the slider" {
+  tab = open_tab("/")
+  tab.resize(1500, 1000)
+  tab.point_at("Tilt", 100.0, 8.0)
+  tab.pointer_down()
+  if each(true, false) {
+    tab.press("escape")
+    tab.point_at("Tilt", 600.0, 300.0)
+    tab.pointer_up()
+  } else {
+    tab.fire_event("Tilt", "contextmenu")
+  }
+
+  for _ in 0..2 { tab.press("right") }
+  expect tab.value("Tilt") == "2"
+  tab.press("ctrl+z")
+  expect tab.value("Tilt") == "1"
+}
+
+test "a second finger doesn't bring back a slide that's been called off" {
+  tab = open_touch_screen()
+  tab.finger_down("Tilt", 100.0, 8.0)
+  tab.press("escape")
+  tab.finger_down("Tilt", 200.0, 8.0, finger: 2)
+  tab.finger_up(finger: 2)
+  tab.finger_move("Tilt", 150.0, 8.0)
+  tab.finger_up()
+  expect tab.value("Tilt") == "0" and tab.is_disabled("Undo")
+}
+
+test "a finger that scrolls the page from the slider leaves the tilt alone" {
+  tab = open_touch_screen()
+  tab.finger_down("Tilt", 100.0, 8.0)
+  for step in [10.0, 30.0, 90.0] { tab.finger_move("Tilt", 100.0 + step / 2.0, 8.0 - step) }
+  tab.finger_up()
+  expect tab.value("Tilt") == "0" and tab.is_disabled("Undo")
+}
