@@ -99,3 +99,17 @@ test "however the table is used, a change that keeps its rows keeps its page and
   tab.type("Tilt", "1")
   expect (codes(tab), tab.texts(css(".parts strong"))) == shown
 }
+
+test "a slide that's called off leaves the table on its page, with its chosen row" {
+  tab = open_tab("/")
+  tab.resize(1500, 1000)
+  tab.click("Page 2")
+  tab.click("SP850-H25 + NF532-H25")
+  tab.point_at("Tilt", 100.0, 8.0)
+  tab.pointer_down()
+  expect codes(tab).size == 4
+  tab.press("escape")
+  tab.pointer_up()
+  expect tab.texts(css("#range")) == ["Plotting 6–10 of 18"]
+  expect tab.texts(css(".parts strong")) == ["SP850-H25", "NF532-H25"]
+}
