@@ -113,3 +113,17 @@ test "a slide that's called off leaves the table on its page, with its chosen ro
   expect tab.texts(css("#range")) == ["Plotting 6–10 of 18"]
   expect tab.texts(css(".parts strong")) == ["SP850-H25", "NF532-H25"]
 }
+
+// At 17° there's one page of finalists, and at a depth of 1 mm there's no row at all.
+test "however the table is used, a change that's taken back leaves its page and its choice" {
+  set_time_limit(120s)
+  tab = open_tab("/")
+  for _ in 0..2 { take_step(tab, each(Step.all)) }
+
+  shown = (codes(tab), tab.texts(css(".parts strong")))
+  for (field, text) in [("Tilt", "17"), ("Depth in mm", "1")] {
+    enter(tab, field, text)
+    tab.click("Undo")
+    expect (codes(tab), tab.texts(css(".parts strong"))) == shown
+  }
+}
