@@ -43,9 +43,10 @@ test "a gesture that's called off leaves no trace, and the next one is one step"
   )
   hand = Hand { tab, pointer: each(Pointer.all), target, x, y }
 
-  // There is a step to redo and none to undo.
+  // There is a step to redo and none to undo, and the table is on its last page.
   tab.click("Remove band 3")
   tab.click("Undo")
+  tab.click("Page 4")
   wait(1s)
   before = state_of(tab)
 

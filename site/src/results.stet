@@ -84,10 +84,12 @@ pub fn is_chosen(listing: Listing) -> Bool { @chosen?.listing.code == listing.co
 
 pub fn choose(listing: Listing) { @chosen_code = listing.code }
 
-// If a sort or a search takes the chosen row off the page, it's no longer the one to follow.
+// If a sort or a search takes the chosen row off the page, it's no longer the one to follow. The
+// table also calls this by itself, to leave a page that has gone, and that keeps the choice.
 fn rearrange(query: Query) {
+  has_page_gone = @query.page > @table.page_count
   @query = query
-  if @chosen?.listing.code != @chosen_code { @chosen_code = none }
+  if not has_page_gone and @chosen?.listing.code != @chosen_code { @chosen_code = none }
 }
 
 pub fn turn_to(page_number: Int) {
