@@ -22,6 +22,11 @@ pub fn figures(tab: BrowserTab) -> List<Text> {
   tab.texts(css(".figure > *")).chunks(2).map(lines => lines.join(" "))
 }
 
+// The lines in the "Weakest at" cell of the row that has this code.
+pub fn weakest_lines(tab: BrowserTab, code: Str) -> List<Text> {
+  tab.texts(css("tr:has([aria-label='{code}']) .weakest > *"))
+}
+
 // What the bands' fields say, as in "Pass 650 735 80".
 pub fn band_rows(tab: BrowserTab) -> List<Text> {
   var rows = List<Text>()

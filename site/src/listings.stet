@@ -25,6 +25,7 @@ pub data Listing {
   least_blocked: Density?,
   least_blocked_at: Wavelength?,
   weakest: Reading?,
+  also_failed: List<Reading>,  // These are for the failed bands other than the weakest.
   margin: Int?,
   thickness: filters.Millimeters,
   price: Int,
@@ -108,7 +109,8 @@ pub fn describe(stock: [Tilted], members: [Int], request: Request) -> Listing {
   parts = members.map(i => stock[i].filter)
   darkest = darkest_passed(request.bands, curve)
   brightest = brightest_blocked(request.bands, curve)
-  weakest_reading = weakest.overall(request.bands, curve)
+  readings = weakest.ranked(request.bands, curve)
+  weakest_reading = readings.first()
   Listing {
     code: parts.map(part => part.code).join(" + "),
     name: parts.map(part => words.filter_name(part.design)).join(" + "),
@@ -119,10 +121,17 @@ pub fn describe(stock: [Tilted], members: [Int], request: Request) -> Listing {
     least_blocked: brightest?.density,
     least_blocked_at: brightest?.wavelength,
     weakest: weakest_reading,
+    also_failed: also_failed(readings),
     margin: weakest_reading?.margin(),
     thickness: thickness_of(parts),
     price: parts.sum(part => part.price),
   }
+}
+
+// The first reading is the ring, which the row names already.
+fn also_failed(ranked: [Reading]) -> List<Reading> {
+  if ranked.is_empty() { return [] }
+  ranked[1..].filter(reading => not reading.is_met())
 }
 
 fn darkest_passed(bands: [Band], curve: Curve) -> Reading? {

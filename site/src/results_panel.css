@@ -1,6 +1,10 @@
 .lines { display: grid; line-height: 1.3 }
 .lines small { color: var(--muted-foreground); font-size: 0.75rem; font-weight: normal }
 
+/* In a narrow column, this line breaks before its figure. */
+.lines .also { color: var(--missed); white-space: normal }
+.also span { white-space: nowrap }
+
 header, footer {
   display: flex;
   flex-wrap: wrap;

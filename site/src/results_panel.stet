@@ -64,7 +64,9 @@ view Cell(listing: Listing, field: Text) {
     "least_blocked" => if listing.least_blocked is some(density) {
       <Figure text={words.od(density)} at={listing.least_blocked_at}/>
     }
-    "margin" => if listing.weakest is some(reading) { <Weakest reading={reading}/> }
+    "margin" => if listing.weakest is some(reading) {
+      <Weakest reading={reading} also_failed={listing.also_failed}/>
+    }
     "thickness" => "{listing.thickness} mm"
     else => "${listing.price.with_commas()}"
   }
@@ -100,12 +102,17 @@ view Figure(text: Text, at: Wavelength?) {
   </div>
 }
 
-view Weakest(reading: Reading) {
+view Weakest(reading: Reading, also_failed: List<Reading>) {
   <div class="lines weakest">
     <span class.missed={not reading.is_met()}>
       if not reading.is_met() { "Fails at " }
       "{reading.wavelength} nm"
     </span>
-    <small>"{words.measured(reading)}, needs {words.asked(reading.demand)}"</small>
+    <small>{words.against_limit(reading)}</small>
+    for i, other in also_failed key i {
+      <small class="also">
+        "Also at {other.wavelength} nm: "<span>{words.against_limit(other)}</span>
+      </small>
+    }
   </div>
 }

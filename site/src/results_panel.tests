@@ -1,5 +1,5 @@
 import test_tabs { BrowserTab, css, open_tab, wait }
-import ./helpers { codes, enter, figures }
+import ./helpers { codes, enter, figures, weakest_lines }
 
 with test_tabs
 
@@ -125,5 +125,80 @@ test "however the table is used, a change that's taken back leaves its page and 
     enter(tab, field, text)
     tab.click("Undo")
     expect (codes(tab), tab.texts(css(".parts strong"))) == shown
+  }
+}
+
+test "a near miss names each other band that it fails" {
+  tab = open_tab("/?find=25_3.5_0_pass-650-735-80_block-527-537-4.0_block-1058-1070-10.0")
+  expect codes(tab) == ["BP690-H25", "NF1064-H25", "SP775-H25", "SP850-H25", "SP950-H25"]
+  expect weakest_lines(tab, "BP690-H25") == ["Fails at 1070 nm", "OD 2.51, needs OD 10"]
+  expect weakest_lines(tab, "NF1064-H25")
+    == ["Fails at 536 nm", "OD 0.01, needs OD 4", "Also at 1070 nm: OD 6.50, needs OD 10"]
+  expect weakest_lines(tab, "SP775-H25")
+    == ["Fails at 1070 nm", "OD 5.62, needs OD 10", "Also at 537 nm: OD 0.01, needs OD 4"]
+}
+
+test "the largest miss comes first, whichever band was marked first" {
+  marked = ["pass-650-735-95", "block-527-537-8.0", "block-1058-1070-4.0"]
+  tab = open_tab("/?find=25_4.0_0_{each(marked.join("_"), marked.reversed().join("_"))}")
+  expect weakest_lines(tab, "BP690-H25") == [
+    "Fails at 527 nm",
+    "OD 6.30, needs OD 8",
+    "Also at 1070 nm: OD 2.51, needs OD 4",
+    "Also at 718 nm: 94.0%, needs 95%",
+  ]
+}
+
+fn look_up(tab: BrowserTab, code: Str) -> List<Text> {
+  tab.click("Whole catalog")
+  tab.type("Search by name or code", code)
+  wait(1s)
+  weakest_lines(tab, code)
+}
+
+test "no finalist names a failed band, but a row of the whole catalog names them all" {
+  tab = open_tab("/")
+  for page in 1..=4 {
+    tab.click("Page {page}")
+    expect tab.count(css(".also")) == 0
+  }
+
+  expect look_up(tab, "LP850-G25") == [
+    "Fails at 650 nm",
+    "<0.1%, needs 80%",
+    "Also at 1058 nm: OD 0.04, needs OD 4",
+    "Also at 527 nm: OD 5.54, needs OD 6",
+  ]
+}
+
+test "equal misses go by wavelength" {
+  tab = open_tab("/?find=25_7.0_0_block-1000-1010-4.0_block-700-710-4.0_block-850-860-4.0")
+  expect look_up(tab, "LP420-G25") == [
+    "Fails at 700 nm",
+    "OD 0.04, needs OD 4",
+    "Also at 850 nm: OD 0.04, needs OD 4",
+    "Also at 1000 nm: OD 0.04, needs OD 4",
+  ]
+}
+
+test "bands that are worst at one wavelength still have a line each" {
+  tab = open_tab("/?find=25_7.0_0_block-700-710-2.0_block-700-720-4.0_block-700-710-4.0")
+  expect look_up(tab, "LP420-G25") == [
+    "Fails at 700 nm",
+    "OD 0.04, needs OD 4",
+    "Also at 700 nm: OD 0.04, needs OD 4",
+    "Also at 700 nm: OD 0.04, needs OD 2",
+  ]
+}
+
+test "the lines for failed bands fit the table at any width" {
+  set_time_limit(120s)
+  tab = open_tab("/?find=25_7.0_0_pass-900-1000-99_block-1058-1070-9.5_block-527-537-10.0")
+  tab.click("Whole catalog")
+  for width in [320, 390, 700, 833, 1041, 1240, 1500] {
+    tab.resize(width, 800)
+    panel = tab.bounding_box(css(".results"))
+    boxes = tab.bounding_boxes(css(".also span, tbody td:last-child"))
+    expect boxes.size == 15 and boxes.all(box => box.x + box.width < panel.x + panel.width)
   }
 }

@@ -58,20 +58,23 @@ pub fn in_band(band: Band, curve: Curve) -> Reading {
   weakest
 }
 
-pub fn overall(bands: [Band], curve: Curve) -> Reading? {
-  claim (result is none) == bands.is_empty()
-  claim if result is some(found) {
+// Each band's weakest reading, the weakest of all first, and the shortest wavelength if tied.
+pub fn ranked(bands: [Band], curve: Curve) -> List<Reading> {
+  claim result.size == bands.size
+  claim if result.first() is some(found) {
     any band in bands { is_reading_of(found, band, curve.densities) }
   }
 
-  claim if result is some(found) {
+  claim if result.first() is some(found) {
     every band in bands { is_nothing_weaker(found, band, curve.densities) }
   }
 
   // The mark never reassures anyone about a curve that fails somewhere else.
-  claim if result is some(found) {
+  claim if result.first() is some(found) {
     found.is_met() == every band in bands { is_met_everywhere(band, curve.densities) }
   }
 
-  bands.map(band => in_band(band, curve)).min_by(reading => (reading.margin(), reading.wavelength))
+  bands
+    .map(band => in_band(band, curve))
+    .sorted_by(reading => (reading.margin(), reading.wavelength))
 }

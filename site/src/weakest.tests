@@ -10,7 +10,7 @@ fn longpass(leak: Density, dip: Density) -> Curve {
   })
 }
 
-fn weakest_wavelength(curve: Curve) -> Int? { overall([laser, glow], curve)?.wavelength }
+fn weakest_wavelength(curve: Curve) -> Int? { ranked([laser, glow], curve).first()?.wavelength }
 
 test "a band's weakest reading is its worst leak or its deepest dip" {
   curve = longpass(66_000, 1500)
@@ -33,5 +33,5 @@ test "a miss is weaker than anything that's met, and the largest miss is the wea
 test "a tie goes to the shortest wavelength, and with no bands nothing is weakest" {
   flat = Curve.tabulate(_ => 70_000)
   expect in_band(laser, flat).wavelength == 530
-  expect overall([], flat) is none
+  expect ranked([], flat).is_empty()
 }

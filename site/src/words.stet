@@ -40,6 +40,10 @@ pub fn asked(demand: Demand) -> Text {
   }
 }
 
+pub fn against_limit(reading: Reading) -> Text {
+  "{measured(reading)}, needs {asked(reading.demand)}"
+}
+
 pub fn verb(demand: Demand) -> Str {
   if demand is :pass(_) { "Pass" } else { "Block" }
 }
