@@ -108,6 +108,10 @@ cause.
 - Its ring is on that curve and in a band, at the largest miss if there's any, and otherwise where
   the least share of a limit is to spare, at the shortest wavelength if tied. Between bands, shares
   are compared to a millionth.
+- Its failures, which are a failing ring and then the "Also at" readings, have one reading for each
+  band that it fails, and none for a band that it meets. Each is that band's worst, at the shortest
+  wavelength if tied. They go by largest miss in OD, and then by shortest wavelength. Writing them
+  as lines of the table is only tested.
 - Its code is its members' codes, its thickness and price are their totals, and it's said to fit
   exactly when it does.
 
@@ -152,7 +156,8 @@ A slow model, which multiplies transmissions, has to give the same finalists for
 and for drawn requests that a filter or a pair only just meets or misses: by 1%, by OD 0.1, by 0.1 mm
 of depth, or by OD 0.0001 at one wavelength. The page is also opened and tilted for such requests
 over the catalog, and its count and first 15 rows are read against the model. Another model gives
-the near misses for stricter versions of the examples.
+the near misses for stricter versions of the examples. For three failing searches, the lines that
+name failed bands are read against the model too.
 
 ## The code
 

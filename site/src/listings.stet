@@ -101,9 +101,20 @@ pub fn describe(stock: [Tilted], members: [Int], request: Request) -> Listing {
     prove has_true_passes(result, request.bands, rules.stacked(stock, members))
     prove has_true_blocks(result, request.bands, rules.stacked(stock, members))
     prove has_true_ring(result, request.bands, rules.stacked(stock, members))
+    prove has_true_failures(result, request.bands, rules.stacked(stock, members))
     prove has_true_totals(result, stock, request.mount)
     prove has_true_code(result, stock)
   }
+
+  // No row keeps quiet about light that leaks or is lost, or complains of light that's fine.
+  claim every band in request.bands {
+    rules.is_met_everywhere(band, rules.stacked(stock, members))
+      or any reading in named_failures(result.weakest, result.also_failed) {
+        rules.is_reading_of(reading, band, rules.stacked(stock, members))
+      }
+  }
+
+  claim every reading in result.also_failed { not reading.is_met() }
 
   curve = curve_of(stock, members)
   parts = members.map(i => stock[i].filter)
@@ -130,6 +141,8 @@ pub fn describe(stock: [Tilted], members: [Int], request: Request) -> Listing {
 
 // The first reading is the ring, which the row names already.
 fn also_failed(ranked: [Reading]) -> List<Reading> {
+  claim named_failures(ranked.first(), result) == rules.failing(ranked)
+
   if ranked.is_empty() { return [] }
   ranked[1..].filter(reading => not reading.is_met())
 }
@@ -185,6 +198,7 @@ pub spec fn is_true_row(row: Listing, stock: [Tilted], request: Request) -> Bool
   has_true_passes(row, request.bands, densities)
     and has_true_blocks(row, request.bands, densities)
     and has_true_ring(row, request.bands, densities)
+    and has_true_failures(row, request.bands, densities)
     and has_true_totals(row, stock, request.mount)
     and has_true_code(row, stock)
 }
@@ -230,6 +244,18 @@ spec fn has_true_ring(row: Listing, bands: [Band], densities: [Int]) -> Bool {
     and is_weakest
     and row.margin is some(margin)
     and margin == rules.margin_of(ring.density, ring.demand)
+}
+
+spec fn has_true_failures(row: Listing, bands: [Band], densities: [Int]) -> Bool {
+  named = named_failures(row.weakest, row.also_failed)
+  rules.are_the_failures(named, bands, densities) and rules.are_worst_first(named)
+}
+
+// What a row shows after "Fails at", and then after each "Also at".
+spec fn named_failures(ring: Reading?, others: [Reading]) -> [Reading] {
+  opaque
+
+  if ring is some(reading) { rules.failing([reading]) + others } else { others }
 }
 
 spec fn has_true_totals(row: Listing, stock: [Tilted], mount: filters.Mount) -> Bool {

@@ -58,6 +58,10 @@ pub fn would_do(stack: [Tilted], asked: Request) -> Bool {
 
 pub fn code_of(stack: [Tilted]) -> Text { stack.map(item => item.filter.code).join(" + ") }
 
+pub fn stack_of(code: Str, stock: [Tilted]) -> List<Tilted> {
+  code.words().list().filter_map(word => stock.first_where(item => item.filter.code == word))
+}
+
 // Each density in the band, with its wavelength.
 pub fn values_in(band: Band, stack: [Tilted]) -> List<(Int, Int)> {
   var values = List<(Int, Int)>()
@@ -74,15 +78,56 @@ pub fn figures_of(stack: [Tilted], bands: [Band]) -> List<Text> {
   blocked = bands.filter(it => it.demand is :block(_)).flat_map(band => values_in(band, stack))
   var figures = List<Text>()
   if passed.min_by(it => (-it.0, it.1)) is some((density, wavelength)) {
-    percent = 10.0.pow(3.0 - F64(density) / 10_000.0).floor() / 10.0
-    figures.push("{percent.to_fixed(1)}% at {wavelength} nm")
+    figures.push("{percent_text(density)} at {wavelength} nm")
   }
 
   if blocked.min() is some((density, wavelength)) {
-    figures.push("OD {(F64(density / 100) / 100.0).to_fixed(2)} at {wavelength} nm")
+    figures.push("{od_text(density)} at {wavelength} nm")
   }
 
   figures
+}
+
+fn percent_text(density: Int) -> Text {
+  percent = 10.0.pow(3.0 - F64(density) / 10_000.0).floor() / 10.0
+  if percent == 0.0 { "<0.1%" } else { "{percent.to_fixed(1)}%" }
+}
+
+fn od_text(density: Int) -> Text { "OD {(F64(density / 100) / 100.0).to_fixed(2)}" }
+
+fn limit_of(band: Band) -> Int {
+  match band.demand {
+    :pass(percent) => (20_000.0 - 10_000.0 * F64(percent).log10()).floor().to_int_clamped(0, 20_000)
+    :block(od) => od.units * 1000
+  }
+}
+
+// What a row says of the bands that it fails, line by line.
+pub fn failure_lines(stack: [Tilted], bands: [Band]) -> List<Text> {
+  var misses = List<(Int, Int, Text)>()
+  for band in bands {
+    all = values_in(band, stack).map(((density, wavelength)) => match band.demand {
+      :pass(percent) =>
+        (limit_of(band) - density, wavelength, "{percent_text(density)}, needs {percent}%")
+      :block(od) => {
+        asked = "{od}".replace(".0", "")
+        (density - limit_of(band), wavelength, "{od_text(density)}, needs OD {asked}")
+      }
+    })
+
+    if all.min() is some(worst) and worst.0 < 0 { misses.push(worst) }
+  }
+
+  var lines = List<Text>()
+  for i, (_, wavelength, figure) in misses.sorted_by(it => (it.0, it.1)) {
+    if i == 0 {
+      lines += ["Fails at {wavelength} nm", figure]
+    } else {
+      lines.push("Also at {wavelength} nm: {figure}")
+    }
+  }
+
+  lines
 }
 
 // Where a finalist has the least share of its limit to spare, in millionths. A tie goes to the
@@ -90,12 +135,7 @@ pub fn figures_of(stack: [Tilted], bands: [Band]) -> List<Text> {
 pub fn ring_of(stack: [Tilted], bands: [Band]) -> Int {
   var shares = List<(Int, Int)>()
   for band in bands {
-    limit = match band.demand {
-      :pass(percent) =>
-        (20_000.0 - 10_000.0 * F64(percent).log10()).floor().to_int_clamped(0, 20_000)
-      :block(od) => od.units * 1000
-    }
-
+    limit = limit_of(band)
     for (density, wavelength) in values_in(band, stack) {
       shares.push(((density - limit).abs() * 1_000_000 / limit, wavelength))
     }

@@ -1,5 +1,7 @@
 import test_tabs { BrowserTab, css, open_tab, wait }
 import ./helpers { codes, enter, figures, weakest_lines }
+import ./links
+import ./model
 
 with test_tabs
 
@@ -200,5 +202,25 @@ test "the lines for failed bands fit the table at any width" {
     panel = tab.bounding_box(css(".results"))
     boxes = tab.bounding_boxes(css(".also span, tbody td:last-child"))
     expect boxes.size == 15 and boxes.all(box => box.x + box.width < panel.x + panel.width)
+  }
+}
+
+test "near misses and the catalog name the bands that the model finds failed" {
+  set_time_limit(120s)
+  link = each(
+    "25_7.0_0_pass-650-735-95_block-527-537-8.0_block-1058-1070-6.0",
+    "25_7.0_10_pass-637-800-90_block-530-534-8.0_block-1058-1070-4.0_block-806-810-4.0",
+    "12.5_7.0_30_block-980-1100-9.5_pass-895-915-99_block-600-820-4.5_block-700-750-10.0",
+  )
+  request = links.read(link) else panic("the link is whole")
+  stock = model.stock_at(request.tilt)
+  tab = open_tab("/?find={link}")
+  for button in ["Near misses", "Whole catalog", "Next page", "Passes", "Weakest at"] {
+    tab.click(button)
+    expect codes(tab).size == 5
+    for code in codes(tab) {
+      expect weakest_lines(tab, code)
+        == model.failure_lines(model.stack_of(code, stock), request.bands)
+    }
   }
 }

@@ -150,6 +150,40 @@ pub spec fn is_nothing_worse(worst: Int, band: Band, densities: [Int]) -> Bool {
   }
 }
 
+// There's one reading for each band that's failed, and no other.
+pub spec fn are_the_failures(readings: [Reading], bands: [Band], densities: [Int]) -> Bool {
+  opaque
+
+  every reading: Reading {
+    readings.count(it => it == reading)
+      == bands.count(band => is_failure_of(reading, band, densities))
+  }
+}
+
+// The larger miss in density comes first, and then the shorter wavelength.
+pub spec fn are_worst_first(misses: [Reading]) -> Bool {
+  opaque
+
+  every later, miss in misses {
+    every earlier in 0..later {
+      lead = spare_of(miss.density, miss.demand)
+        - spare_of(misses[earlier].density, misses[earlier].demand)
+      lead > 0 or (lead == 0 and misses[earlier].wavelength <= miss.wavelength)
+    }
+  }
+}
+
+// The band is failed, and this is its worst reading.
+pub spec fn is_failure_of(reading: Reading, band: Band, densities: [Int]) -> Bool {
+  not is_met_everywhere(band, densities)
+    and is_reading_of(reading, band, densities)
+    and is_nothing_worse(reading.wavelength, band, densities)
+}
+
+pub spec fn failing(readings: [Reading]) -> [Reading] {
+  readings.filter(reading => not satisfies(reading.density, reading.demand))
+}
+
 // The largest miss from the band's start up to `last`, or 0 if there's none.
 pub spec fn worst_miss_up_to(last: Int, band: Band, densities: [Int]) -> Int {
   decreases max(0, last - band.from + 1)

@@ -61,6 +61,8 @@ pub fn in_band(band: Band, curve: Curve) -> Reading {
 // Each band's weakest reading, the weakest of all first, and the shortest wavelength if tied.
 pub fn ranked(bands: [Band], curve: Curve) -> List<Reading> {
   claim result.size == bands.size
+  claim rules.are_the_failures(rules.failing(result), bands, curve.densities)
+  claim rules.are_worst_first(rules.failing(result)) by { misses_stay_in_order(result) }
   claim if result.first() is some(found) {
     any band in bands { is_reading_of(found, band, curve.densities) }
   }
@@ -77,4 +79,16 @@ pub fn ranked(bands: [Band], curve: Curve) -> List<Reading> {
   bands
     .map(band => in_band(band, curve))
     .sorted_by(reading => (reading.margin(), reading.wavelength))
+}
+
+proof fn misses_stay_in_order(readings: [Reading]) {
+  require every later, reading in readings {
+    every earlier in 0..later {
+      lead = rules.margin_of(reading.density, reading.demand)
+        - rules.margin_of(readings[earlier].density, readings[earlier].demand)
+      lead > 0 or (lead == 0 and readings[earlier].wavelength <= reading.wavelength)
+    }
+  }
+
+  claim rules.are_worst_first(rules.failing(readings))
 }
