@@ -150,6 +150,9 @@ request's, and panics if it isn't.
 - Which list and which advice the page shows, and what it passes to the proved functions.
 - A row's name, how figures are rounded, and how working tilts are written as ranges.
 - The order of rows that tie.
+- The CSV. Each of its lines is read against the model, for finalists, near misses and rows of the
+  catalog, at three tilts.
+- That a drag or a slide that's called off leaves no trace, by mouse and by finger.
 - Links, and all that's drawn, sorted by column, dragged or typed.
 
 A slow model, which multiplies transmissions, has to give the same finalists for the six examples,

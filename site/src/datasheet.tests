@@ -1,5 +1,6 @@
-import test_tabs { css, open_tab }
-import ./helpers { enter, figures }
+import test_tabs { BrowserTab, css, open_tab, wait }
+import ./helpers { codes, enter, figures }
+import ./model
 
 with test_tabs
 
@@ -32,6 +33,48 @@ test "the figures in the datasheet and the row are the worst of the downloaded c
   expect values.filter(it => 1058 <= it.1 <= 1070).min() == some((6.0507, 1070))
   expect tab.texts(css(".worst")) == ["85.8% at 718 nm", "OD 6.34 at 527 nm", "OD 6.05 at 1070 nm"]
   expect figures(tab)[..2] == ["85.8% at 718 nm", "OD 6.05 at 1070 nm"]
+}
+
+fn downloaded(tab: BrowserTab) -> test_tabs.TestFile {
+  tab.click("Download the curve as CSV")
+
+  // A browser starts only ten downloads in a burst, and the next has to wait its turn.
+  wait(2s)
+  tab.downloads().last() else panic("nothing was downloaded")
+}
+
+test "the CSV is the chosen row's curve at the mount's tilt, even beyond the plot's OD 12" {
+  tab = open_tab("/?find=25_7.0_10_pass-650-735-80_block-527-537-6.0_block-1058-1070-4.0")
+  expect codes(tab)[4] == "BP690-H25 + BP690-H25"
+  tab.click("BP690-H25 + BP690-H25")
+  file = downloaded(tab)
+  expect file.name == "BP690-H25 + BP690-H25 at 10 degrees.csv"
+  text = file.text()
+  lines = text.lines()[1..]
+  expect lines.size == 751 and lines.has("532,12.9630") and lines.has("700,0.0388")
+}
+
+test "every line of any row's CSV is the model's, on any page and after any tilt" {
+  set_time_limit(120s)
+  tab = open_tab("/")
+  tab.type("Tilt", "10")
+  (shelf, page) = each(("Finalists", 1), ("Finalists", 2), ("Whole catalog", 2))
+  tab.click(shelf)
+  tab.click("Page {page}")
+
+  // The fifth finalist at 10° goes past OD 12, and a mount that's 4 mm deep has only near misses.
+  for (tilt, depth) in [(10, "7"), (45, "7"), (0, "4")] {
+    tab.type("Tilt", "{tilt}")
+    enter(tab, "Depth in mm", depth)
+    stock = model.stock_at(tilt)
+    expect codes(tab).size >= 2
+    for code in codes(tab) {
+      tab.click(code)
+      file = downloaded(tab)
+      expect file.name == "{code} at {tilt} degrees.csv"
+      expect file.text() == model.csv_of(model.stack_of(code, stock))
+    }
+  }
 }
 
 test "a near miss shows which band it fails" {

@@ -72,6 +72,16 @@ pub fn values_in(band: Band, stack: [Tilted]) -> List<(Int, Int)> {
   values
 }
 
+// The digits come from whole numbers, so nothing is rounded.
+pub fn csv_of(stack: [Tilted]) -> Text {
+  lines = values_in(Band { from: 350, to: 1100, demand: :pass(1) }, stack)
+    .map(((density, wavelength)) => {
+      "{wavelength},{density / 10_000}.{(density % 10_000).zero_pad(4)}\n"
+    })
+
+  "wavelength_nm,optical_density\n" + lines.join("")
+}
+
 // A finalist's Passes and Blocks figures, as the page writes them.
 pub fn figures_of(stack: [Tilted], bands: [Band]) -> List<Text> {
   passed = bands.filter(it => it.demand is :pass(_)).flat_map(band => values_in(band, stack))
