@@ -32,11 +32,15 @@ main { display: grid; gap: 0.75rem; grid-template-columns: 24rem minmax(0, 1fr) 
   align-content: start;
 }
 
-/* In one column, the plot comes first, and the datasheet last. */
+@media (width > 1040px) {
+  .stage > :global(.echo) { display: none }
+}
+
+/* In one column, the plot and the headline's echo come first, and the datasheet last. */
 @media (max-width: 1040px) {
   main { grid-template-columns: minmax(0, 1fr) }
   .controls, .stage { display: contents }
-  .stage > :global(.plot) { order: -1 }
+  .stage > :global(.plot), .stage > :global(.echo) { order: -1 }
   .controls > :global(.datasheet) { order: 1 }
   header p { order: 1; width: 100% }
 }

@@ -14,6 +14,7 @@ import ./plot { Plot }
 import ./results
 import ./results_panel { ResultsPanel }
 import ./scales
+import ./summary { HeadlineEcho }
 import ./zoom
 
 const config = site.Config { base: "./" }
@@ -55,7 +56,7 @@ view Page() {
         <MountPanel/>
         if results.chosen is some(trace) { <Datasheet trace={trace}/> }
       </div>
-      <div class="stage"><Plot/><ResultsPanel/></div>
+      <div class="stage"><Plot/><HeadlineEcho/><ResultsPanel/></div>
     </main>
     <footer class="hint">
       "Every filter here is made up, and so is its price. Curves are tested at each whole nanometer, "

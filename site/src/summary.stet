@@ -1,26 +1,37 @@
 // Says how the search came out, and what to try if it found nothing.
 import ./editor
 import ./misses
-import ./results
+import ./results { Outcome }
 import ./words
 
-pub view Headline() {
-  singles = results.finalists.singles.size.with_noun("single filter meets", "single filters meet")
-  pairs = results.finalists.pairs.size.with_noun("stacked pair meets", "stacked pairs meet")
+live headline =
+  sentence(results.outcome, results.finalists.singles.size, results.finalists.pairs.size)
 
-  <h2
-    id="summary"
-    aria-live="polite"
-    class.missed={results.outcome is :nothing | :contradiction(_, _)}
-  >
-    match results.outcome {
-      :no_bands => "Mark a band to start the search"
-      :singles => "{singles} every band"
-      :pairs_only => "No single filter will do, but {pairs} every band"
-      :contradiction(_, _) => "Two bands contradict each other"
-      :nothing => "Nothing that fits the mount meets every band"
-    }
-  </h2>
+live is_missed = results.outcome is :nothing | :contradiction(_, _)
+
+fn sentence(outcome: Outcome, single_count: Int, pair_count: Int) -> Text {
+  singles = single_count.with_noun("single filter meets", "single filters meet")
+  pairs = pair_count.with_noun("stacked pair meets", "stacked pairs meet")
+  match outcome {
+    :no_bands => "Mark a band to start the search"
+    :singles => "{singles} every band"
+    :pairs_only => "No single filter will do, but {pairs} every band"
+    :contradiction(_, _) => "Two bands contradict each other"
+    :nothing => "Nothing that fits the mount meets every band"
+  }
+}
+
+pub view Headline() {
+  <h2 id="summary" aria-live="polite" class.missed={@is_missed}>{@headline}</h2>
+}
+
+// In one column, this repeats the headline under the plot. A screen reader has heard it already.
+// The longest sentence lies hidden in the same spot, so that nothing moves when this one changes.
+pub view HeadlineEcho() {
+  <div class="echo" aria-hidden="true">
+    <p class.missed={@is_missed}>{@headline}</p>
+    <p class="longest">{sentence(:pairs_only, 0, 8888)}</p>
+  </div>
 }
 
 pub view Advice() {

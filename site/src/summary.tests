@@ -98,3 +98,53 @@ test "with no bands the page asks for one" {
   tab.click("Clear")
   expect summary(tab) == "Mark a band to start the search"
 }
+
+const echo = css(".echo > :first-child")
+
+test "on a phone, the headline's sentence is under the plot, and the slider stays put" {
+  tab = open_tab("/")
+  tab.resize(390, 800)
+  expect tab.texts(echo) == ["No single filter will do, but 18 stacked pairs meet every band"]
+  (plot, box) = (tab.bounding_box(css(".plot")), tab.bounding_box(echo))
+  expect plot.y + plot.height <= box.y
+  expect box.y + box.height <= tab.bounding_box(css("[aria-label=Bands]")).y
+  expect tab.bounding_box(css(".pane-log")).y >= 0.0 and box.y + box.height <= 800.0
+
+  tab.point_at("Tilt", 8.0, 8.0)
+  slider = tab.bounding_box("Tilt")
+  tab.pointer_down()
+  tab.point_at("Tilt", slider.width - 2.0, 8.0)
+  tab.pointer_up()
+  expect tab.value("Tilt") == "45" and tab.bounding_box("Tilt") == slider
+  expect tab.texts(echo) == ["No single filter will do, but 2 stacked pairs meet every band"]
+}
+
+test "every sentence is repeated under the plot, and takes the same room there" {
+  set_time_limit(120s)
+  tab = open_tab("/")
+  tab.resize(each(280, 390, 480, 1040), 800)
+  height = tab.bounding_box(css(".echo")).height
+  var seen = Set.of([summary(tab)])
+  for step in 0..4 {
+    match step {
+      0 => enter(tab, "Depth in mm", "1")
+      1 => enter(tab, "Band 2 to", "650")
+      2 => tab.click("Microscope")
+      else => tab.click("Clear")
+    }
+
+    seen.add(summary(tab))
+    expect tab.texts(echo) == [summary(tab)] and tab.bounding_box(css(".echo")).height == height
+  }
+
+  expect seen.size == 5
+}
+
+test "a screen reader gets the sentence once, and the wide page shows it once" {
+  tab = open_tab("/")
+  (width, repeats) = each((1040, 1), (1041, 0))
+  tab.resize(width, 800)
+  expect tab.texts(echo).size == repeats
+  expect tab.attribute(css(".echo"), "aria-hidden") == "true"
+  expect tab.count(css("[aria-live]"), showing: summary(tab)) == 1
+}
