@@ -33,7 +33,8 @@ server, written in Stet. Stet's pages are experimental, and this one has been tr
   shortest if tied. The largest miss in OD comes first, and then the shortest wavelength. Bands that
   overlap have a line each, even if those read the same.
 - **On a phone,** or wherever the page is one column, the headline's sentence is repeated directly
-  under the plot. Nothing moves under a finger when it changes, and a screen reader hears it once.
+  under the plot. Nothing moves under a finger when it changes, and a screen reader hears it once. If
+  the results have shrunk, the page gets shorter only when the finger lifts.
 - **To keep or share a search,** copy its address. That follows a change at once, or within 0.3 s if
   several come quickly.
 

@@ -43,4 +43,7 @@ main { display: grid; gap: 0.75rem; grid-template-columns: 24rem minmax(0, 1fr) 
   .stage > :global(.plot), .stage > :global(.echo) { order: -1 }
   .controls > :global(.datasheet) { order: 1 }
   header p { order: 1; width: 100% }
+
+  /* If the results shrank in a drag or a slide, a shorter page would scroll under the finger. */
+  .page.previewing { padding-bottom: 100vh }
 }

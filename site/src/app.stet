@@ -40,6 +40,7 @@ view Page() {
 
   <div
     class="page dark"
+    class.previewing={editor.is_previewing}
     on.keydown={if @listener.press(event, commands) is some(shortcut) { run(shortcut) }}
   >
     <header>

@@ -16,6 +16,7 @@ var is_sliding = false
 var history = History<Request>.new()
 
 pub live asked = @draft else @settled
+pub live is_previewing = @draft is not none
 pub live can_undo = @history.can_undo()
 pub live can_redo = @history.can_redo()
 

@@ -1,4 +1,4 @@
-import test_tabs { css, open_tab }
+import test_tabs { css, open_tab, wait }
 import ./helpers { codes, enter, figures, summary }
 
 with test_tabs
@@ -147,4 +147,20 @@ test "a screen reader gets the sentence once, and the wide page shows it once" {
   expect tab.texts(echo).size == repeats
   expect tab.attribute(css(".echo"), "aria-hidden") == "true"
   expect tab.count(css("[aria-live]"), showing: summary(tab)) == 1
+}
+
+// With no rows and no datasheet, the page would be too short to stay scrolled this far.
+test "the slider stays under a finger when a slide empties the results" {
+  tab = open_tab("/?find=25_7.0_0_pass-655-657-70_block-640-645-4.0_block-670-690-4.0")
+  (width, height) = each((390, 800), (1000, 1300))
+  tab.resize(width, height)
+  tab.hover("Tilt")
+  tab.scroll_by("Tilt", 0.0, tab.bounding_box("Tilt").y - 100.0)
+  wait(1s)
+  slider = tab.bounding_box("Tilt")
+  tab.point_at("Tilt", 8.0, 8.0)
+  tab.pointer_down()
+  tab.point_at("Tilt", slider.width * 0.45, 8.0)
+  expect tab.value("Tilt") == "20" and codes(tab).is_empty()
+  expect tab.bounding_box("Tilt") == slider
 }
