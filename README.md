@@ -21,8 +21,8 @@ server, written in Stet. Stet's pages are experimental, and this one has been tr
   one for light to block. The pointer's height says how much. Drag a band, its edges or its limit to
   change it, or type its numbers. Escape calls off a drag, and Undo takes back any change.
 - **Set the mount's** diameter, depth and tilt. A tilt shifts coated filters toward the blue.
-  Escape calls off a slide of Tilt, which then stays put until the pointer lifts. Undo and Redo end a
-  slide in the same way, as they do a drag.
+  Escape calls off a slide of Tilt, which then stays put until the pointer lifts. Undo and Redo end
+  a slide in the same way, as they do a drag. The table goes back to its page and its chosen row.
 - **Compare the finalists.** The five on the table's page are overlaid on the plot, each with a ring
   at its weakest wavelength. Choose one for its worst value in each band, the tilts at which it
   works, and its curve as CSV. Passes and Blocks are the worst values in any band of that kind. Under
@@ -33,8 +33,8 @@ server, written in Stet. Stet's pages are experimental, and this one has been tr
   shortest if tied. The largest miss in OD comes first, and then the shortest wavelength. Bands that
   overlap have a line each, even if those read the same.
 - **On a phone,** or wherever the page is one column, the headline's sentence is repeated directly
-  under the plot. Nothing moves under a finger when it changes, and a screen reader hears it once. If
-  the results have shrunk, the page gets shorter only when the finger lifts.
+  under the plot. Nothing moves under a finger when it changes, and a screen reader hears it once.
+  If the results have shrunk, the page gets shorter only when the finger lifts.
 - **To keep or share a search,** copy its address. That follows a change at once, or within 0.3 s if
   several come quickly.
 
@@ -154,6 +154,7 @@ request's, and panics if it isn't.
 - The CSV. Each of its lines is read against the model, for finalists, near misses and rows of the
   catalog, at three tilts.
 - That a drag or a slide that's called off leaves no trace, by mouse and by finger.
+- The sentence under the plot. The tests read its markup, and no screen reader has been tried.
 - Links, and all that's drawn, sorted by column, dragged or typed.
 
 A slow model, which multiplies transmissions, has to give the same finalists for the six examples,
