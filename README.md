@@ -14,6 +14,9 @@ server, written in Stet. Stet's pages are experimental, and this one has been tr
 - A row names every band that it fails, once, and none that it meets.
 - A slide that's called off leaves no trace.
 - The CSV is exactly the curve that was tested for the chosen row, at the current tilt and uncut.
+- Your filter gets no credit for what wasn't measured, and no point of its file within a band is
+  overlooked, at any tilt.
+- A pair with your filter is offered once, and only if neither member passes alone and both fit.
 
 ## Using it
 
@@ -37,6 +40,44 @@ server, written in Stet. Stet's pages are experimental, and this one has been tr
   If the results have shrunk, the page gets shorter only when the finger lifts.
 - **To keep or share a search,** copy its address. That follows a change at once, or within 0.3 s if
   several come quickly.
+
+## Your own filters
+
+**Adding.** Under "My filters", choose a file. Give the filter's name, diameter, thickness, price and
+make, the file's unit, and the OD up to which you trust it. The curve shows before you add it.
+
+- The name is the filter's code. It has 1 to 24 characters and no "+", and can't be another
+  filter's code, ignoring case.
+- The file is taken at 0°, and a tilt shifts its wavelengths as for that make.
+- Anything darker than the trusted OD counts as that, and so does zero or negative transmission.
+- You can have ten. Adding or removing one is a step to undo. They're kept in this browser through
+  a reload, Clear and the examples, and the page says so if they can't be saved. A link doesn't
+  carry them, and copying one says so.
+
+**The file.** Blank lines are skipped, and so are leading lines that don't begin with a digit after
+any spaces. Every other line is two numbers, nanometers and value, separated by a comma, a semicolon,
+tabs or spaces. Exponents are allowed. Wavelengths rise or fall throughout, at any spacing, and may
+go beyond the plot. Over 100% counts as 100%, and densities round down to four decimals.
+
+A file is refused at its first line that's malformed, repeats a wavelength, is out of order, or is
+over 110% in any unit. So is one with under 2 or over 10,000 points, or none within 350–1100 nm.
+
+**Testing.** Nothing is interpolated or averaged. At each whole nanometer, after the shift, these
+points count: the nearest at or below it, the nearest at or above it, and all within 0.5 nm,
+inclusive. A block band is tested on the brightest of them, and a pass band on the darkest.
+
+A wavelength is *not measured* if it's beyond the shifted file's ends, or strictly between
+neighboring points that are over 10 nm apart in the file. There the filter counts as OD 0 in a block
+band, and OD 12 in a pass band. So a partner can block there, but nothing can pass.
+
+**Results.** Your filters follow the catalog's, in the order added, and are marked "Mine". Every rule
+for the catalog applies to them. A figure is marked "not measured" if a member isn't measured at its
+wavelength. The plot shows the brightest and the darkest where they differ, and marks the chosen
+row's unmeasured stretches. A row with a filter of yours has both in its CSV.
+
+**The limits:** a leak that the file never sampled can't be seen, so a filter may pass here and leak
+on the bench. And a coarse file makes an edge look worse than it is, since each wavelength between
+two points is judged by the worse of them.
 
 ## Where the brief was open
 
