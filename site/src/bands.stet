@@ -1,5 +1,5 @@
 // What someone asks of the light in a range of wavelengths, and whether a curve gives it.
-import ./rules { is_met_by_stack, is_met_everywhere }
+import ./rules { is_met_by_stack, is_met_everywhere, table_of }
 import ./spectrum { Curve, Density, Wavelength }
 
 pub const max_percent = 99
@@ -49,12 +49,22 @@ pub fn Demand.allows(self, density: Density) -> Bool {
   }
 }
 
+// Where a curve has a range, a demand is tested on the end that's worse for it.
+pub fn Demand.tested_at(self, curve: Curve, wavelength: Wavelength) -> Density {
+  claim result == rules.tested_at(table_of(curve), wavelength, self)
+
+  match self {
+    :pass(_) => curve.greatest_at(wavelength)
+    :block(_) => curve.least_at(wavelength)
+  }
+}
+
 pub fn are_met(bands: [Band], curve: Curve) -> Bool {
-  claim result == every band in bands { is_met_everywhere(band, curve.densities) }
+  claim result == every band in bands { is_met_everywhere(band, table_of(curve)) }
 
   for band in bands {
     for wavelength in band.from..=band.to {
-      if not band.demand.allows(curve.at(wavelength)) { return false }
+      if not band.demand.allows(band.demand.tested_at(curve, wavelength)) { return false }
     }
   }
 
@@ -63,11 +73,12 @@ pub fn are_met(bands: [Band], curve: Curve) -> Bool {
 
 // Most pairs fail at once, so this doesn't build their whole curve.
 pub fn are_met_together(bands: [Band], first: Curve, second: Curve) -> Bool {
-  claim result == every band in bands { is_met_by_stack(band, first.densities, second.densities) }
+  claim result == every band in bands { is_met_by_stack(band, table_of(first), table_of(second)) }
 
   for band in bands {
     for wavelength in band.from..=band.to {
-      if not band.demand.allows(first.at(wavelength) + second.at(wavelength)) { return false }
+      total = band.demand.tested_at(first, wavelength) + band.demand.tested_at(second, wavelength)
+      if not band.demand.allows(total) { return false }
     }
   }
 
@@ -79,8 +90,8 @@ pub fn contradict(passed: Band, blocked: Band) -> Bool {
   claim result == (passed.demand is :pass(_) and rules.are_at_odds(passed, blocked))
   claim every curve: Curve {
     not (result
-      and is_met_everywhere(passed, curve.densities)
-      and is_met_everywhere(blocked, curve.densities))
+      and is_met_everywhere(passed, table_of(curve))
+      and is_met_everywhere(blocked, table_of(curve)))
   }
 
   // If any density suits both bands, the passed band's limit does.

@@ -125,6 +125,6 @@ test "no two filters share a code" {
 test "no filter gives out more light than it's given, at any tilt" {
   set_time_limit(120s)
   for item in filters.tilt_all(all(), each(0..=45)) {
-    for wavelength in 350..=1100 { expect item.curve.at(wavelength) > 0 }
+    for wavelength in 350..=1100 { expect item.curve.least_at(wavelength) > 0 }
   }
 }

@@ -1,6 +1,6 @@
 // Whether a curve that fails comes close, and by how much it falls short.
 import ./bands { Band, Demand, max_percent }
-import ./rules { gives_half_everywhere, is_met_everywhere }
+import ./rules { gives_half_everywhere, is_met_everywhere, table_of }
 import ./spectrum { Curve, Density }
 import ./weakest
 
@@ -20,7 +20,7 @@ fn gives_half(demand: Demand, density: Density) -> Bool {
 }
 
 pub fn is_close(bands: [Band], curve: Curve) -> Bool {
-  claim result == rules.comes_close(bands, curve.densities)
+  claim result == rules.comes_close(bands, table_of(curve))
 
   passed = bands.filter(band => band.demand is :pass(_))
   blocked = bands.filter(band => band.demand is :block(_))
@@ -29,10 +29,10 @@ pub fn is_close(bands: [Band], curve: Curve) -> Bool {
 }
 
 fn is_half_met(band: Band, curve: Curve) -> Bool {
-  claim result == gives_half_everywhere(band, curve.densities)
+  claim result == gives_half_everywhere(band, table_of(curve))
 
   for wavelength in band.from..=band.to {
-    if not gives_half(band.demand, curve.at(wavelength)) { return false }
+    if not gives_half(band.demand, band.demand.tested_at(curve, wavelength)) { return false }
   }
 
   true
@@ -40,17 +40,17 @@ fn is_half_met(band: Band, curve: Curve) -> Bool {
 
 // The sum of each band's worst miss.
 pub fn shortfall(bands: [Band], curve: Curve) -> Density {
-  claim result == rules.shortfall_of(bands, curve.densities)
+  claim result == rules.shortfall_of(bands, table_of(curve))
   claim result >= 0
-  claim (result == 0) == every band in bands { is_met_everywhere(band, curve.densities) }
+  claim (result == 0) == every band in bands { is_met_everywhere(band, table_of(curve)) }
 
   bands.sum(band => worst_miss(band, curve))
 }
 
 fn worst_miss(band: Band, curve: Curve) -> Density {
-  claim result == rules.worst_miss_up_to(band.to, band, curve.densities)
+  claim result == rules.worst_miss_up_to(band.to, band, table_of(curve))
   claim result >= 0
-  claim (result == 0) == is_met_everywhere(band, curve.densities)
+  claim (result == 0) == is_met_everywhere(band, table_of(curve))
 
   max(0, -weakest.in_band(band, curve).margin())
 }

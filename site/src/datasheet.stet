@@ -80,7 +80,7 @@ view Tilts(parts: List<Filter>) {
 fn download(trace: Trace) {
   var text = "wavelength_nm,optical_density\n"
   for wavelength in spectrum.shortest..=spectrum.longest {
-    text.add("{wavelength},{spectrum.od_of(trace.curve.at(wavelength)).to_fixed(4)}\n")
+    text.add("{wavelength},{spectrum.od_of(trace.curve.least_at(wavelength)).to_fixed(4)}\n")
   }
 
   Files.download(File([text], "{trace.listing.code} at {editor.asked.tilt} degrees.csv"))

@@ -3,7 +3,7 @@ import fields
 import ./bands { Band }
 import ./filters { Tilted }
 import ./request { Request }
-import ./rules
+import ./rules { Table, table_of }
 import ./search
 import ./spectrum { Curve, Density, Wavelength }
 import ./weakest { Reading }
@@ -150,7 +150,8 @@ fn also_failed(ranked: [Reading]) -> List<Reading> {
 fn darkest_passed(bands: [Band], curve: Curve) -> Reading? {
   claim (result is none) == passed_bands(bands).is_empty()
   claim if result is some(worst) {
-    is_worst_reading(worst, passed_bands(bands), curve.densities)
+    is_worst_in(passed_bands(bands), worst.wavelength, table_of(curve))
+      and worst.density == rules.density_at(curve.greatest, worst.wavelength)
   }
 
   bands
@@ -162,7 +163,8 @@ fn darkest_passed(bands: [Band], curve: Curve) -> Reading? {
 fn brightest_blocked(bands: [Band], curve: Curve) -> Reading? {
   claim (result is none) == blocked_bands(bands).is_empty()
   claim if result is some(worst) {
-    is_worst_reading(worst, blocked_bands(bands), curve.densities)
+    is_worst_in(blocked_bands(bands), worst.wavelength, table_of(curve))
+      and worst.density == rules.density_at(curve.least, worst.wavelength)
   }
 
   bands
@@ -172,7 +174,7 @@ fn brightest_blocked(bands: [Band], curve: Curve) -> Reading? {
 }
 
 pub fn curve_of(stock: [Tilted], members: [Int]) -> Curve {
-  claim result.densities == rules.stacked(stock, members)
+  claim table_of(result) == rules.stacked(stock, members)
 
   match members {
     [only] => stock[only].curve
@@ -194,61 +196,56 @@ fn fit_of(parts: [filters.Filter], mount: filters.Mount) -> Fit {
 pub spec fn is_true_row(row: Listing, stock: [Tilted], request: Request) -> Bool {
   opaque
 
-  densities = rules.stacked(stock, row.members)
-  has_true_passes(row, request.bands, densities)
-    and has_true_blocks(row, request.bands, densities)
-    and has_true_ring(row, request.bands, densities)
-    and has_true_failures(row, request.bands, densities)
+  table = rules.stacked(stock, row.members)
+  has_true_passes(row, request.bands, table)
+    and has_true_blocks(row, request.bands, table)
+    and has_true_ring(row, request.bands, table)
+    and has_true_failures(row, request.bands, table)
     and has_true_totals(row, stock, request.mount)
     and has_true_code(row, stock)
 }
 
-spec fn has_true_passes(row: Listing, bands: [Band], densities: [Int]) -> Bool {
+spec fn has_true_passes(row: Listing, bands: [Band], table: Table) -> Bool {
   passed = passed_bands(bands)
   worst = row.least_passed_at else return passed.is_empty() and row.least_passed is none
-  is_worst_in(passed, worst, densities) and any density: Density {
-    density == rules.density_at(densities, worst)
+  is_worst_in(passed, worst, table) and any density: Density {
+    density == rules.density_at(table.greatest, worst)
       and identical(row.least_passed, some(spectrum.percent_of(density)))
   }
 }
 
-spec fn has_true_blocks(row: Listing, bands: [Band], densities: [Int]) -> Bool {
+spec fn has_true_blocks(row: Listing, bands: [Band], table: Table) -> Bool {
   blocked = blocked_bands(bands)
   worst = row.least_blocked_at else return blocked.is_empty() and row.least_blocked is none
-  is_worst_in(blocked, worst, densities)
+  is_worst_in(blocked, worst, table)
     and row.least_blocked is some(density)
-    and density == rules.density_at(densities, worst)
+    and density == rules.density_at(table.least, worst)
 }
 
 spec fn passed_bands(bands: [Band]) -> [Band] { bands.filter(band => band.demand is :pass(_)) }
 
 spec fn blocked_bands(bands: [Band]) -> [Band] { bands.filter(band => band.demand is :block(_)) }
 
-spec fn is_worst_reading(reading: Reading, bands: [Band], densities: [Int]) -> Bool {
-  is_worst_in(bands, reading.wavelength, densities)
-    and reading.density == rules.density_at(densities, reading.wavelength)
-}
-
-spec fn is_worst_in(bands: [Band], wavelength: Int, densities: [Int]) -> Bool {
+spec fn is_worst_in(bands: [Band], wavelength: Int, table: Table) -> Bool {
   opaque
 
   is_in_a_band = any band in bands { band.from <= wavelength <= band.to }
-  is_in_a_band and every band in bands { rules.is_nothing_worse(wavelength, band, densities) }
+  is_in_a_band and every band in bands { rules.is_nothing_worse(wavelength, band, table) }
 }
 
-spec fn has_true_ring(row: Listing, bands: [Band], densities: [Int]) -> Bool {
+spec fn has_true_ring(row: Listing, bands: [Band], table: Table) -> Bool {
   ring = row.weakest else return bands.is_empty() and row.margin is none
-  is_on_the_curve = any band in bands { rules.is_reading_of(ring, band, densities) }
-  is_weakest = every band in bands { rules.is_nothing_weaker(ring, band, densities) }
+  is_on_the_curve = any band in bands { rules.is_reading_of(ring, band, table) }
+  is_weakest = every band in bands { rules.is_nothing_weaker(ring, band, table) }
   is_on_the_curve
     and is_weakest
     and row.margin is some(margin)
     and margin == rules.margin_of(ring.density, ring.demand)
 }
 
-spec fn has_true_failures(row: Listing, bands: [Band], densities: [Int]) -> Bool {
+spec fn has_true_failures(row: Listing, bands: [Band], table: Table) -> Bool {
   named = named_failures(row.weakest, row.also_failed)
-  rules.are_the_failures(named, bands, densities) and rules.are_worst_first(named)
+  rules.are_the_failures(named, bands, table) and rules.are_worst_first(named)
 }
 
 // What a row shows after "Fails at", and then after each "Also at".

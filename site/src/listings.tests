@@ -50,7 +50,7 @@ test "a figure's wavelength is the shortest at which it occurs" (
   var passed = List<(Int, Int)>(), blocked = List<(Int, Int)>()
   for band in request.bands {
     for wavelength in band.from..=band.to {
-      density = item.curve.at(wavelength)
+      density = item.curve.least_at(wavelength)
       match band.demand {
         :pass(_) => passed.push((-density, wavelength))
         :block(_) => blocked.push((density, wavelength))

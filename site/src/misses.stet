@@ -4,7 +4,7 @@ import ./closeness
 import ./filters { Diameter, Mount, Tilted }
 import ./listings { Listing }
 import ./request { Request }
-import ./rules { fits, price_of }
+import ./rules { fits, price_of, table_of }
 import ./search
 import ./spectrum { Curve, Density }
 
@@ -63,7 +63,7 @@ spec fn keeps_half_the_light(stock: [Tilted], members: [Int], bands: [Band]) -> 
   every band in bands {
     if band.demand is :pass(_) {
       every wavelength in band.from..=band.to {
-        total = members.sum(i => rules.density_at(stock[i].curve.densities, wavelength))
+        total = members.sum(i => rules.density_at(stock[i].curve.greatest, wavelength))
         rules.half_satisfies(total, band.demand)
       }
     }
@@ -82,7 +82,7 @@ spec fn is_near_miss(stock: [Tilted], members: [Int], request: Request) -> Bool 
   shortfall = shortfall_of(stock, members, request.bands)
   beats_each_member = every i in members {
     // This is OD 0.1.
-    rules.shortfall_of(request.bands, stock[i].curve.densities) - shortfall >= 1000
+    rules.shortfall_of(request.bands, table_of(stock[i].curve)) - shortfall >= 1000
   }
 
   shortfall > 0
@@ -143,7 +143,7 @@ fn as_near_miss(stock: [Tilted], members: [Int], request: Request, alone: [Densi
   proved require fits(stock, members, request.mount)
   proved require alone.size == stock.size
   proved require every i, item in stock {
-    alone[i] == rules.shortfall_of(request.bands, item.curve.densities)
+    alone[i] == rules.shortfall_of(request.bands, table_of(item.curve))
   }
 
   claim (result is not none) == is_near_miss(stock, members, request)
@@ -264,7 +264,7 @@ pub fn contradiction(all: [Band]) -> (Band, Band)? {
 
   // Nobody is told to move bands that some curve would meet.
   claim every curve: Curve {
-    if rules.meets_all(all, curve.densities) { result is none }
+    if rules.meets_all(all, table_of(curve)) { result is none }
   }
 
   // Some density suits any two bands of one kind, so it's enough to try a passed and a blocked one.

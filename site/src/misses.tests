@@ -2,6 +2,7 @@ import ./bands { Tenths }
 import ./catalog
 import ./examples { Example }
 import ./filters { Depth, Filter }
+import ./model
 import ./optics { Design }
 
 // A filter that has one density everywhere.
@@ -103,8 +104,10 @@ fn modeled_shortfall(stack: [Tilted], request: Request) -> Int {
 }
 
 fn worst_density(stack: [Tilted], band: Band) -> Int {
-  densities =
-    List.filled_by(band.to - band.from + 1, i => stack.sum(it => it.curve.at(band.from + i)))
+  densities = List.filled_by(
+    band.to - band.from + 1,
+    i => stack.sum(it => model.tested(it, band.from + i, band)),
+  )
   worst = if band.demand is :pass(_) { densities.max() } else { densities.min() }
   worst else panic("a band has at least one wavelength")
 }

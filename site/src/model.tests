@@ -41,7 +41,7 @@ pub fn would_do(stack: [Tilted], asked: Request) -> Bool {
     for wavelength in band.from..=band.to {
       var share = 1.0
       for item in stack {
-        share *= 10.0.pow(F64(-item.curve.at(wavelength)) / 10_000.0)
+        share *= 10.0.pow(F64(-tested(item, wavelength, band)) / 10_000.0)
       }
 
       is_met = match band.demand {
@@ -56,6 +56,12 @@ pub fn would_do(stack: [Tilted], asked: Request) -> Bool {
   true
 }
 
+// A blocked band is tested on the brightest, and a passed one on the darkest.
+pub fn tested(item: Tilted, wavelength: Int, band: Band) -> Int {
+  if band.demand is :block(_) { return item.curve.least[wavelength - 350] }
+  item.curve.greatest[wavelength - 350]
+}
+
 pub fn code_of(stack: [Tilted]) -> Text { stack.map(item => item.filter.code).join(" + ") }
 
 pub fn stack_of(code: Str, stock: [Tilted]) -> List<Tilted> {
@@ -66,7 +72,7 @@ pub fn stack_of(code: Str, stock: [Tilted]) -> List<Tilted> {
 pub fn values_in(band: Band, stack: [Tilted]) -> List<(Int, Int)> {
   var values = List<(Int, Int)>()
   for wavelength in band.from..=band.to {
-    values.push((stack.sum(item => item.curve.densities[wavelength - 350]), wavelength))
+    values.push((stack.sum(item => tested(item, wavelength, band)), wavelength))
   }
 
   values

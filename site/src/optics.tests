@@ -3,7 +3,7 @@ import ./catalog
 // The first and last wavelengths at which about half of the light gets through.
 fn half_power(design: Design, tilt: Tilt) -> (Int?, Int?) {
   curve = design.curve(tilt)
-  clear = List.filled_by(751, i => 350 + i).filter(wavelength => curve.at(wavelength) <= 3400)
+  clear = List.filled_by(751, i => 350 + i).filter(wavelength => curve.least_at(wavelength) <= 3400)
   (clear.first(), clear.last())
 }
 
@@ -23,7 +23,10 @@ test "a tilt moves a coating's edges toward the blue" {
 fn edges(curve: Curve) -> List<F64> {
   List
     .filled_by(750, i => 350 + i)
-    .filter(wavelength => (curve.at(wavelength) < 10_000) != (curve.at(wavelength + 1) < 10_000))
+    .filter(
+      wavelength => (curve.least_at(wavelength) < 10_000)
+        != (curve.least_at(wavelength + 1) < 10_000)
+    )
     .map(wavelength => F64(wavelength) + 0.5)
 }
 
@@ -61,17 +64,17 @@ test "a tilt doesn't shift glass" {
 
 test "a leak is narrow, and moves with the tilt" {
   design = Design { shape: :longpass(600), make: :hard, od: 6.0, leak: 533 }
-  expect design.curve(0).at(533) < 45_000 and design.curve(0).at(516) >= 60_000
-  expect design.curve(30).at(516) < 45_000 and design.curve(30).at(533) >= 60_000
+  expect design.curve(0).least_at(533) < 45_000 and design.curve(0).least_at(516) >= 60_000
+  expect design.curve(30).least_at(516) < 45_000 and design.curve(30).least_at(533) >= 60_000
 }
 
 test "a coating blocks as advertised near its edge, and gives out far from it" {
   curve = Design { shape: :shortpass(600), make: :hard, od: 6.0 }.curve(0)
-  for wavelength in 625..=880 { expect curve.at(wavelength) >= 60_000 }
-  expect curve.at(1064) < 10_000
+  for wavelength in 625..=880 { expect curve.least_at(wavelength) >= 60_000 }
+  expect curve.least_at(1064) < 10_000
 }
 
 test "a notch blocks its center and passes either side" {
   curve = Design { shape: :notch(532, 18), make: :hard, od: 6.0 }.curve(0)
-  expect curve.at(532) >= 60_000 and curve.at(520) < 400 and curve.at(544) < 400
+  expect curve.least_at(532) >= 60_000 and curve.least_at(520) < 400 and curve.least_at(544) < 400
 }

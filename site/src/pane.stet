@@ -133,7 +133,7 @@ view Crosshair(scale: Scale, span: Span) {
     <div class="crosshair" style.left="{x}%">
       <span class.leftward={x > 48.0}>
         "{wavelength} nm"
-        if results.chosen?.curve.at(wavelength) is some(density) {
+        if results.chosen?.curve.least_at(wavelength) is some(density) {
           match scale {
             :linear => " · {words.percent(spectrum.percent_of(density))}"
             :log => " · {words.od(density)}"

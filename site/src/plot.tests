@@ -27,7 +27,7 @@ test "a pair is drawn as the sum of its members' densities, on both panes" {
   linear = points(tab, ".pane-linear polyline.trace-1")
   expect log.size == 751 and tab.count(css(".pane-log polyline:not(.member)")) == 5
   for wavelength in [350, 532, 640, 700, 1100] {
-    od = F64(shortpass.at(wavelength) + bandpass.at(wavelength)) / 10_000.0
+    od = F64(shortpass.least_at(wavelength) + bandpass.least_at(wavelength)) / 10_000.0
     expect log[wavelength - 350] == "{wavelength},{(od * 100.0 / 12.0).to_fixed(2)}"
     expect linear[wavelength - 350] == "{wavelength},{(100.0 - 100.0 / 10.0.pow(od)).to_fixed(2)}"
   }

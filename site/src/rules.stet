@@ -2,6 +2,7 @@
 // uses its constants, so one slip can't change both.
 import ./bands { Band, Demand }
 import ./filters { Mount, Tilted }
+import ./spectrum { Curve }
 import ./weakest { Reading }
 
 // For p from 1% to 99%, the greatest density d that lets p% through. That's the greatest for which
@@ -33,23 +34,47 @@ const half_pass_limits: List<Int> = [
   3419, 3372, 3325, 3279, 3233, 3187, 3142, 3098, 3053,
 ]
 
-// Here a curve is just its table, which has a density for each nanometer from 350 on. No band
-// reaches outside that table, so the 0 only saves each claim from having to show as much.
+// Here a curve is just its table, whose columns have a density for each nanometer from 350 on.
+pub spec data Table { least: [Int], greatest: [Int] }
+
+pub spec fn table_of(curve: Curve) -> Table {
+  Table { least: curve.least, greatest: curve.greatest }
+}
+
+// No band reaches outside the table, so the 0 only saves each claim from having to show as much.
 pub spec fn density_at(densities: [Int], wavelength: Int) -> Int {
   densities.get(wavelength - 350) else 0
 }
 
+// A passed band is tested on the darkest that a curve may be, and a blocked one on the brightest.
+pub spec fn tested_at(table: Table, wavelength: Int, demand: Demand) -> Int {
+  if demand is :pass(_) {
+    density_at(table.greatest, wavelength)
+  } else {
+    density_at(table.least, wavelength)
+  }
+}
+
 // The table of the filters at these positions in the stock, one behind the other.
-pub spec fn stacked(stock: [Tilted], members: [Int]) -> [Int] {
+pub spec fn stacked(stock: [Tilted], members: [Int]) -> Table {
   opaque
 
-  range_list(350, 1101).map(wavelength => {
-    members.sum(i => if 0 <= i < stock.size {
-      density_at(stock[i].curve.densities, wavelength)
-    } else {
-      0
-    })
-  })
+  Table {
+    least: range_list(350, 1101).map(wavelength => {
+      members.sum(i => if 0 <= i < stock.size {
+        density_at(stock[i].curve.least, wavelength)
+      } else {
+        0
+      })
+    }),
+    greatest: range_list(350, 1101).map(wavelength => {
+      members.sum(i => if 0 <= i < stock.size {
+        density_at(stock[i].curve.greatest, wavelength)
+      } else {
+        0
+      })
+    }),
+  }
 }
 
 // An OD is asked for in tenths, and a density is in ten-thousandths.
@@ -72,34 +97,35 @@ pub spec fn half_satisfies(density: Int, demand: Demand) -> Bool {
 }
 
 // The rule for a band: it's met at every tabulated wavelength in it, whatever the average is.
-pub spec fn is_met_everywhere(band: Band, densities: [Int]) -> Bool {
+pub spec fn is_met_everywhere(band: Band, table: Table) -> Bool {
   every wavelength in band.from..=band.to {
-    satisfies(density_at(densities, wavelength), band.demand)
+    satisfies(tested_at(table, wavelength, band.demand), band.demand)
   }
 }
 
 // The same rule, for two filters whose densities add up.
-pub spec fn is_met_by_stack(band: Band, first: [Int], second: [Int]) -> Bool {
+pub spec fn is_met_by_stack(band: Band, first: Table, second: Table) -> Bool {
   every wavelength in band.from..=band.to {
-    satisfies(density_at(first, wavelength) + density_at(second, wavelength), band.demand)
+    total = tested_at(first, wavelength, band.demand) + tested_at(second, wavelength, band.demand)
+    satisfies(total, band.demand)
   }
 }
 
-pub spec fn gives_half_everywhere(band: Band, densities: [Int]) -> Bool {
+pub spec fn gives_half_everywhere(band: Band, table: Table) -> Bool {
   every wavelength in band.from..=band.to {
-    half_satisfies(density_at(densities, wavelength), band.demand)
+    half_satisfies(tested_at(table, wavelength, band.demand), band.demand)
   }
 }
 
 // A curve comes close if it gives half throughout every passed band, and throughout one blocked
 // band if there are any.
-pub spec fn comes_close(bands: [Band], densities: [Int]) -> Bool {
+pub spec fn comes_close(bands: [Band], table: Table) -> Bool {
   passes_all = every band in bands {
-    if band.demand is :pass(_) { gives_half_everywhere(band, densities) }
+    if band.demand is :pass(_) { gives_half_everywhere(band, table) }
   }
 
   blocks_one = any band in bands {
-    band.demand is :block(_) and gives_half_everywhere(band, densities)
+    band.demand is :block(_) and gives_half_everywhere(band, table)
   }
 
   passes_all and (blocks_one or every band in bands { band.demand is :pass(_) })
@@ -125,16 +151,16 @@ pub proof fn margins_keep_order(first: Int, second: Int, demand: Demand) {
     == (spare_of(first, demand) < spare_of(second, demand))
 }
 
-pub spec fn is_reading_of(reading: Reading, band: Band, densities: [Int]) -> Bool {
+pub spec fn is_reading_of(reading: Reading, band: Band, table: Table) -> Bool {
   band.from <= reading.wavelength <= band.to
-    and reading.density == density_at(densities, reading.wavelength)
+    and reading.density == tested_at(table, reading.wavelength, band.demand)
     and reading.demand == band.demand
 }
 
 // What ties with the reading isn't at a shorter wavelength, so the order of bands doesn't matter.
-pub spec fn is_nothing_weaker(reading: Reading, band: Band, densities: [Int]) -> Bool {
+pub spec fn is_nothing_weaker(reading: Reading, band: Band, table: Table) -> Bool {
   every wavelength in band.from..=band.to {
-    lead = margin_of(density_at(densities, wavelength), band.demand)
+    lead = margin_of(tested_at(table, wavelength, band.demand), band.demand)
       - margin_of(reading.density, reading.demand)
     lead > 0 or (lead == 0 and wavelength >= reading.wavelength)
   }
@@ -142,21 +168,20 @@ pub spec fn is_nothing_weaker(reading: Reading, band: Band, densities: [Int]) ->
 
 // Nothing in a passed band is darker than the curve is at `worst`, and nothing in a blocked band is
 // brighter. What ties with it isn't at a shorter wavelength. This doesn't rely on margins.
-pub spec fn is_nothing_worse(worst: Int, band: Band, densities: [Int]) -> Bool {
+pub spec fn is_nothing_worse(worst: Int, band: Band, table: Table) -> Bool {
   every wavelength in band.from..=band.to {
-    darker_by = density_at(densities, wavelength) - density_at(densities, worst)
+    darker_by = tested_at(table, wavelength, band.demand) - tested_at(table, worst, band.demand)
     is_better = if band.demand is :pass(_) { darker_by < 0 } else { darker_by > 0 }
     is_better or (darker_by == 0 and wavelength >= worst)
   }
 }
 
 // There's one reading for each band that's failed, and no other.
-pub spec fn are_the_failures(readings: [Reading], bands: [Band], densities: [Int]) -> Bool {
+pub spec fn are_the_failures(readings: [Reading], bands: [Band], table: Table) -> Bool {
   opaque
 
   every reading: Reading {
-    readings.count(it => it == reading)
-      == bands.count(band => is_failure_of(reading, band, densities))
+    readings.count(it => it == reading) == bands.count(band => is_failure_of(reading, band, table))
   }
 }
 
@@ -174,10 +199,10 @@ pub spec fn are_worst_first(misses: [Reading]) -> Bool {
 }
 
 // The band is failed, and this is its worst reading.
-pub spec fn is_failure_of(reading: Reading, band: Band, densities: [Int]) -> Bool {
-  not is_met_everywhere(band, densities)
-    and is_reading_of(reading, band, densities)
-    and is_nothing_worse(reading.wavelength, band, densities)
+pub spec fn is_failure_of(reading: Reading, band: Band, table: Table) -> Bool {
+  not is_met_everywhere(band, table)
+    and is_reading_of(reading, band, table)
+    and is_nothing_worse(reading.wavelength, band, table)
 }
 
 pub spec fn failing(readings: [Reading]) -> [Reading] {
@@ -185,29 +210,29 @@ pub spec fn failing(readings: [Reading]) -> [Reading] {
 }
 
 // The largest miss from the band's start up to `last`, or 0 if there's none.
-pub spec fn worst_miss_up_to(last: Int, band: Band, densities: [Int]) -> Int {
+pub spec fn worst_miss_up_to(last: Int, band: Band, table: Table) -> Int {
   decreases max(0, last - band.from + 1)
   claim result >= 0
   claim every wavelength in band.from..=last {
-    result >= -spare_of(density_at(densities, wavelength), band.demand)
+    result >= -spare_of(tested_at(table, wavelength, band.demand), band.demand)
   }
 
   claim result == 0 or any wavelength in band.from..=last {
-    result == -spare_of(density_at(densities, wavelength), band.demand)
+    result == -spare_of(tested_at(table, wavelength, band.demand), band.demand)
   }
 
   if last < band.from { return 0 }
-  miss = -spare_of(density_at(densities, last), band.demand)
-  max(miss, worst_miss_up_to(last - 1, band, densities))
+  miss = -spare_of(tested_at(table, last, band.demand), band.demand)
+  max(miss, worst_miss_up_to(last - 1, band, table))
 }
 
-pub spec fn shortfall_of(bands: [Band], densities: [Int]) -> Int {
+pub spec fn shortfall_of(bands: [Band], table: Table) -> Int {
   opaque
 
   claim result >= 0
-  claim (result == 0) == every band in bands { is_met_everywhere(band, densities) }
+  claim (result == 0) == every band in bands { is_met_everywhere(band, table) }
 
-  bands.sum(band => worst_miss_up_to(band.to, band, densities))
+  bands.sum(band => worst_miss_up_to(band.to, band, table))
 }
 
 // A pair is named in the stock's order alone, so that it can't be listed both ways round.
@@ -227,8 +252,8 @@ pub spec fn price_of(stock: [Tilted], members: [Int]) -> Int {
   members.sum(i => stock[i].filter.price)
 }
 
-pub spec fn meets_all(bands: [Band], densities: [Int]) -> Bool {
-  every band in bands { is_met_everywhere(band, densities) }
+pub spec fn meets_all(bands: [Band], table: Table) -> Bool {
+  every band in bands { is_met_everywhere(band, table) }
 }
 
 pub spec fn would_do(stock: [Tilted], members: [Int], bands: [Band], mount: Mount) -> Bool {
@@ -240,7 +265,7 @@ pub spec fn is_finalist(stock: [Tilted], members: [Int], bands: [Band], mount: M
   opaque
 
   would_do(stock, members, bands, mount)
-    and (members.size == 1 or every i in members { not meets_all(bands, stock[i].curve.densities) })
+    and (members.size == 1 or every i in members { not meets_all(bands, table_of(stock[i].curve)) })
 }
 
 // The bands share a wavelength, and no density there would suit them both.

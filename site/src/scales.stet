@@ -46,7 +46,7 @@ pub fn Scale.ticks(self) -> List<(F64, Text)> {
 pub fn Scale.points(self, curve: Curve) -> Text {
   var points = List<Text>()
   for wavelength in spectrum.shortest..=spectrum.longest {
-    points.push("{wavelength},{@y_of(curve.at(wavelength)).to_fixed(2)}")
+    points.push("{wavelength},{@y_of(curve.least_at(wavelength)).to_fixed(2)}")
   }
 
   points.join(" ")

@@ -1,7 +1,7 @@
 // Finds the filters and the pairs that will do. Each filter is known by its position in `stock`.
 import ./bands { Band, are_met, are_met_together }
 import ./filters { Mount, Tilted }
-import ./rules { is_finalist, is_met_by_stack, meets_all }
+import ./rules { is_finalist, is_met_by_stack, meets_all, table_of }
 
 // The members of every filter and every pair that will do.
 pub fn stacks(stock: [Tilted], bands: [Band], mount: Mount) -> List<List<Int>> {
@@ -88,7 +88,7 @@ fn should_offer(first: Tilted, second: Tilted, bands: [Band], mount: Mount) -> B
 
 spec fn is_good_single(item: Tilted, bands: [Band], mount: Mount) -> Bool {
   fits = item.filter.diameter == mount.diameter and item.filter.thickness <= mount.depth
-  fits and meets_all(bands, item.curve.densities)
+  fits and meets_all(bands, table_of(item.curve))
 }
 
 spec fn is_good_pair(first: Tilted, second: Tilted, bands: [Band], mount: Mount) -> Bool {
@@ -96,9 +96,9 @@ spec fn is_good_pair(first: Tilted, second: Tilted, bands: [Band], mount: Mount)
     and second.filter.diameter == mount.diameter
     and first.filter.thickness + second.filter.thickness <= mount.depth
   neither_passes_alone =
-    not meets_all(bands, first.curve.densities) and not meets_all(bands, second.curve.densities)
+    not meets_all(bands, table_of(first.curve)) and not meets_all(bands, table_of(second.curve))
   pass_together = every band in bands {
-    is_met_by_stack(band, first.curve.densities, second.curve.densities)
+    is_met_by_stack(band, table_of(first.curve), table_of(second.curve))
   }
 
   both_fit and neither_passes_alone and pass_together
@@ -109,7 +109,7 @@ proof fn searches_follow_the_rule(stock: [Tilted], bands: [Band], mount: Mount) 
   claim every i in 0..stock.size {
     is_finalist(stock, [i], bands, mount) == is_good_single(stock[i], bands, mount)
   } by {
-    prove rules.stacked(stock, [i]) == stock[i].curve.densities
+    prove rules.stacked(stock, [i]) == table_of(stock[i].curve)
   }
 
   claim every i in 0..stock.size {

@@ -29,39 +29,56 @@ pub fn density_of(od: F64) -> Density {
 // The share of the light that gets through, from 0 to 100.
 pub fn percent_of(density: Density) -> F64 { 10.0.pow(2.0 - od_of(density)) }
 
-// A transmission curve.
-pub type Curve { pub readonly densities: List<Density> } where densities.size == table_size
+// A transmission curve, as the least and the greatest density at each wavelength. A formula gives
+// one value for both, and a file of measurements may leave a range.
+pub type Curve { pub readonly least: List<Density>, pub readonly greatest: List<Density> }
+  where least.size == table_size and greatest.size == table_size
+  claim every i in 0..table_size { @least[i] <= @greatest[i] }
 
 pub fn Curve.tabulate(density_at: fn(Wavelength) -> Density) -> Curve {
   claim every wavelength in 350..=1100 {
-    rules.density_at(result.densities, wavelength) == density_at(wavelength)
+    rules.density_at(result.least, wavelength) == density_at(wavelength)
   }
 
-  Curve { densities: List.filled_by(table_size, i => density_at(shortest + i)) }
+  claim result.greatest == result.least
+
+  densities = List.filled_by(table_size, i => density_at(shortest + i))
+  Curve { least: densities, greatest: densities }
 }
 
-pub fn Curve.at(self, wavelength: Wavelength) -> Density {
+pub fn Curve.least_at(self, wavelength: Wavelength) -> Density {
   claim never panics
-  claim result == rules.density_at(@densities, wavelength)
+  claim result == rules.density_at(@least, wavelength)
 
-  @densities[wavelength - shortest]
+  @least[wavelength - shortest]
+}
+
+pub fn Curve.greatest_at(self, wavelength: Wavelength) -> Density {
+  claim never panics
+  claim result == rules.density_at(@greatest, wavelength)
+
+  @greatest[wavelength - shortest]
 }
 
 // The curve of two filters, one behind the other.
 pub fn Curve.stacked_with(self, other: Curve) -> Curve {
-  claim every i, density in result.densities { density == @densities[i] + other.densities[i] }
+  claim every i, density in result.least { density == @least[i] + other.least[i] }
+  claim every i, density in result.greatest { density == @greatest[i] + other.greatest[i] }
 
-  Curve { densities: List.filled_by(table_size, i => @densities[i] + other.densities[i]) }
+  Curve {
+    least: List.filled_by(table_size, i => @least[i] + other.least[i]),
+    greatest: List.filled_by(table_size, i => @greatest[i] + other.greatest[i]),
+  }
 }
 
 test "stacking multiplies the shares of light that get through" {
   tenth = Curve.tabulate(_ => 10_000)
   half = Curve.tabulate(_ => 3010)
-  expect percent_of(half.at(500)).to_fixed(1) == "50.0"
-  expect percent_of(tenth.stacked_with(half).at(500)).to_fixed(1) == "5.0"
+  expect percent_of(half.least_at(500)).to_fixed(1) == "50.0"
+  expect percent_of(tenth.stacked_with(half).least_at(500)).to_fixed(1) == "5.0"
 }
 
 test "a curve is tabulated from end to end" {
   curve = Curve.tabulate(wavelength => wavelength)
-  expect [curve.at(350), curve.at(532), curve.at(1100)] == [350, 532, 1100]
+  expect [curve.least_at(350), curve.least_at(532), curve.least_at(1100)] == [350, 532, 1100]
 }

@@ -1,7 +1,7 @@
 // How far a filter or a pair can be tilted and still meet the bands.
 import ./bands { Band }
 import ./optics { Design, Tilt }
-import ./rules
+import ./rules { table_of }
 
 // The whole degrees at which these filters, stacked, meet every band.
 pub fn working_tilts(designs: [Design], wanted: [Band]) -> List<Int> {
@@ -21,9 +21,9 @@ spec fn works_at(tilt: Tilt, designs: [Design], wanted: [Band]) -> Bool {
   opaque
 
   match designs {
-    [only] => rules.meets_all(wanted, only.curve(tilt).densities)
+    [only] => rules.meets_all(wanted, table_of(only.curve(tilt)))
     [first, second] => every band in wanted {
-      rules.is_met_by_stack(band, first.curve(tilt).densities, second.curve(tilt).densities)
+      rules.is_met_by_stack(band, table_of(first.curve(tilt)), table_of(second.curve(tilt)))
     }
     else => false
   }

@@ -1,6 +1,6 @@
 // Where a curve comes closest to failing, or fails worst.
 import ./bands { Band, Demand }
-import ./rules { is_met_everywhere, is_nothing_weaker, is_nothing_worse, is_reading_of }
+import ./rules { is_met_everywhere, is_nothing_weaker, is_nothing_worse, is_reading_of, table_of }
 import ./spectrum { Curve, Density, Wavelength }
 
 // This is more than any limit, so two densities never round to the same share of one.
@@ -10,7 +10,7 @@ const parts_per_limit = 1_000_000
 pub data Reading { wavelength: Wavelength, density: Density, demand: Demand }
 
 fn read_at(wavelength: Wavelength, band: Band, curve: Curve) -> Reading {
-  Reading { wavelength, density: curve.at(wavelength), demand: band.demand }
+  Reading { wavelength, density: band.demand.tested_at(curve, wavelength), demand: band.demand }
 }
 
 pub fn Reading.is_met(self) -> Bool {
@@ -37,16 +37,16 @@ pub fn Reading.margin(self) -> Int {
 
 // Of equally weak wavelengths, this gives the shortest.
 pub fn in_band(band: Band, curve: Curve) -> Reading {
-  claim is_reading_of(result, band, curve.densities)
-  claim is_nothing_weaker(result, band, curve.densities)
-  claim is_nothing_worse(result.wavelength, band, curve.densities)
-  claim result.is_met() == is_met_everywhere(band, curve.densities)
+  claim is_reading_of(result, band, table_of(curve))
+  claim is_nothing_weaker(result, band, table_of(curve))
+  claim is_nothing_worse(result.wavelength, band, table_of(curve))
+  claim result.is_met() == is_met_everywhere(band, table_of(curve))
 
   var weakest = read_at(band.from, band, curve)
   for wavelength in band.from..=band.to {
-    invariant is_reading_of(weakest, band, curve.densities) and weakest.wavelength <= wavelength
+    invariant is_reading_of(weakest, band, table_of(curve)) and weakest.wavelength <= wavelength
     invariant every earlier in band.from..wavelength {
-      lead = rules.spare_of(rules.density_at(curve.densities, earlier), band.demand)
+      lead = rules.spare_of(rules.tested_at(table_of(curve), earlier, band.demand), band.demand)
         - rules.spare_of(weakest.density, band.demand)
       lead > 0 or (lead == 0 and earlier >= weakest.wavelength)
     }
@@ -61,19 +61,19 @@ pub fn in_band(band: Band, curve: Curve) -> Reading {
 // Each band's weakest reading, the weakest of all first, and the shortest wavelength if tied.
 pub fn ranked(bands: [Band], curve: Curve) -> List<Reading> {
   claim result.size == bands.size
-  claim rules.are_the_failures(rules.failing(result), bands, curve.densities)
+  claim rules.are_the_failures(rules.failing(result), bands, table_of(curve))
   claim rules.are_worst_first(rules.failing(result)) by { misses_stay_in_order(result) }
   claim if result.first() is some(found) {
-    any band in bands { is_reading_of(found, band, curve.densities) }
+    any band in bands { is_reading_of(found, band, table_of(curve)) }
   }
 
   claim if result.first() is some(found) {
-    every band in bands { is_nothing_weaker(found, band, curve.densities) }
+    every band in bands { is_nothing_weaker(found, band, table_of(curve)) }
   }
 
   // The mark never reassures anyone about a curve that fails somewhere else.
   claim if result.first() is some(found) {
-    found.is_met() == every band in bands { is_met_everywhere(band, curve.densities) }
+    found.is_met() == every band in bands { is_met_everywhere(band, table_of(curve)) }
   }
 
   bands
