@@ -3,8 +3,10 @@
 import ./bands { Band }
 import ./catalog
 import ./filters { Tilted }
-import ./optics { Tilt }
+import ./optics { Make, Tilt }
 import ./request { Request }
+import ./scans { MeasuredDensity }
+import ./spectrum { Curve, Range }
 
 // A product that's exactly at a limit may be rounded to either side of it. The smallest step in
 // density is a factor of 1.0002, so allowing for this hides no real miss.
@@ -12,6 +14,20 @@ const rounding = 1.000_000_001
 
 pub fn stock_at(tilt: Tilt) -> List<Tilted> {
   catalog.all().map(filter => Tilted { filter, curve: filter.design.curve(tilt) })
+}
+
+// The curve of a file's points, whose wavelengths rise and are in hundredths of a nanometer.
+pub fn measured_curve(points: [(Int, MeasuredDensity)], make: Make, tilt: Tilt) -> Curve {
+  factor = make.index.map(index => (F64(tilt).to_radians().sin() / index).asin().cos()) else 1.0
+  Curve.tabulate_ranges(wavelength => {
+    at = F64(wavelength * 100)
+    below = try points.last_where(it => F64(it.0) * factor <= at)
+    above = try points.first_where(it => F64(it.0) * factor >= at)
+    if above.0 - below.0 > 1000 { return none }
+    near = points.filter(it => (F64(it.0) * factor - at).abs() <= 50.0)
+    densities = (near + [below, above]).map(it => it.1).sorted()
+    Range { least: densities[0], greatest: densities[densities.size - 1] }
+  })
 }
 
 // The single filters and then the pairs, in the stock's order.

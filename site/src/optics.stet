@@ -33,7 +33,9 @@ const leak_od = 2.6
 const leak_width = 3.0
 
 // A tilt multiplies the wavelength of each of a coating's features by this.
-pub fn Make.shift_factor(self, tilt: Tilt) -> F64 {
+pub type Shift = F64 where 0.0 < it <= 1.0
+
+pub fn Make.shift_factor(self, tilt: Tilt) -> Shift {
   index = @index else return 1.0
   sine = F64(tilt).to_radians().sin() / index
   (1.0 - sine * sine).sqrt()

@@ -31,8 +31,11 @@ pub fn percent_of(density: Density) -> F64 { 10.0.pow(2.0 - od_of(density)) }
 
 // A transmission curve, as the least and the greatest density at each wavelength. A formula gives
 // one value for both, and a file of measurements may leave a range.
-pub type Curve { pub readonly least: List<Density>, pub readonly greatest: List<Density> }
-  where least.size == table_size and greatest.size == table_size
+pub type Curve {
+  pub readonly least: List<Density>,
+  pub readonly greatest: List<Density>,
+  pub readonly unmeasured: List<Wavelength> = [],
+} where least.size == table_size and greatest.size == table_size
   claim every i in 0..table_size { @least[i] <= @greatest[i] }
 
 pub fn Curve.tabulate(density_at: fn(Wavelength) -> Density) -> Curve {
@@ -40,11 +43,35 @@ pub fn Curve.tabulate(density_at: fn(Wavelength) -> Density) -> Curve {
     rules.density_at(result.least, wavelength) == density_at(wavelength)
   }
 
-  claim result.greatest == result.least
+  claim result.greatest == result.least and result.unmeasured.is_empty()
 
   densities = List.filled_by(table_size, i => density_at(shortest + i))
   Curve { least: densities, greatest: densities }
 }
+
+pub data Range { least: Density, greatest: Density } where least <= greatest
+
+pub const darkest_measurable = 12 * units_per_od
+
+// Where nothing was measured, a filter might do anything. So it neither blocks nor passes.
+const unknown = Range { least: 0, greatest: darkest_measurable }
+
+// `range_at` gives none for a wavelength that wasn't measured.
+pub fn Curve.tabulate_ranges(range_at: fn(Wavelength) -> Range?) -> Curve {
+  ranges = List.filled_by(table_size, i => range_at(shortest + i))
+  var unmeasured = List<Wavelength>()
+  for i, range in ranges {
+    if range is none { unmeasured.push(shortest + i) }
+  }
+
+  Curve {
+    least: ranges.map(range => (range else unknown).least),
+    greatest: ranges.map(range => (range else unknown).greatest),
+    unmeasured,
+  }
+}
+
+pub fn Curve.is_measured_at(self, wavelength: Wavelength) -> Bool { not @unmeasured.has(wavelength) }
 
 pub fn Curve.least_at(self, wavelength: Wavelength) -> Density {
   claim never panics
@@ -68,6 +95,7 @@ pub fn Curve.stacked_with(self, other: Curve) -> Curve {
   Curve {
     least: List.filled_by(table_size, i => @least[i] + other.least[i]),
     greatest: List.filled_by(table_size, i => @greatest[i] + other.greatest[i]),
+    unmeasured: @unmeasured + other.unmeasured,
   }
 }
 
