@@ -1,13 +1,16 @@
 // Drawn requests that a filter or a pair only just meets, or only just misses, against the model.
 import test_tabs { BrowserTab, css, open_tab }
 import ./bands { Band, Demand, Tenths }
+import ./catalog
+import ./drawer { Drawer, OwnFilter }
 import ./filters { Filter, Millimeters, Mount, Tilted }
 import ./helpers { codes, figures, summary }
 import ./links
 import ./listings
 import ./model
-import ./optics { Design, Tilt }
+import ./optics { Design, Make, Tilt }
 import ./request { Request }
+import ./scans { Scan }
 import ./spectrum { Curve, Wavelength }
 
 type Position = Int where 0 <= it < 94
@@ -78,6 +81,75 @@ test "the catalog's finalists are the model's, on both sides of a borderline" (
   }
 }
 
+type Spacing = Int where 3 <= it <= 104
+
+// A file of a 25 mm filter from the catalog, with a point every so many tenths of a nanometer.
+data Measuring { of: Position, from: Wavelength, spacing: Spacing, make: Make, price: Place }
+
+fn Measuring.own(self, name: drawer.Name) -> OwnFilter {
+  curve = catalog.all()[@of].source.curve(0)
+  tenths = List.filled_by(400, i => (@from - 200) * 10 + i * @spacing)
+  scan = Scan(
+    tenths.map(it => F64(it) / 10.0),
+    tenths.map(it => scans.MeasuredDensity(curve.least_at((it / 10).clamp(350, 1100)))),
+  )
+  OwnFilter {
+    name,
+    diameter: :standard,
+    thickness: 2.0,
+    price: @price * 100,
+    make: @make,
+    trust: 12.0,
+    scan: Frozen.of(scan),
+  }
+}
+
+test "with filters of mine, the finalists are the model's, on both sides of a borderline" (
+  files: [Measuring; 2],
+  draw: Draw,
+  place: Place,
+) {
+  set_time_limit(120s)
+  (one, two) = (files[0].own("One"), files[1].own("Two"))
+  modeled = model.stock_at(draw.tilt) + [one, two].map(own => model.own_at(own, draw.tilt))
+  stock = filters.tilt_all(Drawer().adding(one).adding(two).after_catalog(), draw.tilt)
+  expect stock == modeled
+
+  // The first of mine is alone, or is stacked with itself, the second, or one from the catalog.
+  stack: List<Tilted> = match draw.second {
+    none => [stock[94]]
+    some(i) if i < 47 and stock[i].filter.diameter == :standard => [stock[i], stock[94]]
+    some(i) => [stock[94], stock[94 + i % 2]]
+  }
+
+  met = Request {
+    bands: draw.ranges.flat_map(
+      ((from, width)) => strictest_bands(from, min(from + width, 1100), stack)
+    ),
+    mount: Mount {
+      diameter: :standard,
+      depth: Millimeters.units(stack.sum(it => it.filter.thickness.units)),
+    },
+  }
+
+  if met.bands.is_empty() { return }
+  for request in [met, stricter(met, place % met.bands.size), shallower(met)] {
+    expect model.would_do(stack, request) == (request == met)
+    expect_modeled_finalists(stock, request)
+  }
+}
+
+// There's no band at all where the stack can't be relied on either to pass or to block.
+fn strictest_bands(from: Wavelength, to: Wavelength, stack: [Tilted]) -> List<Band> {
+  passed = List.filled_by(99, i => Band { from, to, demand: :pass(99 - i) })
+  blocked = List.filled_by(100, i => Band { from, to, demand: :block(Tenths.units(100 - i)) })
+  mount = Mount { diameter: :standard, depth: 20.0 }
+  [passed, blocked].filter_map(all => all.first_where(band => model.would_do(stack, Request {
+    bands: [band],
+    mount,
+  })))
+}
+
 type Nudge = Int where -1 <= it <= 1
 type Offset = Int where -1 <= it <= 3
 
@@ -88,7 +160,13 @@ fn Sample.tilted(self, code: Str, blocking: Int, loss: Int) -> Tilted {
   design = Design { shape: :longpass(600), make: :hard, od: 1.0 }
   nudged_at = @offset + if @is_nudged_in_pass { 700 } else { 500 }
   Tilted {
-    filter: Filter { code, design, diameter: :standard, thickness: 3.5, price: @price },
+    filter: Filter {
+      code,
+      source: :catalog(design),
+      diameter: :standard,
+      thickness: 3.5,
+      price: @price,
+    },
     curve: Curve.tabulate(wavelength => {
       limit = if wavelength < 600 { blocking } else { loss }
       usual = if @is_half { limit / 2 } else { limit }

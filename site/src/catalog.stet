@@ -65,7 +65,7 @@ fn notches() -> List<Filter> {
 fn neutrals() -> List<Filter> {
   [1, 2, 3].map(od => Filter {
     code: "ND{od}-G25",
-    design: Design { shape: :neutral, make: :glass, od: F64(od) },
+    source: :catalog(Design { shape: :neutral, make: :glass, od: F64(od) }),
     diameter: :standard,
     thickness: 1.5,
     price: 25,
@@ -88,7 +88,7 @@ fn other_sizes(diameter: Diameter) -> List<Filter> {
 fn product(line: Line, shape: Shape, leak: Int? = none, diameter: Diameter = :standard) -> Filter {
   Filter {
     code: "{shape_code(shape)}-{line.letter}{size_code(diameter)}",
-    design: Design { shape, make: line.make, od: line.od, leak },
+    source: :catalog(Design { shape, make: line.make, od: line.od, leak }),
     diameter,
     thickness: line.thickness,
     price: line.price * price_percent(diameter) / 100,

@@ -40,7 +40,7 @@ view Part(part: Filter) {
     <strong>{part.code}</strong>
     " "
     <span class="muted">
-      "{part.design.make.label}, {part.thickness} mm, ${part.price.with_commas()}"
+      "{part.source.make().label}, {part.thickness} mm, ${part.price.with_commas()}"
     </span>
   </li>
 }
@@ -63,7 +63,7 @@ view Check(band: Band, curve: Curve) {
 }
 
 view Tilts(parts: List<Filter>) {
-  live working = tolerance.working_tilts(parts.map(part => part.design), editor.asked.bands)
+  live working = tolerance.working_tilts(parts.map(part => part.source), editor.asked.bands)
 
   <div class="tolerance">
     <p id="tolerance">{tolerance.sentence(@working)}</p>

@@ -1,5 +1,6 @@
 // Filters as things to buy, and the mount that has to hold them.
-import ./optics { Design, Tilt }
+import ./optics { Design, Make, Tilt }
+import ./scans { Scan }
 import ./spectrum { Curve }
 
 pub table Diameter | label: Str {
@@ -14,8 +15,27 @@ pub const max_depth: Millimeters = 20.0
 
 pub type Depth = Millimeters where 1.0 <= it <= max_depth
 
+// A filter's curve comes from the catalog's formula, or from its owner's measurements.
+pub type Source = catalog(Design) | mine(make: Make, scan: Frozen<Scan>)
+
+pub fn Source.make(self) -> Make {
+  match self {
+    :catalog(design) => design.make
+    :mine(make, _) => make
+  }
+}
+
+pub fn Source.curve(self, tilt: Tilt) -> Curve {
+  match self {
+    :catalog(design) => design.curve(tilt)
+    :mine(make, scan) => scan.curve(make.shift_factor(tilt))
+  }
+}
+
 // The price is in whole dollars.
-pub data Filter { code: Text, design: Design, diameter: Diameter, thickness: Depth, price: Int }
+pub data Filter { code: Text, source: Source, diameter: Diameter, thickness: Depth, price: Int }
+
+pub fn Filter.is_mine(self) -> Bool { @source is :mine(_, _) }
 
 pub data Mount { diameter: Diameter, depth: Depth }
 
@@ -31,12 +51,12 @@ pub fn Mount.holds_both(self, first: Filter, second: Filter) -> Bool {
 pub data Tilted { filter: Filter, curve: Curve }
 
 pub fn tilt_all(filters: [Filter], tilt: Tilt) -> List<Tilted> {
-  filters.map(filter => Tilted { filter, curve: filter.design.curve(tilt) })
+  filters.map(filter => Tilted { filter, curve: filter.source.curve(tilt) })
 }
 
 // Filters at one tilt. Other files can't make or change one, so its curves are always that tilt's.
 pub type Stock { pub readonly tilt: Tilt, pub readonly items: List<Tilted> }
-  claim every item in @items { item.curve == item.filter.design.curve(@tilt) }
+  claim every item in @items { item.curve == item.filter.source.curve(@tilt) }
 
 pub fn Stock.new(filters: [Filter], tilt: Tilt) -> Stock {
   claim result.tilt == tilt and result.items.size == filters.size
@@ -50,7 +70,7 @@ pub fn Stock.new(filters: [Filter], tilt: Tilt) -> Stock {
 pub fn Stock.at(self, tilt: Tilt) -> [Tilted] {
   require tilt == @tilt
   claim identical(result, @items[..])
-  claim every item in result { item.curve == item.filter.design.curve(tilt) }
+  claim every item in result { item.curve == item.filter.source.curve(tilt) }
 
   @items
 }

@@ -124,7 +124,7 @@ pub fn describe(stock: [Tilted], members: [Int], request: Request) -> Listing {
   weakest_reading = readings.first()
   Listing {
     code: parts.map(part => part.code).join(" + "),
-    name: parts.map(part => words.filter_name(part.design)).join(" + "),
+    name: parts.map(part => words.filter_name(part)).join(" + "),
     members,
     fit: fit_of(parts, request.mount),
     least_passed: darkest.map(reading => spectrum.percent_of(reading.density)),

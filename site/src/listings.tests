@@ -14,7 +14,7 @@ const asked = Request {
 fn stepped(code: Str, price: Int, steps: [Density]) -> Tilted {
   design = Design { shape: :longpass(price), make: :hard, od: 1.0 }
   Tilted {
-    filter: Filter { code, design, diameter: :standard, thickness: 2.5, price },
+    filter: Filter { code, source: :catalog(design), diameter: :standard, thickness: 2.5, price },
     curve: Curve.tabulate(wavelength => steps[[550, 650, 800].count(edge => wavelength >= edge)]),
   }
 }

@@ -15,7 +15,7 @@ fn gray(
 ) -> Tilted {
   design = Design { shape: :neutral, make: :glass, od: 1.0 }
   Tilted {
-    filter: Filter { code, design, diameter, thickness, price },
+    filter: Filter { code, source: :catalog(design), diameter, thickness, price },
     curve: spectrum.Curve.tabulate(_ => density),
   }
 }

@@ -2,7 +2,8 @@
 // densities.
 import ./bands { Band }
 import ./catalog
-import ./filters { Tilted }
+import ./drawer { OwnFilter }
+import ./filters { Filter, Tilted }
 import ./optics { Make, Tilt }
 import ./request { Request }
 import ./scans { MeasuredDensity }
@@ -13,7 +14,7 @@ import ./spectrum { Curve, Range }
 const rounding = 1.000_000_001
 
 pub fn stock_at(tilt: Tilt) -> List<Tilted> {
-  catalog.all().map(filter => Tilted { filter, curve: filter.design.curve(tilt) })
+  catalog.all().map(filter => Tilted { filter, curve: filter.source.curve(tilt) })
 }
 
 // The curve of a file's points, whose wavelengths rise and are in hundredths of a nanometer.
@@ -28,6 +29,25 @@ pub fn measured_curve(points: [(Int, MeasuredDensity)], make: Make, tilt: Tilt) 
     densities = (near + [below, above]).map(it => it.1).sorted()
     Range { least: densities[0], greatest: densities[densities.size - 1] }
   })
+}
+
+// The curve of the owner's file, which has whole hundredths of a nanometer.
+pub fn own_at(own: OwnFilter, tilt: Tilt) -> Tilted {
+  points = List.filled_by(own.scan.wavelengths.size, i => {
+    ((own.scan.wavelengths[i] * 100.0).round().to_int_clamped(0, 1_000_000), own.scan.densities[i])
+  })
+
+  (diameter, thickness, price) = (own.diameter, own.thickness, own.price)
+  Tilted {
+    filter: Filter {
+      code: own.name,
+      source: :mine(own.make, own.scan),
+      diameter,
+      thickness,
+      price,
+    },
+    curve: measured_curve(points, own.make, tilt),
+  }
 }
 
 // The single filters and then the pairs, in the stock's order.

@@ -37,15 +37,16 @@ test "every edge in the catalog moves as its coating says, at every tilt" {
   tilt = each(1..=45)
   sine = F64(tilt).to_radians().sin()
   for filter in catalog.all() {
-    factor = match filter.design.make {
+    :catalog(design) = filter.source else panic("the catalog is made up")
+    factor = match design.make {
       :steep => (sine / 2.1).asin().cos()
       :hard => (sine / 2.0).asin().cos()
       :soft => (sine / 1.5).asin().cos()
       :glass => 1.0
     }
 
-    (untilted, tilted) = (edges(filter.design.curve(0)), edges(filter.design.curve(tilt)))
-    expect filter.design.shape == :neutral or not untilted.is_empty()
+    (untilted, tilted) = (edges(design.curve(0)), edges(design.curve(tilt)))
+    expect design.shape == :neutral or not untilted.is_empty()
     for expected in untilted.map(edge => edge * factor).filter(edge => edge > 351.0) {
       expect tilted.any(edge => (edge - expected).abs() <= 1.0)
     }

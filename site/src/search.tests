@@ -18,7 +18,7 @@ fn longpass(
 ) -> Tilted {
   design = Design { shape: :longpass(600), make: :hard, od: F64(od) }
   Tilted {
-    filter: Filter { code: "test", design, diameter, thickness, price: 1 },
+    filter: Filter { code: "test", source: :catalog(design), diameter, thickness, price: 1 },
     curve: Curve.tabulate(wavelength => if wavelength < 600 { od * 10_000 } else { loss }),
   }
 }

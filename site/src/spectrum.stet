@@ -71,7 +71,9 @@ pub fn Curve.tabulate_ranges(range_at: fn(Wavelength) -> Range?) -> Curve {
   }
 }
 
-pub fn Curve.is_measured_at(self, wavelength: Wavelength) -> Bool { not @unmeasured.has(wavelength) }
+pub fn Curve.is_measured_at(self, wavelength: Wavelength) -> Bool {
+  not @unmeasured.has(wavelength)
+}
 
 pub fn Curve.least_at(self, wavelength: Wavelength) -> Density {
   claim never panics

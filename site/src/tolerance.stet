@@ -1,26 +1,27 @@
 // How far a filter or a pair can be tilted and still meet the bands.
 import ./bands { Band }
+import ./filters { Source }
 import ./optics { Design, Tilt }
 import ./rules { table_of }
 
 // The whole degrees at which these filters, stacked, meet every band.
-pub fn working_tilts(designs: [Design], wanted: [Band]) -> List<Int> {
-  claim every tilt in 0..=45 { result.has(tilt) == works_at(tilt, designs, wanted) }
+pub fn working_tilts(sources: [Source], wanted: [Band]) -> List<Int> {
+  claim every tilt in 0..=45 { result.has(tilt) == works_at(tilt, sources, wanted) }
   claim every tilt in result { 0 <= tilt <= 45 }
   claim every at in 1..result.size { result[at - 1] < result[at] }
 
   var working = List<Int>()
   for tilt in 0..=optics.max_tilt {
-    if is_working(tilt, designs, wanted) { working.push(tilt) }
+    if is_working(tilt, sources, wanted) { working.push(tilt) }
   }
 
   working
 }
 
-spec fn works_at(tilt: Tilt, designs: [Design], wanted: [Band]) -> Bool {
+spec fn works_at(tilt: Tilt, sources: [Source], wanted: [Band]) -> Bool {
   opaque
 
-  match designs {
+  match sources {
     [only] => rules.meets_all(wanted, table_of(only.curve(tilt)))
     [first, second] => every band in wanted {
       rules.is_met_by_stack(band, table_of(first.curve(tilt)), table_of(second.curve(tilt)))
@@ -29,10 +30,10 @@ spec fn works_at(tilt: Tilt, designs: [Design], wanted: [Band]) -> Bool {
   }
 }
 
-fn is_working(tilt: Tilt, designs: [Design], wanted: [Band]) -> Bool {
-  claim result == works_at(tilt, designs, wanted)
+fn is_working(tilt: Tilt, sources: [Source], wanted: [Band]) -> Bool {
+  claim result == works_at(tilt, sources, wanted)
 
-  match designs {
+  match sources {
     [only] => bands.are_met(wanted, only.curve(tilt))
     [first, second] => bands.are_met_together(wanted, first.curve(tilt), second.curve(tilt))
     else => panic("a listing has one filter or two")
@@ -66,6 +67,6 @@ expect sentence([]) == "No tilt makes it meet every band."
 test "a window works for as long as a tilt holds it over the line" {
   // By the formula for the shift, 593 nm reaches 589 at 13.4°, and 607 nm reaches it at 28.9°.
   design = Design { shape: :bandpass(600, 14), make: :hard, od: 6.0 }
-  tilts = working_tilts([design], [Band { from: 589, to: 589, demand: :pass(50) }])
+  tilts = working_tilts([:catalog(design)], [Band { from: 589, to: 589, demand: :pass(50) }])
   expect sentence(tilts) == "Meets every band at a tilt of 14–28°."
 }

@@ -1,11 +1,12 @@
 // How filters, bands and figures are written. A figure is rounded down, so that a filter never
 // looks better than it is.
 import ./bands { Band, Demand }
-import ./optics { Design }
+import ./filters { Filter }
 import ./spectrum { Density }
 import ./weakest { Reading }
 
-pub fn filter_name(design: Design) -> Text {
+pub fn filter_name(filter: Filter) -> Text {
+  :catalog(design) = filter.source else return filter.code
   match design.shape {
     :longpass(edge) => "Longpass {edge}"
     :shortpass(edge) => "Shortpass {edge}"

@@ -1,0 +1,79 @@
+// The filters that someone owns, and has added from files.
+import unicode
+import ./catalog
+import ./filters { Depth, Diameter, Filter }
+import ./optics { Make }
+import ./scan_files { Trust }
+import ./scans { Scan }
+
+pub const capacity = 10
+
+// A pair's code joins its members' with "+", so a name that had one could be taken for a pair.
+pub type Name = Text where 1 <= it.char_count() <= 24 and not it.has('+')
+
+// In whole dollars.
+pub type Price = Int where 0 <= it <= 9999
+
+// The scan has been cut off at `trust` already. It's frozen so that rows and undo steps share it.
+pub data OwnFilter {
+  key name: Name,
+  diameter: Diameter,
+  thickness: Depth,
+  price: Price,
+  make: Make,
+  trust: Trust,
+  scan: Frozen<Scan>,
+}
+
+pub fn OwnFilter.as_filter(self) -> Filter {
+  Filter {
+    code: @name,
+    source: :mine(@make, @scan),
+    diameter: @diameter,
+    thickness: @thickness,
+    price: @price,
+  }
+}
+
+pub type Refusal = full | name_taken(code: Text)
+
+pub fn Refusal.reason(self) -> Text {
+  match self {
+    :full => "You have ten filters, which is the most. Remove one first."
+    :name_taken(code) => "There's already a filter called {code}."
+  }
+}
+
+// They're in the order that they were added.
+pub type Drawer { pub readonly filters: List<OwnFilter> }
+  claim @filters.size <= 10
+  claim every later, own in @filters {
+    every earlier in 0..later { not are_alike(@filters[earlier].name, own.name) }
+  }
+
+pub fn Drawer.new() -> Drawer { Drawer { filters: [] } }
+
+pub fn Drawer.adding(self, own: OwnFilter) -> Drawer {
+  claim if succeeds { identical(result.filters, @filters + [own]) }
+
+  if @filters.size == capacity { fail Refusal.full }
+  codes = catalog.all().map(filter => filter.code) + @filters.map(it => it.name)
+  if codes.first_where(code => are_alike(code, own.name)) is some(code) {
+    fail Refusal.name_taken(code)
+  }
+
+  Drawer { filters: @filters + [own] }
+}
+
+pub fn Drawer.removing(self, name: Str) -> Drawer {
+  Drawer { filters: @filters.filter(own => own.name != name) }
+}
+
+// All that there is to search.
+pub fn Drawer.after_catalog(self) -> List<Filter> {
+  catalog.all() + @filters.map(own => own.as_filter())
+}
+
+fn are_alike(first: Str, second: Str) -> Bool {
+  unicode.name_key(first) == unicode.name_key(second)
+}
