@@ -7,6 +7,7 @@ import widgets/tooltips { Tooltips }
 import ./address
 import ./bands_panel { BandsPanel }
 import ./datasheet { Datasheet }
+import ./drawer_panel { DrawerPanel }
 import ./editor
 import ./examples { Example }
 import ./mount_panel { MountPanel }
@@ -56,12 +57,13 @@ view Page() {
         <BandsPanel/>
         <MountPanel/>
         if results.chosen is some(trace) { <Datasheet trace={trace}/> }
+        <DrawerPanel/>
       </div>
       <div class="stage"><Plot/><HeadlineEcho/><ResultsPanel/></div>
     </main>
     <footer class="hint">
-      "Every filter here is made up, and so is its price. Curves are tested at each whole nanometer, "
-      "and the table gives the worst values in your bands, never averages."
+      "Every filter in the catalog is made up, and so is its price. Curves are tested at each whole "
+      "nanometer, and the table gives the worst values in your bands, never averages."
     </footer>
     <Tooltips/>
     <ToastList/>

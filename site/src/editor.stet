@@ -1,19 +1,24 @@
-// The request that's being edited. Other files change it only by the functions here.
+// The request that's being edited, and my filters. Other files change them only by the functions here.
 import extra/undo { History }
 import ./address
 import ./bands { Band }
 import ./drags { Drag, Spot }
+import ./drawer { Drawer }
 import ./filters { Mount }
 import ./optics { Tilt }
 import ./request { Request }
 
+// All that Undo can bring back.
+data Bench { request: Request, mine: Drawer }
+
 pub var settled = address.linked_request()
+pub var mine = Drawer()
 
 // The request as it would be if the drag or the slide that's under way ended now.
 var draft: Request? = none
 var drag: Drag? = none
 var is_sliding = false
-var history = History<Request>.new()
+var history = History<Bench>.new()
 
 pub live asked = @draft else @settled
 pub live is_previewing = @draft is not none
@@ -21,8 +26,22 @@ pub live can_undo = @history.can_undo()
 pub live can_redo = @history.can_redo()
 
 // Makes one step, which Undo takes back.
-pub fn set(request: Request) {
-  @history.change(edit @settled, it => it = request)
+pub fn set(request: Request) { step_to(Bench { request, mine: @mine }) }
+
+// So does this.
+pub fn set_mine(mine: Drawer) { step_to(Bench { request: @settled, mine }) }
+
+fn step_to(next: Bench) {
+  var bench = current()
+  @history.change(edit bench, it => it = next)
+  restore(bench)
+}
+
+fn current() -> Bench { Bench { request: @settled, mine: @mine } }
+
+fn restore(bench: Bench) {
+  @settled = bench.request
+  if bench.mine != @mine { @mine = bench.mine }
   drop_preview()
 }
 
@@ -57,13 +76,15 @@ pub fn slide_to(tilt: Tilt) {
 }
 
 pub fn undo() {
-  drop_preview()
-  @history.undo(edit @settled)
+  var bench = current()
+  @history.undo(edit bench)
+  restore(bench)
 }
 
 pub fn redo() {
-  drop_preview()
-  @history.redo(edit @settled)
+  var bench = current()
+  @history.redo(edit bench)
+  restore(bench)
 }
 
 pub fn set_mount(mount: Mount) { set(Request { ..@asked, mount }) }

@@ -40,3 +40,7 @@ pub fn band_rows(tab: BrowserTab) -> List<Text> {
 }
 
 pub const diamond_rows: List<Text> = ["Pass 650 735 80", "Block 527 537 6.0", "Block 1058 1070 4.0"]
+
+pub fn pairs_only(count: Int) -> Text {
+  "No single filter will do, but {count} stacked pairs meet every band"
+}

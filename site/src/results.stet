@@ -1,7 +1,6 @@
 // What the search finds for the request, and which of that is on show.
 import extra/data_table { Query }
 import ./bands { Band }
-import ./catalog
 import ./editor
 import ./filters
 import ./listings { Listing }
@@ -38,7 +37,7 @@ var query = Query { page_size: rows_per_page }
 
 // The tilt is a value of its own, so that the curves are worked out again only when it changes.
 live tilt = editor.asked.tilt
-pub live stock = filters.Stock(catalog.all(), @tilt)
+pub live stock = filters.Stock(editor.mine.after_catalog(), @tilt)
 
 pub live finalists = listings.finalists(@stock.at(editor.asked.tilt), editor.asked)
 

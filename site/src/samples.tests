@@ -1,4 +1,5 @@
 // The owner's two filters, as they'd be typed into the form.
+import test_tabs { BrowserTab, becomes_true, css }
 
 pub data Sample {
   name: Text,
@@ -37,3 +38,28 @@ pub fn fine(is_flawed: Bool = false) -> Sample {
 
   Sample { name: "Fine", text, unit: "OD", price: "200", trust: "12" }
 }
+
+pub fn choose_file(tab: BrowserTab, name: Str, contents: [u8]) {
+  tab.add_file(name, "text/csv", contents)
+  tab.type("Choose a file", name)
+  expect becomes_true(5s, () => tab.texts(css(".file")) == [name])
+}
+
+pub fn fill_in(tab: BrowserTab, sample: Sample) {
+  choose_file(tab, "scan.csv", sample.text.bytes)
+  tab.type("Name", sample.name)
+  tab.type("Filter diameter", sample.diameter)
+  tab.type("Thickness in mm", sample.thickness)
+  tab.type("Price in dollars", sample.price)
+  tab.type("Make", sample.make)
+  tab.type("File's unit", sample.unit)
+  tab.type("Trust up to OD", sample.trust)
+}
+
+pub fn add(tab: BrowserTab, sample: Sample) {
+  fill_in(tab, sample)
+  tab.click("Add filter")
+  expect own_names(tab).last() == sample.name
+}
+
+pub fn own_names(tab: BrowserTab) -> List<Text> { tab.texts(css(".own strong")) }

@@ -1,0 +1,68 @@
+// My filters: those that have been added, and the form for another.
+import icons { Icon }
+import uploads
+import ./drawer { OwnFilter }
+import ./editor
+import ./entry_form { ChosenFile, EntryForm }
+
+var chosen: ChosenFile? = none
+
+// A heading in another encoding is skipped like any other, so the text needn't be UTF-8.
+action read(file: File) {
+  restart if running
+
+  bytes = await Files.read_bytes(file)
+  @chosen = ChosenFile { name: Files.name(file), text: bytes.map(it => it.utf8_lossy()) }
+}
+
+fn close_form() {
+  read.stop()
+  @chosen = none
+  Window.focus("choose-file")
+}
+
+pub view DrawerPanel() {
+  <section class="panel drawer" aria-label="My filters" tabindex="-1">
+    <header>
+      <h2>"My filters"</h2>
+      <uploads.FileButton
+        id="choose-file"
+        class="small"
+        multiple={false}
+        on.files={for file in value { read(file) }}
+      >
+        <Icon name={icons.file_up}/>"Choose a file"
+      </uploads.FileButton>
+    </header>
+    if not editor.mine.filters.is_empty() {
+      <ul>
+        for own in editor.mine.filters { <OwnRow own={own}/> }
+      </ul>
+    } else if @chosen is none {
+      <p class="hint">
+        "Search with up to ten filters of your own. Each line of a file has a wavelength in "
+        "nanometers, and a transmission or an OD."
+      </p>
+    }
+    if @chosen is some(file) { <EntryForm file={file} on.close={close_form()}/> }
+  </section>
+}
+
+view OwnRow(own: OwnFilter) {
+  <li>
+    <div class="own">
+      <strong>{own.name}</strong>
+      <small class="hint">
+        "{own.make.label}, {own.diameter.label} × {own.thickness} mm, ${own.price.with_commas()}, "
+        "trusted to OD {own.trust}"
+      </small>
+    </div>
+    <button
+      class="ghost icon small"
+      aria-label="Remove {own.name}"
+      on.click={editor.set_mine(editor.mine.removing(own.name))}
+    >
+      <Icon name={icons.x}/>
+    </button>
+  </li>
+}

@@ -1,0 +1,67 @@
+// What's typed into the form for a new filter, and the reason if it won't do.
+import unicode
+import ./bands { Tenths }
+import ./drawer { Drawer, Name, OwnFilter, Price }
+import ./filters { Depth, Diameter, Millimeters }
+import ./optics { Make }
+import ./scan_files { Trust, Unit }
+import ./scans { Scan }
+
+// The numbers are kept as they were typed, so that a refusal loses none of them.
+pub data Entry {
+  name: Text = "",
+  diameter: Diameter = :standard,
+  thickness: Text = "",
+  price: Text = "",
+  make: Make = :hard,
+  unit: Unit? = none,
+  trust: Text = "6.0",
+}
+
+pub type Checked<T> = accepted(T) | refused(reason: Text)
+
+// A file's points, cut off at the OD that they're trusted to.
+pub data Measurement { scan: Frozen<Scan>, trust: Trust }
+
+pub fn measurement(text: Str, unit: Unit?, typed_trust: Str) -> Checked<Measurement> {
+  chosen = unit else return :refused("Choose the file's unit.")
+  trust = read_trust(typed_trust)
+    else return :refused("Trust it up to an OD from 3.0 to 12.0, in tenths.")
+  scan = scan_files.read(text, chosen, trust) catch flaw { return :refused(flaw.reason()) }
+  :accepted(Measurement { scan: Frozen.of(scan), trust })
+}
+
+// The drawer as it would be with this filter in it.
+pub fn Entry.added_to(self, before: Drawer, measured: Measurement) -> Checked<Drawer> {
+  own = OwnFilter {
+    name: Name.of(unicode.trim(@name))
+      else return :refused("Give it a name of 1 to 24 characters, without “+”."),
+    diameter: @diameter,
+    thickness: read_thickness(@thickness)
+      else return :refused("Give a thickness from 1.0 to 20.0 mm, in tenths."),
+    price: read_price(@price)
+      else return :refused("Give a price in whole dollars, from 0 to 9,999."),
+    make: @make,
+    trust: measured.trust,
+    scan: measured.scan,
+  }
+
+  :accepted(before.adding(own) catch refusal { return :refused(refusal.reason()) })
+}
+
+fn read_trust(text: Str) -> Trust? { Trust.of(try Tenths.read(text)) }
+
+fn read_thickness(text: Str) -> Depth? { Depth.of(try Millimeters.read(text)) }
+
+fn read_price(text: Str) -> Price? { Price.of((try Dollars.read(text)).units) }
+
+type Dollars = Decimal(0)
+
+test "each number is taken up to the ends of its range, and is never rounded" {
+  expect ["1", "20.0", "2.50"].filter_map(read_thickness) == [1.0, 20.0, 2.5]
+  expect read_thickness(each("", "0.9", "20.1", "2.05")) is none
+  expect ["0", "9999", "45.00"].filter_map(read_price) == [0, 9999, 45]
+  expect read_price(each("", "-1", "10000", "9.50")) is none
+  expect ["3", "12.0"].filter_map(read_trust) == [3.0, 12.0]
+  expect read_trust(each("", "2.9", "12.1", "6.05")) is none
+}

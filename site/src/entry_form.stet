@@ -1,0 +1,92 @@
+// The form that makes a filter of a file.
+import ./drawer { Drawer }
+import ./editor
+import ./entries { Checked, Entry, Measurement }
+import ./filters { Diameter }
+import ./optics { Make }
+import ./scan_files { Unit }
+
+// There's no text if the browser couldn't read the file.
+pub data ChosenFile { name: Text, text: Text? }
+
+// What's been typed stays when another file is chosen.
+pub view EntryForm(file: ChosenFile, on.close) {
+  var entry = Entry {}
+  var has_tried = false
+
+  // These are values of their own, so that typing a name doesn't read the file again.
+  live unit = @entry.unit
+  live trust = @entry.trust
+  live measured: Checked<Measurement> = match file.text {
+    some(text) => entries.measurement(text, @unit, @trust)
+    none => :refused("That file couldn't be read. Try choosing it again.")
+  }
+
+  live added: Checked<Drawer> = match @measured {
+    :accepted(measurement) => @entry.added_to(editor.mine, measurement)
+    :refused(reason) => :refused(reason)
+  }
+
+  // A file's flaw shows as soon as it's known, and the rest only once Add has been pressed.
+  live problem: Text? = match @added {
+    :refused(reason) if @has_tried or (@unit is not none and @measured is :refused(_)) => reason
+    else => none
+  }
+
+  fn add() {
+    @has_tried = true
+    :accepted(fuller) = @added else return
+    editor.set_mine(fuller)
+    on.close()
+  }
+
+  <form aria-label="New filter" novalidate on.submit={add()}>
+    <p class="file">{file.name}</p>
+    <Fields entry={edit @entry}/>
+    <p class="missed" id="refusal" role="alert">{@problem else ""}</p>
+    <footer>
+      <button type="button" class="ghost small" on.click={on.close()}>"Cancel"</button>
+      <button class="primary small">"Add filter"</button>
+    </footer>
+  </form>
+}
+
+view Fields(edit entry: Entry) {
+  <div class="fields">
+    <label class="whole">
+      "Name" <input autofocus autocomplete="off" value={edit @entry.name}/>
+    </label>
+    <label>
+      "Filter diameter"
+      <select value={edit @entry.diameter}>
+        for diameter in Diameter.all {
+          <option value={diameter.name}>"{diameter.label} mm"</option>
+        }
+      </select>
+    </label>
+    <label>
+      "Thickness in mm"
+      <input type="number" min="1" max="20" step="0.1" value={edit @entry.thickness}/>
+    </label>
+    <label>
+      "Make"
+      <select value={edit @entry.make}>
+        for make in Make.all { <option value={make.name}>{make.label}</option> }
+      </select>
+    </label>
+    <label>
+      "Price in dollars" <input type="number" min="0" max="9999" value={edit @entry.price}/>
+    </label>
+    <label>
+      "File's unit"
+      <select value={edit @entry.unit}>
+        <option value="">"Choose…"</option>
+        for unit in Unit.all { <option value={unit.name}>{unit.label}</option> }
+      </select>
+    </label>
+    <label>
+      "Trust up to OD"
+      <input type="number" min="3" max="12" step="0.1" value={edit @entry.trust}/>
+    </label>
+  </div>
+}

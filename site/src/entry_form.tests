@@ -1,0 +1,89 @@
+import test_tabs { BrowserTab, css, open_tab }
+import ./helpers { pairs_only, summary }
+import ./samples { Sample, add, choose_file, fill_in, own_names }
+
+with test_tabs
+
+fn refusal(tab: BrowserTab) -> Text { tab.texts(css("#refusal")).join("") }
+
+fn typed(tab: BrowserTab) -> List<Text> {
+  [
+    "Name", "Filter diameter", "Thickness in mm", "Price in dollars", "Make", "File's unit",
+    "Trust up to OD",
+  ].map(field => tab.value(field))
+}
+
+test "a refusal gives its reason, adds nothing, and keeps what was typed" {
+  set_time_limit(120s)
+  usual = Sample { ..samples.drawer(), diameter: "50 mm", make: "Soft coating", price: "12" }
+  bad_name = "Give it a name of 1 to 24 characters, without “+”."
+  (sample, reason): (Sample, Text) = each(
+    (Sample { ..usual, unit: "Fraction" }, "Line 103 is over 110%. Is that the file's unit?"),
+    (
+      Sample { ..usual, text: usual.text.replace("404,0", "404;0,5") },
+      "Line 4 isn't two numbers, a wavelength and a value.",
+    ),
+    (
+      Sample { ..usual, text: usual.text.replace("404,0", "402,0") },
+      "Line 4 repeats a wavelength.",
+    ),
+    (
+      Sample { ..usual, text: usual.text.replace("404,0", "401,0") },
+      "Line 4 is out of order. Wavelengths have to rise or fall throughout.",
+    ),
+    (
+      Sample { ..usual, text: "0.4,50\n0.8,50\n" },
+      "No point is within 350–1100 nm. Are the wavelengths in nanometers?",
+    ),
+    (Sample { ..usual, text: "" }, "The file has fewer than 2 points."),
+    (Sample { ..usual, unit: "Choose…" }, "Choose the file's unit."),
+    (Sample { ..usual, name: "bp690-h25" }, "There's already a filter called BP690-H25."),
+    (Sample { ..usual, name: " BP690-H25 " }, "There's already a filter called BP690-H25."),
+    (Sample { ..usual, name: "A + B" }, bad_name),
+    (Sample { ..usual, name: "  " }, bad_name),
+    (Sample { ..usual, thickness: "20.1" }, "Give a thickness from 1.0 to 20.0 mm, in tenths."),
+    (Sample { ..usual, price: "9.5" }, "Give a price in whole dollars, from 0 to 9,999."),
+    (Sample { ..usual, trust: "13" }, "Trust it up to an OD from 3.0 to 12.0, in tenths."),
+  )
+  tab = open_tab("/")
+  fill_in(tab, sample)
+  before = typed(tab)
+  tab.click("Add filter")
+  expect refusal(tab) == reason and typed(tab) == before
+  expect own_names(tab).is_empty() and tab.is_disabled("Undo") and summary(tab) == pairs_only(18)
+}
+
+test "an eleventh filter is refused until another is removed" {
+  set_time_limit(120s)
+  tab = open_tab("/")
+  for i in 1..=10 { add(tab, Sample { ..samples.drawer(), name: "No. {i}" }) }
+  fill_in(tab, samples.drawer())
+  tab.click("Add filter")
+  expect refusal(tab) == "You have ten filters, which is the most. Remove one first."
+  expect own_names(tab).size == 10
+  tab.click("Remove No. 4")
+  tab.click("Add filter")
+  expect own_names(tab)[2..]
+    == ["No. 3", "No. 5", "No. 6", "No. 7", "No. 8", "No. 9", "No. 10", "Drawer"]
+}
+
+test "each new filter starts with no unit, and trusted to OD 6" {
+  tab = open_tab("/")
+  fill_in(tab, samples.fine())
+  tab.click(each("Add filter", "Cancel"))
+  expect tab.is_focused("Choose a file")
+  choose_file(tab, "next.csv", samples.drawer().text.bytes)
+  expect typed(tab) == ["", "standard", "", "", "hard", "", "6.0"] and refusal(tab) == ""
+}
+
+test "a flawed file is named at once, and another can take its place" {
+  tab = open_tab("/")
+  fill_in(tab, Sample { ..samples.drawer(), text: "400,0\n" })
+  expect refusal(tab) == "The file has fewer than 2 points."
+
+  // This heading has a degree sign in Latin-1, as an old instrument would write it.
+  choose_file(tab, "mended.csv", concat(["At 0", [u8(0xb0)], "\n", samples.drawer().text]))
+  expect refusal(tab) == ""
+  tab.click("Add filter")
+  expect own_names(tab) == ["Drawer"] and summary(tab) == pairs_only(22)
+}
