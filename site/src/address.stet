@@ -46,9 +46,10 @@ pub action copy_link() {
   skip if running
 
   write_address()
+  caveat = if editor.mine.filters.is_empty() { "" } else { " Your own filters aren't in it." }
   if await Clipboard.write(browser.window.location.href) {
-    toasts.show("Copied a link to this search.", kind: :success)
+    toasts.show("Copied a link to this search.{caveat}", kind: :success)
   } else {
-    toasts.show("This browser wouldn't copy it. The link is in the address bar.", kind: :error)
+    toasts.show("This browser wouldn't copy it. The link is in the address bar.{caveat}", kind: :error)
   }
 }

@@ -1,5 +1,6 @@
 import test_tabs { css, open_tab, wait }
-import ./helpers { band_rows, codes, diamond_rows, enter, open_touch_screen }
+import ./helpers { band_rows, codes, diamond_rows, enter, open_touch_screen, pairs_only, summary }
+import ./samples
 
 with test_tabs
 
@@ -59,6 +60,18 @@ test "the copied link has the very latest change" {
   link = tab.copied() else panic("nothing was copied")
   expect link.starts_with("http")
     and link.ends_with("/?find=25_7.0_0_pass-650-735-80_block-527-537-6.0")
+}
+
+test "a link doesn't carry my filters, and copying one says so when I have any" {
+  tab = open_tab("/")
+  tab.click("Copy link")
+  expect tab.is_visible("Copied a link to this search.")
+  bare = tab.copied()
+  samples.add(tab, samples.drawer())
+  tab.click("Copy link")
+  expect tab.is_visible("Copied a link to this search. Your own filters aren't in it.")
+  expect tab.copied() == bare and summary(tab) == pairs_only(22)
+  expect summary(open_tab(tab.address(), browser: "another")) == pairs_only(18)
 }
 
 test "a damaged link says so, and offers no filters" {

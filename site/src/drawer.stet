@@ -1,4 +1,5 @@
 // The filters that someone owns, and has added from files.
+import json { Json }
 import unicode
 import ./catalog
 import ./filters { Depth, Diameter, Filter }
@@ -25,6 +26,8 @@ pub data OwnFilter {
   scan: Frozen<Scan>,
 }
 
+pub OwnFilter is Json
+
 pub fn OwnFilter.as_filter(self) -> Filter {
   Filter {
     code: @name,
@@ -50,6 +53,8 @@ pub type Drawer { pub readonly filters: List<OwnFilter> }
   claim every later, own in @filters {
     every earlier in 0..later { not are_alike(@filters[earlier].name, own.name) }
   }
+
+pub Drawer is Json
 
 pub fn Drawer.new() -> Drawer { Drawer { filters: [] } }
 

@@ -34,6 +34,15 @@ pub view DrawerPanel() {
         <Icon name={icons.file_up}/>"Choose a file"
       </uploads.FileButton>
     </header>
+    if editor.has_save_failed {
+      <p class="missed" role="alert">
+        "This browser couldn't save your filters, so a reload will lose your latest changes to them."
+      </p>
+    } else if editor.is_save_unreadable {
+      <p class="missed" role="alert">
+        "Your saved filters couldn't be read. Please add them again."
+      </p>
+    }
     if not editor.mine.filters.is_empty() {
       <ul>
         for own in editor.mine.filters { <OwnRow own={own}/> }

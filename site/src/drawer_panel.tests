@@ -1,4 +1,4 @@
-import test_tabs { css, open_tab }
+import test_tabs { BrowserTab, css, open_tab, wait }
 import ./helpers { band_rows, diamond_rows, pairs_only, summary }
 import ./samples { Sample, add, own_names }
 
@@ -49,4 +49,66 @@ test "undoing some typing in the form doesn't take back a filter" {
   samples.fill_in(tab, samples.fine())
   tab.press_in(each("Name", "Price in dollars"), "ctrl+z")
   expect own_names(tab) == ["Drawer"]
+}
+
+fn warnings(tab: BrowserTab) -> List<Text> { tab.texts(css(".drawer > [role=alert]")) }
+
+test "a reload keeps my filters as they were after an addition, a removal or an undo" {
+  tab = open_tab("/")
+  add(tab, samples.drawer())
+  tab.reload()
+  expect own_names(tab) == ["Drawer"] and summary(tab) == pairs_only(22)
+  for button in ["Remove Drawer", "Undo"] { tab.click(button) }
+  tab.reload()
+  expect summary(tab) == pairs_only(22)
+  tab.click("Remove Drawer")
+  tab.reload()
+  expect own_names(tab).is_empty() and summary(tab) == pairs_only(18) and warnings(tab).is_empty()
+}
+
+test "a filter that can't be saved is still searched, and the page says so until it's saved" {
+  tab = open_tab("/")
+  tab.set_storage_full(true)
+  add(tab, samples.drawer())
+  expect summary(tab) == pairs_only(22)
+  expect warnings(tab) == [
+    "This browser couldn't save your filters, so a reload will lose your latest changes to them.",
+  ]
+  tab.set_storage_full(false)
+  add(tab, samples.fine())
+  expect warnings(tab).is_empty()
+  tab.reload()
+  expect own_names(tab) == ["Drawer", "Fine"]
+}
+
+test "saved filters that are damaged aren't searched, and the page says so" {
+  tab = open_tab("/")
+  add(tab, samples.drawer())
+  text = tab.stored(:local, "my-filters") else panic("nothing was saved")
+  damaged = each(
+    text[..100],
+    text.replace("402", "300"),
+    text.replace("60000,", ""),
+    text.replace("362", "-1"),
+  )
+  tab.store(:local, "my-filters", damaged)
+  tab.reload()
+  expect summary(tab) == pairs_only(18)
+  expect warnings(tab) == ["Your saved filters couldn't be read. Please add them again."]
+  add(tab, samples.drawer())
+  expect warnings(tab).is_empty()
+}
+
+test "two tabs that add filters at the same time lose none, even to Undo" {
+  (first, second) = (open_tab("/"), open_tab("/"))
+  samples.fill_in(first, samples.drawer())
+  samples.fill_in(second, samples.fine())
+  first.click("Remove band 3")
+  for tab in [first, second] { tab.click("Add filter") }
+  wait(1s)
+  expect first.is_disabled("Undo")
+  for tab in [first, second] { expect own_names(tab) == ["Drawer", "Fine"] }
+  second.click("Undo")
+  wait(1s)
+  for tab in [first, second] { expect own_names(tab) == ["Drawer"] }
 }

@@ -1,5 +1,6 @@
 // The request that's being edited, and my filters. Other files change them only by the functions here.
 import extra/undo { History }
+import storage
 import ./address
 import ./bands { Band }
 import ./drags { Drag, Spot }
@@ -12,7 +13,6 @@ import ./request { Request }
 data Bench { request: Request, mine: Drawer }
 
 pub var settled = address.linked_request()
-pub var mine = Drawer()
 
 // The request as it would be if the drag or the slide that's under way ended now.
 var draft: Request? = none
@@ -20,6 +20,12 @@ var drag: Drag? = none
 var is_sliding = false
 var history = History<Bench>.new()
 
+// Once another tab has changed my filters, a step from before that would erase its work.
+live saved = storage.slot("my-filters", Drawer(), shows_notice: false, on.outside_change: @history.clear())
+
+pub live mine = @saved.value
+pub live has_save_failed = @saved.has_failed
+pub live is_save_unreadable = @saved.is_unreadable
 pub live asked = @draft else @settled
 pub live is_previewing = @draft is not none
 pub live can_undo = @history.can_undo()
@@ -41,7 +47,7 @@ fn current() -> Bench { Bench { request: @settled, mine: @mine } }
 
 fn restore(bench: Bench) {
   @settled = bench.request
-  if bench.mine != @mine { @mine = bench.mine }
+  if bench.mine != @mine { @saved.set(bench.mine) }
   drop_preview()
 }
 

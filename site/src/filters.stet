@@ -1,4 +1,5 @@
 // Filters as things to buy, and the mount that has to hold them.
+import json { Json }
 import ./optics { Design, Make, Tilt }
 import ./scans { Scan }
 import ./spectrum { Curve }
@@ -8,6 +9,8 @@ pub table Diameter | label: Str {
   standard         | "25"
   large            | "50"
 }
+
+pub Diameter is Json
 
 pub type Millimeters = Decimal(1)
 

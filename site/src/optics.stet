@@ -1,5 +1,6 @@
 // Makes up a filter's transmission curve from its design, and shifts it for a tilt. The curves
 // have the flaws of real ones: sloping edges, ripple, leaks, and blocking that gives out.
+import json { Json }
 import ./spectrum { Curve }
 
 pub const max_tilt = 45
@@ -15,6 +16,8 @@ pub table Make | label: Str            | index: F64? | loss: F64 | slope: F64 {
   soft         | "Soft coating"        | 1.5         | 0.06      | 0.04
   glass        | "Absorbing glass"     | none        | 0.04      | 0.08
 }
+
+pub Make is Json
 
 // In nanometers. An edge is where about half of the light gets through.
 pub type Shape =

@@ -1,5 +1,6 @@
 // A real filter's measured points, and the curve that they vouch for. Nothing is interpolated or
 // averaged.
+import json { Json }
 import ./optics { Shift }
 import ./spectrum { Curve, Range, Wavelength }
 
@@ -12,6 +13,8 @@ pub type MeasuredDensity = Int where 0 <= it <= spectrum.darkest_measurable
 pub type Scan { pub readonly wavelengths: List<F64>, pub readonly densities: List<MeasuredDensity> }
   where wavelengths.size == densities.size
   claim every i in 1..@wavelengths.size { @wavelengths[i - 1] < @wavelengths[i] }
+
+pub Scan is Json
 
 pub fn Scan.new(take wavelengths: List<F64>, take densities: List<MeasuredDensity>) -> Scan {
   require every i in 1..wavelengths.size { wavelengths[i - 1] < wavelengths[i] }
