@@ -7,6 +7,7 @@
   --radius: 8px;
   --met: #6ee7a8;
   --missed: #ff8a8a;
+  --unmeasured: #e3c58a;
 }
 
 .panel {

@@ -4,9 +4,10 @@ import icons { Icon }
 import ./bands { Band }
 import ./editor
 import ./filters { Filter }
+import ./marks { Mine, NotMeasured }
 import ./optics
 import ./results { Trace }
-import ./spectrum { Curve }
+import ./spectrum { Curve, Density }
 import ./tolerance
 import ./weakest
 import ./words
@@ -39,6 +40,7 @@ view Part(part: Filter) {
   <li>
     <strong>{part.code}</strong>
     " "
+    if part.is_mine() { <Mine/>" " }
     <span class="muted">
       "{part.source.make().label}, {part.thickness} mm, ${part.price.with_commas()}"
     </span>
@@ -58,6 +60,7 @@ view Check(band: Band, curve: Curve) {
     <span class="worst">
       <strong>{words.measured(reading)}</strong>
       <span class="muted">" at {reading.wavelength} nm"</span>
+      <NotMeasured curve={curve} at={reading.wavelength}/>
     </span>
   </li>
 }
@@ -78,10 +81,20 @@ view Tilts(parts: List<Filter>) {
 }
 
 fn download(trace: Trace) {
-  var text = "wavelength_nm,optical_density\n"
+  columns = if trace.has_mine {
+    "least_optical_density,greatest_optical_density"
+  } else {
+    "optical_density"
+  }
+
+  var text = "wavelength_nm,{columns}\n"
   for wavelength in spectrum.shortest..=spectrum.longest {
-    text.add("{wavelength},{spectrum.od_of(trace.curve.least_at(wavelength)).to_fixed(4)}\n")
+    text.add("{wavelength},{in_full(trace.curve.least_at(wavelength))}")
+    if trace.has_mine { text.add(",{in_full(trace.curve.greatest_at(wavelength))}") }
+    text.add("\n")
   }
 
   Files.download(File([text], "{trace.listing.code} at {editor.asked.tilt} degrees.csv"))
 }
+
+fn in_full(density: Density) -> Text { spectrum.od_of(density).to_fixed(4) }

@@ -1,5 +1,5 @@
-import test_tabs { BrowserTab, css, open_tab, wait }
-import ./helpers { codes, enter, figures }
+import test_tabs { css, open_tab }
+import ./helpers { codes, downloaded, enter, figures }
 import ./model
 
 with test_tabs
@@ -33,14 +33,6 @@ test "the figures in the datasheet and the row are the worst of the downloaded c
   expect values.filter(it => 1058 <= it.1 <= 1070).min() == some((6.0507, 1070))
   expect tab.texts(css(".worst")) == ["85.8% at 718 nm", "OD 6.34 at 527 nm", "OD 6.05 at 1070 nm"]
   expect figures(tab)[..2] == ["85.8% at 718 nm", "OD 6.05 at 1070 nm"]
-}
-
-fn downloaded(tab: BrowserTab) -> test_tabs.TestFile {
-  tab.click("Download the curve as CSV")
-
-  // A browser starts only ten downloads in a burst, and the next has to wait its turn.
-  wait(2s)
-  tab.downloads().last() else panic("nothing was downloaded")
 }
 
 test "the CSV is the chosen row's curve at the mount's tilt, even beyond the plot's OD 12" {

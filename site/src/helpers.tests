@@ -1,4 +1,4 @@
-import test_tabs { BrowserTab, css, open_blank_tab }
+import test_tabs { BrowserTab, css, open_blank_tab, wait }
 
 pub fn open_touch_screen() -> BrowserTab {
   tab = open_blank_tab()
@@ -43,4 +43,19 @@ pub const diamond_rows: List<Text> = ["Pass 650 735 80", "Block 527 537 6.0", "B
 
 pub fn pairs_only(count: Int) -> Text {
   "No single filter will do, but {count} stacked pairs meet every band"
+}
+
+pub fn downloaded(tab: BrowserTab) -> test_tabs.TestFile {
+  tab.click("Download the curve as CSV")
+
+  // A browser starts only ten downloads in a burst, and the next has to wait its turn.
+  wait(2s)
+  tab.downloads().last() else panic("nothing was downloaded")
+}
+
+pub fn look_up(tab: BrowserTab, code: Str) -> List<Text> {
+  tab.click("Whole catalog")
+  tab.type("Search by name or code", code)
+  wait(1s)
+  weakest_lines(tab, code)
 }

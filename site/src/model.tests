@@ -116,13 +116,19 @@ pub fn values_in(band: Band, stack: [Tilted]) -> List<(Int, Int)> {
 
 // The digits come from whole numbers, so nothing is rounded.
 pub fn csv_of(stack: [Tilted]) -> Text {
-  lines = values_in(Band { from: 350, to: 1100, demand: :pass(1) }, stack)
+  has_mine = stack.any(item => item.filter.source is :mine(_, _))
+  darkest = values_in(Band { from: 350, to: 1100, demand: :pass(1) }, stack)
+  lines = values_in(Band { from: 350, to: 1100, demand: :block(1.0) }, stack)
     .map(((density, wavelength)) => {
-      "{wavelength},{density / 10_000}.{(density % 10_000).zero_pad(4)}\n"
+      greatest = if has_mine { ",{digits_of(darkest[wavelength - 350].0)}" } else { "" }
+      "{wavelength},{digits_of(density)}{greatest}\n"
     })
 
-  "wavelength_nm,optical_density\n" + lines.join("")
+  if not has_mine { return "wavelength_nm,optical_density\n" + lines.join("") }
+  "wavelength_nm,least_optical_density,greatest_optical_density\n" + lines.join("")
 }
+
+fn digits_of(density: Int) -> Text { "{density / 10_000}.{(density % 10_000).zero_pad(4)}" }
 
 // A finalist's Passes and Blocks figures, as the page writes them.
 pub fn figures_of(stack: [Tilted], bands: [Band]) -> List<Text> {

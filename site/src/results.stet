@@ -19,7 +19,7 @@ const columns = [
 ]
 
 // A row that's on the plot. Its place on the table's page gives it its color.
-pub data Trace { key place: Int, listing: Listing, curve: Curve }
+pub data Trace { key place: Int, listing: Listing, curve: Curve, has_mine: Bool }
 
 pub type Outcome = no_bands | singles | pairs_only | contradiction(Band, Band) | nothing
 
@@ -56,7 +56,8 @@ pub live table =
 
 pub live traces = List.filled_by(@table.page.size, place => {
   listing = @table.page[place].record
-  Trace { place, listing, curve: listings.curve_of(@stock.items, listing.members) }
+  has_mine = listing.members.any(i => @stock.items[i].filter.is_mine())
+  Trace { place, listing, curve: listings.curve_of(@stock.items, listing.members), has_mine }
 })
 
 // The first row stands in for a chosen one that isn't on this page.

@@ -3,8 +3,9 @@ import extra/data_table
 import extra/data_table/pagination { Pagination }
 import widgets/tabs
 import ./listings { Listing }
-import ./results { Shelf }
-import ./spectrum { Wavelength }
+import ./marks { Mine, NotMeasured }
+import ./results { Shelf, Trace }
+import ./spectrum { Curve, Wavelength }
 import ./summary { Advice, Headline }
 import ./weakest { Reading }
 import ./words
@@ -56,16 +57,18 @@ view Pages(table: data_table.table<Listing>) {
 }
 
 view Cell(listing: Listing, field: Text) {
+  trace = results.traces.first_where(it => it.listing.code == listing.code) else return
+
   match field {
-    "name" => <Name listing={listing}/>
+    "name" => <Name trace={trace}/>
     "least_passed" => if listing.least_passed is some(share) {
-      <Figure text={words.percent(share)} at={listing.least_passed_at}/>
+      <Figure text={words.percent(share)} at={listing.least_passed_at} curve={trace.curve}/>
     }
     "least_blocked" => if listing.least_blocked is some(density) {
-      <Figure text={words.od(density)} at={listing.least_blocked_at}/>
+      <Figure text={words.od(density)} at={listing.least_blocked_at} curve={trace.curve}/>
     }
     "margin" => if listing.weakest is some(reading) {
-      <Weakest reading={reading} also_failed={listing.also_failed}/>
+      <Weakest reading={reading} also_failed={listing.also_failed} curve={trace.curve}/>
     }
     "thickness" => "{listing.thickness} mm"
     else => "${listing.price.with_commas()}"
@@ -73,11 +76,11 @@ view Cell(listing: Listing, field: Text) {
 }
 
 // As a `row-link`, the button takes a click anywhere in its row.
-view Name(listing: Listing) {
-  place = results.traces.find_where(it => it.listing.code == listing.code) else return
+view Name(trace: Trace) {
+  listing = trace.listing
 
   <button
-    class="plain row-link name trace-{place}"
+    class="plain row-link name trace-{trace.place}"
     aria-label={listing.code}
     aria-pressed={results.is_chosen(listing)}
     on.click={results.choose(listing)}
@@ -87,6 +90,7 @@ view Name(listing: Listing) {
       <strong>{listing.name}</strong>
       <small>
         <span class="code">{listing.code}</span>
+        if trace.has_mine { " " <Mine/> }
         if listing.fit.problem is some(problem) {
           " · " <span class="missed misfit">{problem}</span>
         }
@@ -95,23 +99,28 @@ view Name(listing: Listing) {
   </button>
 }
 
-view Figure(text: Text, at: Wavelength?) {
+view Figure(text: Text, at: Wavelength?, curve: Curve) {
   <div class="lines figure">
     <span>{text}</span>
-    if at is some(wavelength) { <small>"at {wavelength} nm"</small> }
+    if at is some(wavelength) {
+      <small>"at {wavelength} nm"<NotMeasured curve={curve} at={wavelength}/></small>
+    }
   </div>
 }
 
-view Weakest(reading: Reading, also_failed: List<Reading>) {
+view Weakest(reading: Reading, also_failed: List<Reading>, curve: Curve) {
   <div class="lines weakest">
     <span class.missed={not reading.is_met()}>
       if not reading.is_met() { "Fails at " }
       "{reading.wavelength} nm"
     </span>
-    <small>{words.against_limit(reading)}</small>
+    <small>
+      {words.against_limit(reading)}<NotMeasured curve={curve} at={reading.wavelength}/>
+    </small>
     for i, other in also_failed key i {
       <small class="also">
         "Also at {other.wavelength} nm: "<span>{words.against_limit(other)}</span>
+        <NotMeasured curve={curve} at={other.wavelength}/>
       </small>
     }
   </div>

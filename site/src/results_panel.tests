@@ -1,5 +1,5 @@
 import test_tabs { BrowserTab, css, open_tab, wait }
-import ./helpers { codes, enter, figures, weakest_lines }
+import ./helpers { codes, enter, figures, look_up, weakest_lines }
 import ./links
 import ./model
 
@@ -149,13 +149,6 @@ test "the largest miss comes first, whichever band was marked first" {
     "Also at 1070 nm: OD 2.51, needs OD 4",
     "Also at 718 nm: 94.0%, needs 95%",
   ]
-}
-
-fn look_up(tab: BrowserTab, code: Str) -> List<Text> {
-  tab.click("Whole catalog")
-  tab.type("Search by name or code", code)
-  wait(1s)
-  weakest_lines(tab, code)
 }
 
 test "no finalist names a failed band, but a row of the whole catalog names them all" {
