@@ -50,6 +50,9 @@ pub action copy_link() {
   if await Clipboard.write(browser.window.location.href) {
     toasts.show("Copied a link to this search.{caveat}", kind: :success)
   } else {
-    toasts.show("This browser wouldn't copy it. The link is in the address bar.{caveat}", kind: :error)
+    toasts.show(
+      "This browser wouldn't copy it. The link is in the address bar.{caveat}",
+      kind: :error,
+    )
   }
 }

@@ -1,6 +1,7 @@
-// The request that's being edited, and my filters. Other files change them only by the functions here.
-import extra/undo { History }
+// The request that's being edited, and my filters. Other files change them only by the functions
+// here.
 import storage
+import extra/undo { History }
 import ./address
 import ./bands { Band }
 import ./drags { Drag, Spot }
@@ -21,7 +22,8 @@ var is_sliding = false
 var history = History<Bench>.new()
 
 // Once another tab has changed my filters, a step from before that would erase its work.
-live saved = storage.slot("my-filters", Drawer(), shows_notice: false, on.outside_change: @history.clear())
+live saved =
+  storage.slot("my-filters", Drawer(), shows_notice: false, on.outside_change: @history.clear())
 
 pub live mine = @saved.value
 pub live has_save_failed = @saved.has_failed

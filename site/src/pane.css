@@ -32,6 +32,26 @@ polyline {
 }
 polyline.chosen { stroke-width: 2.5; opacity: 1 }
 polyline.member { stroke: #8b96a5; stroke-width: 1; stroke-dasharray: 4 4; opacity: 0.8 }
+polygon { fill: var(--trace); opacity: 0.12 }
+
+.unmeasured {
+  position: absolute;
+  inset-block: 0;
+  display: grid;
+  align-items: end;
+  min-width: 1px;
+  container-type: inline-size;
+  border-inline: 1px solid color-mix(in srgb, var(--unmeasured) 45%, transparent);
+  background: repeating-linear-gradient(135deg, transparent 0 7px, color-mix(in srgb, var(--unmeasured) 20%, transparent) 7px 8px);
+  color: var(--unmeasured);
+  font-style: italic;
+  text-align: center;
+  pointer-events: none;
+}
+.unmeasured span { margin-bottom: 1.5rem; white-space: nowrap }
+@container (width < 5.5rem) {
+  .unmeasured span { display: none }
+}
 
 .mark {
   position: absolute;

@@ -4,7 +4,7 @@ import ./editor
 import ./gate { Gate }
 import ./results { Trace }
 import ./scales { Scale, Span }
-import ./spectrum { Wavelength }
+import ./spectrum { Curve, Wavelength }
 import ./words
 
 // A press that moves fewer pixels than this is a click, which changes nothing.
@@ -37,6 +37,7 @@ pub view Pane(scale: Scale, span: Span) {
   >
     <Grid scale={scale} span={span}/>
     <div class="clipped">
+      if results.chosen is some(trace) { <Unmeasured curve={trace.curve} span={span}/> }
       for i, band in editor.asked.bands key i {
         <Gate band={band} scale={scale} span={span} on.grab={@grip = :band(i, value)}/>
       }
@@ -88,17 +89,33 @@ view Curves(scale: Scale, span: Span) {
     aria-label="The curves of the listed filters, on a {scale.name} scale"
   >
     for trace in results.traces if not results.is_chosen(trace.listing) {
-      <polyline class="trace-{trace.place}" points={scale.points(trace.curve)}/>
+      for i, points in scale.lines(trace.curve) key i {
+        <polyline class="trace-{trace.place}" points={points}/>
+      }
     }
     if results.chosen is some(trace) {
       if trace.listing.members.size == 2 {
-        for i, member in trace.listing.members key i {
-          <polyline class="member" points={scale.points(results.stock.items[member].curve)}/>
-        }
+        lines = trace.listing.members.flat_map(i => scale.lines(results.stock.items[i].curve))
+        for i, points in lines key i { <polyline class="member" points={points}/> }
       }
-      <polyline class="chosen trace-{trace.place}" points={scale.points(trace.curve)}/>
+      <ChosenCurve curve={trace.curve} place={trace.place} scale={scale}/>
     }
   </svg>
+}
+
+view ChosenCurve(curve: Curve, place: Int, scale: Scale) {
+  if scale.spread(curve) is some(points) { <polygon class="trace-{place}" points={points}/> }
+  for i, points in scale.lines(curve) key i {
+    <polyline class="chosen trace-{place}" points={points}/>
+  }
+}
+
+view Unmeasured(curve: Curve, span: Span) {
+  for i, (left, right) in span.unmeasured(curve) key i {
+    <div class="unmeasured" style.left="{left}%" style.right="{100.0 - right}%">
+      <span>"not measured"</span>
+    </div>
+  }
 }
 
 // Every curve is marked on the logarithmic pane. A weak spot in a passed band is marked on the
@@ -133,13 +150,20 @@ view Crosshair(scale: Scale, span: Span) {
     <div class="crosshair" style.left="{x}%">
       <span class.leftward={x > 48.0}>
         "{wavelength} nm"
-        if results.chosen?.curve.least_at(wavelength) is some(density) {
-          match scale {
-            :linear => " · {words.percent(spectrum.percent_of(density))}"
-            :log => " · {words.od(density)}"
-          }
-        }
+        if results.chosen is some(trace) { " · {readout(trace.curve, wavelength, scale)}" }
       </span>
     </div>
   }
+}
+
+fn readout(curve: Curve, wavelength: Wavelength, scale: Scale) -> Text {
+  if not curve.is_measured_at(wavelength) { return "not measured" }
+  (brightest, darkest) = (curve.least_at(wavelength), curve.greatest_at(wavelength))
+  (low, high) = match scale {
+    :linear =>
+      (words.percent(spectrum.percent_of(darkest)), words.percent(spectrum.percent_of(brightest)))
+    :log => (words.od(brightest), words.od(darkest))
+  }
+
+  if low == high { low } else { "{low} to {high}" }
 }

@@ -1,4 +1,5 @@
 // The plot, which has the spectrum between its two panes.
+import ./editor
 import ./hues
 import ./pane { Pane }
 import ./scales { Span }
@@ -26,6 +27,12 @@ pub view Plot() {
         "A ring marks where a curve is weakest."
       </span>
     </p>
+    if not editor.mine.filters.is_empty() {
+      <p class="hint key">
+        "A curve with a filter of yours has lines for its brightest and its darkest, and is hatched "
+        "where it's not measured."
+      </p>
+    }
   </section>
 }
 

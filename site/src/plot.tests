@@ -1,6 +1,7 @@
 import test_tabs { BrowserTab, css, open_tab }
-import ./helpers { enter }
+import ./helpers { enter, look_up, pairs_only, summary }
 import ./optics { Design }
+import ./samples
 
 with test_tabs
 
@@ -71,8 +72,9 @@ test "the dashed curves are the chosen pair's members, at the mount's tilt" {
   tab.type("Tilt", "10")
   glass = Design { shape: :shortpass(790), make: :glass, od: 3.0 }.curve(10)
   bandpass = Design { shape: :bandpass(690, 104), make: :hard, od: 6.0 }.curve(10)
-  expect points(tab, ".pane-log .member:has(+ .member)").join(" ") == scales.Scale.log.points(glass)
-  expect points(tab, ".pane-log .member + .member").join(" ") == scales.Scale.log.points(bandpass)
+  expect [points(tab, ".pane-log .member:has(+ .member)").join(" ")]
+    == scales.Scale.log.lines(glass)
+  expect [points(tab, ".pane-log .member + .member").join(" ")] == scales.Scale.log.lines(bandpass)
 }
 
 test "a weak spot in a passed band is ringed on both panes" {
@@ -131,4 +133,82 @@ test "any band that's in view has all of its label, at any zoom, on a phone too"
 
 test "someone with only a keyboard can find out what OD stands for" {
   expect open_tab("/").screen().contains("optical density (OD)")
+}
+
+// The wavelengths at the ends of each hatched stretch, when the view starts and ends at these.
+fn hatched(tab: BrowserTab, from: F64 = 350.0, to: F64 = 1100.0) -> List<List<Text>> {
+  pane = tab.bounding_box(css(".pane-log"))
+  tab.bounding_boxes(css(".pane-log .unmeasured")).map(box => {
+    [box.x, box.x + box.width].map(
+      x => (from + (x - pane.x) / pane.width * (to - from)).to_fixed(1)
+    )
+  })
+}
+
+test "my filter is drawn at its brightest and its darkest" {
+  tab = open_tab("/")
+  samples.add(tab, samples.drawer())
+  _ = look_up(tab, "Drawer")
+  brightest = points(tab, ".pane-log .chosen:has(+ .chosen)")
+  darkest = points(tab, ".pane-log .chosen + polyline.chosen")
+  expect [399, 600, 601, 800].map(it => "{brightest[it - 350]} {darkest[it - 350]}")
+    == ["399,0.00 399,100.00", "600,50.00 600,50.00", "601,0.30 601,50.00", "800,0.30 800,0.30"]
+  expect points(tab, ".pane-log polygon") == brightest + darkest.reversed()
+}
+
+test "a row of mine has both lines even if it isn't chosen, but only the chosen one is hatched" {
+  tab = open_tab("/")
+  samples.add(tab, samples.drawer())
+  expect tab.count(css(".unmeasured")) == 4 and tab.count(css(".pane-log .member")) == 3
+  tab.click("SP790-G25 + BP690-H25")
+  expect tab.count(css(".pane-log polyline.trace-0")) == 2
+  expect tab.count(css(".unmeasured, .pane polygon")) == 0
+}
+
+test "the hatching follows the file's ends and gaps, the tilt and the zoom" {
+  tab = open_tab("/")
+  tab.resize(1500, 1000)
+  samples.add(tab, samples.drawer(without: [522, 524, 526, 528, 530]))
+  _ = look_up(tab, "Drawer")
+  expect hatched(tab) == [["350.0", "399.5"], ["520.5", "531.5"], ["800.5", "1100.0"]]
+
+  // At 30°, 400, 520, 532 and 800 go to 387.3, 503.5, 515.1 and 774.6.
+  tab.type("Tilt", "30")
+  expect hatched(tab) == [["350.0", "387.5"], ["503.5", "515.5"], ["774.5", "1100.0"]]
+  tab.type("Shortest wavelength in view", "510")
+  tab.type("Longest wavelength in view", "700")
+  expect hatched(tab, from: 510.0, to: 700.0) == [["510.0", "515.5"]]
+}
+
+test "the pointer reads off a range where there is one" {
+  tab = open_tab("/")
+  tab.resize(1500, 1000)
+  samples.add(tab, samples.drawer())
+  _ = look_up(tab, "Drawer")
+  width = tab.bounding_box(css(".pane-log")).width
+  readouts = [600, 601, 900].flat_map(wavelength => {
+    tab.point_at(css(".pane-log"), F64(wavelength - 350) / 750.0 * width, 200.0)
+    tab.texts(css(".crosshair"))
+  })
+
+  expect readouts == [
+    "600 nm · <0.1%", "600 nm · OD 6.00", "601 nm · <0.1% to 92.0%", "601 nm · OD 0.03 to OD 6.00",
+    "900 nm · not measured", "900 nm · not measured",
+  ]
+}
+
+test "a filter that's removed while it's chosen leaves no trace, and Undo brings it back" {
+  tab = open_tab("/")
+  shown = css(".plot, .datasheet, .results")
+  before = (tab.texts(shown), points(tab, ".pane-log polyline.chosen"), tab.count(css("polyline")))
+  samples.add(tab, samples.drawer())
+  tab.reload()
+  tab.click("SP775-H25 + Drawer")
+  tab.click("Remove Drawer")
+  expect (tab.texts(shown), points(tab, ".pane-log polyline.chosen"), tab.count(css("polyline")))
+    == before
+  expect summary(tab) == pairs_only(18) and tab.count(css(".unmeasured, .pane polygon")) == 0
+  tab.click("Undo")
+  expect summary(tab) == pairs_only(22)
+    and tab.texts(css(".parts strong")) == ["SP775-H25", "Drawer"]
 }

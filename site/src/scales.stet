@@ -1,5 +1,6 @@
 // Where things go on the plot. A position is a percentage of a pane, from its top left corner.
 import ./bands { Band, Demand }
+import ./runs { runs_of }
 import ./spectrum { Curve, Density, Wavelength }
 
 // Anything darker is drawn along the bottom of the logarithmic pane.
@@ -42,14 +43,22 @@ pub fn Scale.ticks(self) -> List<(F64, Text)> {
   }
 }
 
-// The points of an SVG polyline, whose x is in nanometers.
-pub fn Scale.points(self, curve: Curve) -> Text {
-  var points = List<Text>()
-  for wavelength in spectrum.shortest..=spectrum.longest {
-    points.push("{wavelength},{@y_of(curve.least_at(wavelength)).to_fixed(2)}")
-  }
+// The points of an SVG polyline for the brightest, and of another for the darkest if that differs.
+// Their x is in nanometers.
+pub fn Scale.lines(self, curve: Curve) -> List<Text> {
+  brightest = @points(curve.least).join(" ")
+  if curve.least == curve.greatest { return [brightest] }
+  [brightest, @points(curve.greatest).join(" ")]
+}
 
-  points.join(" ")
+// The points of a polygon that lies between those two.
+pub fn Scale.spread(self, curve: Curve) -> Text? {
+  if curve.least == curve.greatest { return none }
+  (@points(curve.least) + @points(curve.greatest).reversed()).join(" ")
+}
+
+fn Scale.points(self, densities: [Density]) -> List<Text> {
+  List.filled_by(densities.size, i => "{spectrum.shortest + i},{@y_of(densities[i]).to_fixed(2)}")
 }
 
 // The wavelengths that are in view.
@@ -79,6 +88,15 @@ pub fn Span.x_of(self, wavelength: Int) -> F64 { F64(wavelength - @from) * 100.0
 
 pub fn Span.wavelength_at(self, x: F64) -> Wavelength {
   spectrum.nearest_wavelength(F64(@from) + x / 100.0 * F64(@width()))
+}
+
+// The left and right of each stretch in view where the curve wasn't measured. It reaches halfway to
+// the next wavelength, so that even one alone can be seen.
+pub fn Span.unmeasured(self, curve: Curve) -> List<(F64, F64)> {
+  half = 50.0 / F64(@width())
+  in_view = List.filled_by(@width() + 1, i => @from + i)
+  runs_of(in_view.filter(wavelength => not curve.is_measured_at(wavelength)))
+    .map(((from, to)) => (max(0.0, @x_of(from) - half), min(100.0, @x_of(to) + half)))
 }
 
 // Round wavelengths to label, at most nine of them.

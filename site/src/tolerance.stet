@@ -3,6 +3,7 @@ import ./bands { Band }
 import ./filters { Source }
 import ./optics { Design, Tilt }
 import ./rules { table_of }
+import ./runs { runs_of }
 
 // The whole degrees at which these filters, stacked, meet every band.
 pub fn working_tilts(sources: [Source], wanted: [Band]) -> List<Int> {
@@ -43,22 +44,8 @@ fn is_working(tilt: Tilt, sources: [Source], wanted: [Band]) -> Bool {
 pub fn sentence(tilts: [Int]) -> Text {
   if tilts.is_empty() { return "No tilt makes it meet every band." }
 
-  ranges = runs(tilts).map(((from, to)) => if from == to { "{from}°" } else { "{from}–{to}°" })
+  ranges = runs_of(tilts).map(((from, to)) => if from == to { "{from}°" } else { "{from}–{to}°" })
   "Meets every band at a tilt of {ranges.join(" or ")}."
-}
-
-// The first and last number of each unbroken run in a rising list.
-fn runs(numbers: [Int]) -> List<(Int, Int)> {
-  var found = List<(Int, Int)>()
-  for number in numbers {
-    if found.last() is some((_, last)) and last == number - 1 {
-      found[found.size - 1].1 = number
-    } else {
-      found.push((number, number))
-    }
-  }
-
-  found
 }
 
 expect sentence([0, 1, 2, 9, 11, 12]) == "Meets every band at a tilt of 0–2° or 9° or 11–12°."
