@@ -50,6 +50,7 @@ pub fn Refusal.reason(self) -> Text {
 // They're in the order that they were added.
 pub type Drawer { pub readonly filters: List<OwnFilter> }
   claim @filters.size <= 10
+  // allow(slow-guard): there are ten at most.
   claim every later, own in @filters {
     every earlier in 0..later { not are_alike(@filters[earlier].name, own.name) }
   }

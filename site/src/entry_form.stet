@@ -4,7 +4,9 @@ import ./editor
 import ./entries { Checked, Entry, Measurement }
 import ./filters { Diameter }
 import ./optics { Make }
+import ./plot { Preview }
 import ./scan_files { Unit }
+import ./scans { Scan }
 
 // There's no text if the browser couldn't read the file.
 pub data ChosenFile { name: Text, text: Text? }
@@ -43,12 +45,27 @@ pub view EntryForm(file: ChosenFile, on.close) {
   <form aria-label="New filter" novalidate on.submit={add()}>
     <p class="file">{file.name}</p>
     <Fields entry={edit @entry}/>
+    if @measured is :accepted(measurement) {
+      <Points scan={measurement.scan}/>
+    } else if @problem is none {
+      <p class="hint">"The curve will show here once you choose the file's unit."</p>
+    }
     <p class="missed" id="refusal" role="alert">{@problem else ""}</p>
     <footer>
       <button type="button" class="ghost small" on.click={on.close()}>"Cancel"</button>
       <button class="primary small">"Add filter"</button>
     </footer>
   </form>
+}
+
+view Points(scan: Frozen<Scan>) {
+  points = scan.wavelengths
+
+  <Preview curve={scan.curve(1.0)}/>
+  <p class="hint" id="points">
+    "{points.size.with_commas()} points, from {points[0].to_fixed(1)} to "
+    "{points[points.size - 1].to_fixed(1)} nm, at a tilt of 0°."
+  </p>
 }
 
 view Fields(edit entry: Entry) {

@@ -87,3 +87,27 @@ test "a flawed file is named at once, and another can take its place" {
   tab.click("Add filter")
   expect own_names(tab) == ["Drawer"] and summary(tab) == pairs_only(22)
 }
+
+// How far down the preview's logarithmic pane the brightest line is at 500 and at 700 nm.
+fn previewed(tab: BrowserTab) -> List<Text> {
+  line =
+    tab.attribute(css(".still-log polyline:first-of-type"), "points") else panic("it has points")
+  [500, 700].map(wavelength => line.split(' ').list()[wavelength - 350])
+}
+
+test "the curve shows before it's added, and follows the unit and the trust" {
+  tab = open_tab("/")
+  tab.type("Tilt", "30")
+  choose_file(tab, "drawer.csv", samples.drawer().text.bytes)
+  expect tab.count(css(".preview")) == 0
+  tab.type("File's unit", "Percent")
+  expect previewed(tab) == ["500,50.00", "700,0.30"]
+    and tab.count(css(".still-log .unmeasured")) == 2
+  expect tab.texts(css("#points")) == ["201 points, from 400.0 to 800.0 nm, at a tilt of 0°."]
+  tab.type("Trust up to OD", "3")
+  expect previewed(tab) == ["500,25.00", "700,0.30"]
+  tab.type("File's unit", "OD")
+  expect previewed(tab) == ["500,0.00", "700,25.00"]
+  tab.type("File's unit", "Fraction")
+  expect tab.count(css(".preview")) == 0 and own_names(tab).is_empty()
+}

@@ -8,6 +8,10 @@
 .pane-linear { height: clamp(6.5rem, 13vh, 10rem) }
 .pane-log { height: clamp(13rem, 27vh, 24rem) }
 
+.still { position: relative; font-size: 0.75rem }
+.still-linear { height: 3.5rem }
+.still-log { height: 7.5rem }
+
 .upright { position: absolute; inset-block: 0; border-left: 1px solid #ffffff0d }
 .level { position: absolute; inset-inline: 0; border-top: 1px solid #ffffff17 }
 .level span {

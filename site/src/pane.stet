@@ -48,6 +48,24 @@ pub view Pane(scale: Scale, span: Span) {
   </div>
 }
 
+// A pane that only shows one curve, from end to end.
+pub view StillPane(scale: Scale, curve: Curve) {
+  span = scales.whole_spectrum
+
+  <div class="still still-{scale.name}">
+    <Grid scale={scale} span={span}/>
+    <Unmeasured curve={curve} span={span}/>
+    <svg
+      viewBox="{span.from} 0 {span.width()} 100"
+      preserveAspectRatio="none"
+      role="img"
+      aria-label="The file's curve, on a {scale.name} scale"
+    >
+      <ChosenCurve curve={curve} place={0} scale={scale}/>
+    </svg>
+  </div>
+}
+
 fn spot_of(event: PointerEvent, span: Span) -> Spot {
   Spot {
     wavelength: span.wavelength_at(event.x * 100.0 / event.width),

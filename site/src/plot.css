@@ -9,6 +9,9 @@ header { display: flex; flex-wrap: wrap; align-items: center; justify-content: s
 .unit { right: calc(100% + 0.5rem); translate: 0 -50%; color: var(--muted-foreground) }
 .tick { translate: -50% -50%; padding: 0 0.2rem; border-radius: 3px; background: #0a0c10b0 }
 
+.preview { display: grid; gap: 0.5rem; padding: 0.9rem 1.1rem 0.9rem 3.25rem; border-radius: 8px; background: #0a0c10 }
+.preview .tick:nth-of-type(odd) { display: none }
+
 @media (max-width: 40rem) {
   .panel.plot { padding-inline: 3.25rem 1.1rem }
   header, .plot > .caption, .plot > .key { margin-left: -2.4rem }

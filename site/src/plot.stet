@@ -1,9 +1,9 @@
 // The plot, which has the spectrum between its two panes.
 import ./editor
 import ./hues
-import ./pane { Pane }
+import ./pane { Pane, StillPane }
 import ./scales { Span }
-import ./spectrum
+import ./spectrum { Curve }
 import ./zoom { Zoom }
 
 pub view Plot() {
@@ -36,10 +36,19 @@ pub view Plot() {
   </section>
 }
 
-view Spectrum(span: Span) {
+// A curve in a small plot of its own, before its filter is added.
+pub view Preview(curve: Curve) {
+  <div class="preview">
+    <StillPane scale={:linear} curve={curve}/>
+    <Spectrum span={scales.whole_spectrum} gradient="preview-rainbow"/>
+    <StillPane scale={:log} curve={curve}/>
+  </div>
+}
+
+view Spectrum(span: Span, gradient: Literal = "rainbow") {
   <div class="spectrum">
     <svg viewBox="{span.from} 0 {span.width()} 1" preserveAspectRatio="none" aria-hidden="true">
-      <linearGradient id="rainbow">
+      <linearGradient id={gradient}>
         for wavelength in spectrum.shortest..=spectrum.longest by 10 {
           color = hues.color_at(wavelength)
           <stop
@@ -52,7 +61,7 @@ view Spectrum(span: Span) {
         x={spectrum.shortest}
         width={scales.whole_spectrum.width()}
         height="1"
-        fill="url(#rainbow)"
+        fill="url(#{gradient})"
       />
     </svg>
     <span class="unit">"nm"</span>
