@@ -1,5 +1,5 @@
 .datasheet h2 { color: var(--trace) }
-.datasheet h2, .parts strong { overflow-wrap: anywhere }
+.datasheet h2, .typed { overflow-wrap: anywhere }
 
 ul { display: grid; gap: 0.3rem; margin: 0; padding: 0; list-style: none }
 li { display: flex; align-items: center; gap: 0.4rem; margin: 0 }

@@ -24,6 +24,11 @@ pub view Datasheet(trace: Trace) {
     if @parts.size == 2 {
       <p class="hint">"The dashed curves show each of the two by itself."</p>
     }
+    if trace.has_mine {
+      <p class="hint">
+        "The plot shows the brightest and the darkest, and is hatched where your file has no data."
+      </p>
+    }
     if not editor.asked.bands.is_empty() {
       <ul class="checks" aria-label="The worst value in each band">
         for i, band in editor.asked.bands key i { <Check band={band} curve={trace.curve}/> }
@@ -38,7 +43,7 @@ pub view Datasheet(trace: Trace) {
 
 view Part(part: Filter) {
   <li>
-    <strong>{part.code}</strong>
+    <strong class.typed={part.is_mine()}>{part.code}</strong>
     " "
     if part.is_mine() { <Mine/>" " }
     <span class="muted">

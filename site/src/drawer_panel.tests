@@ -1,5 +1,5 @@
 import test_tabs { BrowserTab, css, open_tab, wait }
-import ./helpers { band_rows, diamond_rows, pairs_only, summary }
+import ./helpers { band_rows, diamond_rows, look_up, pairs_only, summary }
 import ./samples { Sample, add, own_names }
 
 with test_tabs
@@ -111,4 +111,40 @@ test "two tabs that add filters at the same time lose none, even to Undo" {
   second.click("Undo")
   wait(1s)
   for tab in [first, second] { expect own_names(tab) == ["Drawer"] }
+}
+
+test "the longest name and the form fit the page at any width" {
+  set_time_limit(120s)
+  longest = Sample {
+    ..samples.drawer(),
+    name: "W".repeat(24),
+    make: "Ultra-steep coating",
+    price: "9999",
+  }
+
+  tab = open_tab("/?find=25_7.0_0_pass-900-1000-99_block-1058-1070-9.5_block-350-360-10.0")
+  add(tab, longest)
+  expect look_up(tab, longest.name).count(line => line.ends_with("not measured")) == 3
+  samples.fill_in(tab, longest)
+  tab.click("Add filter")
+  for width in [320, 390, 700, 833, 1041, 1240, 1500] {
+    tab.resize(width, 800)
+    expect not tab.overflows_horizontally(css("html"))
+    for panel in [".results", ".datasheet", ".drawer"] {
+      frame = tab.bounding_box(css(panel))
+      boxes =
+        tab.bounding_boxes(css("{panel} :is(td, strong, em, input, select, #refusal, .preview)"))
+      expect boxes.all(box => box.x + box.width < frame.x + frame.width)
+    }
+  }
+}
+
+test "on a phone, my filter leaves the headline's sentence where it was" {
+  tab = open_tab("/")
+  tab.resize(390, 800)
+  distance = tab.bounding_box(css(".echo")).y - tab.bounding_box(css(".plot")).y
+  add(tab, samples.drawer())
+  expect tab.texts(css(".echo > :first-child")) == [pairs_only(22)]
+  expect (tab.bounding_box(css(".echo")).y - tab.bounding_box(css(".plot")).y - distance).abs()
+    < 0.1
 }

@@ -14,6 +14,6 @@ header { display: flex; flex-wrap: wrap; align-items: center; justify-content: s
 
 @media (max-width: 40rem) {
   .panel.plot { padding-inline: 3.25rem 1.1rem }
-  header, .plot > .caption, .plot > .key { margin-left: -2.4rem }
+  header, .plot > .caption { margin-left: -2.4rem }
   .tick:nth-of-type(odd) { display: none }
 }

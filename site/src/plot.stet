@@ -1,5 +1,4 @@
 // The plot, which has the spectrum between its two panes.
-import ./editor
 import ./hues
 import ./pane { Pane, StillPane }
 import ./scales { Span }
@@ -27,12 +26,6 @@ pub view Plot() {
         "A ring marks where a curve is weakest."
       </span>
     </p>
-    if not editor.mine.filters.is_empty() {
-      <p class="hint key">
-        "A curve with a filter of yours has lines for its brightest and its darkest, and is hatched "
-        "where it's not measured."
-      </p>
-    }
   </section>
 }
 

@@ -16,7 +16,7 @@ header, footer {
 .shelf { display: grid; gap: 0.5rem; grid-template-columns: minmax(0, 1fr); margin: 0; padding: 0 }
 
 .name, .name:hover { display: flex; align-items: center; gap: 0.6rem; background: none; text-align: start }
-.name .lines { overflow-wrap: anywhere }
+.typed { overflow-wrap: anywhere }
 .swatch { flex: none; width: 1.25rem; height: 3px; margin-left: 0.5rem; border-radius: 2px; background: var(--trace) }
 .name[aria-pressed="true"] { color: var(--trace) }
 .name[aria-pressed="true"] .swatch { height: 6px; box-shadow: 0 0 8px var(--trace) }

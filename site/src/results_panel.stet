@@ -86,7 +86,7 @@ view Name(trace: Trace) {
     on.click={results.choose(listing)}
   >
     <span class="swatch"></span>
-    <span class="lines">
+    <span class="lines" class.typed={trace.has_mine}>
       <strong>{listing.name}</strong>
       <small>
         <span class="code">{listing.code}</span>
