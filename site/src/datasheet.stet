@@ -71,7 +71,8 @@ view Check(band: Band, curve: Curve) {
 }
 
 view Tilts(parts: List<Filter>) {
-  live working = tolerance.working_tilts(parts.map(part => part.source), editor.asked.bands)
+  live sweep = tolerance.Sweep(parts.map(part => part.source))
+  live working = @sweep.working_tilts(editor.asked.bands)
 
   <div class="tolerance">
     <p id="tolerance">{tolerance.sentence(@working)}</p>
