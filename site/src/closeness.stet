@@ -28,6 +28,29 @@ pub fn is_close(bands: [Band], curve: Curve) -> Bool {
     and (blocked.is_empty() or blocked.any(band => is_half_met(band, curve)))
 }
 
+// Most pairs shut out the light that's wanted, and this finds that without building their curve.
+pub fn pass_half_together(bands: [Band], first: Curve, second: Curve) -> Bool {
+  claim result == every band in bands {
+    if band.demand is :pass(_) {
+      every wavelength in band.from..=band.to {
+        total = rules.density_at(first.greatest, wavelength)
+          + rules.density_at(second.greatest, wavelength)
+        rules.half_satisfies(total, band.demand)
+      }
+    }
+  }
+
+  for band in bands {
+    if band.demand is :block(_) { continue }
+    for wavelength in band.from..=band.to {
+      total = first.greatest_at(wavelength) + second.greatest_at(wavelength)
+      if not gives_half(band.demand, total) { return false }
+    }
+  }
+
+  true
+}
+
 fn is_half_met(band: Band, curve: Curve) -> Bool {
   claim result == gives_half_everywhere(band, table_of(curve))
 

@@ -151,6 +151,11 @@ fn as_near_miss(stock: [Tilted], members: [Int], request: Request, alone: [Densi
     miss.members == members and has_true_figures(stock, miss, request.bands)
   }
 
+  if members is [first, second]
+      and not closeness.pass_half_together(request.bands, stock[first].curve, stock[second].curve) {
+    return none
+  }
+
   curve = listings.curve_of(stock, members)
   if not closeness.is_close(request.bands, curve) { return none }
   shortfall = closeness.shortfall(request.bands, curve)
