@@ -52,7 +52,7 @@ pub type Drawer { pub readonly filters: List<OwnFilter> }
   claim @filters.size <= 10
   // allow(slow-guard): there are ten at most.
   claim every later, own in @filters {
-    every earlier in 0..later { not are_alike(@filters[earlier].name, own.name) }
+    every earlier in 0..later { @filters[earlier].name != own.name }
   }
 
 pub Drawer is Json
@@ -61,6 +61,9 @@ pub fn Drawer.new() -> Drawer { Drawer { filters: [] } }
 
 pub fn Drawer.adding(self, own: OwnFilter) -> Drawer {
   claim if succeeds { identical(result.filters, @filters + [own]) }
+  claim if succeeds {
+    every other in @filters { not are_alike(other.name, own.name) }
+  }
 
   if @filters.size == capacity { fail Refusal.full }
   codes = catalog.all().map(filter => filter.code) + @filters.map(it => it.name)

@@ -175,6 +175,10 @@ fn brightest_blocked(bands: [Band], curve: Curve) -> Reading? {
 
 pub fn curve_of(stock: [Tilted], members: [Int]) -> Curve {
   claim table_of(result) == rules.stacked(stock, members)
+  claim every wavelength: Wavelength {
+    result.is_measured_at(wavelength)
+      == every i in members { stock[i].curve.is_measured_at(wavelength) }
+  }
 
   match members {
     [only] => stock[only].curve

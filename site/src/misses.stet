@@ -71,8 +71,9 @@ spec fn keeps_half_the_light(stock: [Tilted], members: [Int], bands: [Band]) -> 
 }
 
 proof fn near_miss_keeps_half(stock: [Tilted], members: [Int], request: Request) {
-  require is_near_miss(stock, members, request)
-  claim keeps_half_the_light(stock, members, request.bands)
+  claim if is_near_miss(stock, members, request) {
+    keeps_half_the_light(stock, members, request.bands)
+  }
 }
 
 spec fn is_near_miss(stock: [Tilted], members: [Int], request: Request) -> Bool {
@@ -153,6 +154,7 @@ fn as_near_miss(stock: [Tilted], members: [Int], request: Request, alone: [Densi
 
   if members is [first, second]
       and not closeness.pass_half_together(request.bands, stock[first].curve, stock[second].curve) {
+    proof near_miss_keeps_half(stock, members, request)
     return none
   }
 

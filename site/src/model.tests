@@ -20,8 +20,8 @@ pub fn stock_at(tilt: Tilt) -> List<Tilted> {
 // The curve of a file's points, whose wavelengths rise and are in hundredths of a nanometer.
 pub fn measured_curve(points: [(Int, MeasuredDensity)], make: Make, tilt: Tilt) -> Curve {
   factor = make.index.map(index => (F64(tilt).to_radians().sin() / index).asin().cos()) else 1.0
-  Curve.tabulate_ranges(wavelength => {
-    at = F64(wavelength * 100)
+  ranges: List<Range?> = List.filled_by(751, i => {
+    at = F64((350 + i) * 100)
     below = try points.last_where(it => F64(it.0) * factor <= at)
     above = try points.first_where(it => F64(it.0) * factor >= at)
     if above.0 - below.0 > 1000 { return none }
@@ -29,6 +29,8 @@ pub fn measured_curve(points: [(Int, MeasuredDensity)], make: Make, tilt: Tilt) 
     densities = (near + [below, above]).map(it => it.1).sorted()
     Range { least: densities[0], greatest: densities[densities.size - 1] }
   })
+
+  Curve.of_ranges(ranges)
 }
 
 // The curve of the owner's file, which has whole hundredths of a nanometer.

@@ -2,6 +2,7 @@
 // uses its constants, so one slip can't change both.
 import ./bands { Band, Demand }
 import ./filters { Mount, Tilted }
+import ./scans { Scan }
 import ./spectrum { Curve }
 import ./weakest { Reading }
 
@@ -272,5 +273,41 @@ pub spec fn is_finalist(stock: [Tilted], members: [Int], bands: [Band], mount: M
 pub spec fn are_at_odds(first: Band, second: Band) -> Bool {
   first.from <= second.to and second.from <= first.to and every density: Int {
     not (satisfies(density, first.demand) and satisfies(density, second.demand))
+  }
+}
+
+// From here on, `shifted` has the wavelength of each of a scan's points after the shift. They rise.
+pub spec fn shifted_by(shift: F64, scan: Scan) -> [F64] { scan.wavelengths.map(it => it * shift) }
+
+// It's not beyond the ends, or strictly between neighbors that are over 10 nm apart in the file.
+// The last digit allows for a float's rounding of the file's decimals.
+pub spec fn is_measured(at: F64, scan: Scan, shifted: [F64]) -> Bool {
+  if shifted.size != scan.wavelengths.size or shifted.is_empty() { return false }
+  shifted[0] <= at <= shifted[shifted.size - 1] and every i in 1..shifted.size {
+    is_gap = scan.wavelengths[i] - scan.wavelengths[i - 1] > 10.000_000_000_001
+    not (is_gap and shifted[i - 1] < at < shifted[i])
+  }
+}
+
+// The point is the nearest at or below, or the nearest at or above, or is within 0.5 nm.
+pub spec fn counts(point: Int, at: F64, shifted: [F64]) -> Bool {
+  if point < 0 or point >= shifted.size { return false }
+  is_nearest_below = shifted[point] <= at and every i in point + 1..shifted.size { shifted[i] > at }
+  is_nearest_above = shifted[point] >= at and every i in 0..point { shifted[i] < at }
+  is_nearest_below or is_nearest_above or at - 0.5 <= shifted[point] <= at + 0.5
+}
+
+// These are the brightest and the darkest of the points that count.
+pub spec fn are_the_extremes(
+  least: Int,
+  greatest: Int,
+  at: F64,
+  scan: Scan,
+  shifted: [F64],
+) -> Bool {
+  has_least = any i, density in scan.densities { counts(i, at, shifted) and density == least }
+  has_greatest = any i, density in scan.densities { counts(i, at, shifted) and density == greatest }
+  has_least and has_greatest and every i, density in scan.densities {
+    if counts(i, at, shifted) { least <= density <= greatest }
   }
 }

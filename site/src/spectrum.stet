@@ -4,7 +4,7 @@ import ./rules
 pub const shortest = 350
 pub const longest = 1100
 
-const table_size = longest - shortest + 1
+pub const table_size = longest - shortest + 1
 
 // In nanometers. Every curve is tabulated at each of these.
 pub type Wavelength = Int where shortest <= it <= longest
@@ -56,11 +56,26 @@ pub const darkest_measurable = 12 * units_per_od
 // Where nothing was measured, a filter might do anything. So it neither blocks nor passes.
 const unknown = Range { least: 0, greatest: darkest_measurable }
 
-// `range_at` gives none for a wavelength that wasn't measured.
-pub fn Curve.tabulate_ranges(range_at: fn(Wavelength) -> Range?) -> Curve {
-  ranges = List.filled_by(table_size, i => range_at(shortest + i))
+// There's a range for each wavelength, or none if it wasn't measured.
+pub fn Curve.of_ranges(ranges: [Range?]) -> Curve {
+  require ranges.size == table_size
+  claim every wavelength in 350..=1100 {
+    (least, greatest) =
+      (rules.density_at(result.least, wavelength), rules.density_at(result.greatest, wavelength))
+    match ranges[wavelength - 350] {
+      some(range) =>
+        least == range.least and greatest == range.greatest and result.is_measured_at(wavelength)
+      none => least == 0 and greatest == 120_000 and not result.is_measured_at(wavelength)
+    }
+  }
+
   var unmeasured = List<Wavelength>()
   for i, range in ranges {
+    invariant every wavelength: Wavelength {
+      unmeasured.has(wavelength)
+        == (wavelength - shortest < i and ranges[wavelength - shortest] is none)
+    }
+
     if range is none { unmeasured.push(shortest + i) }
   }
 
@@ -93,6 +108,10 @@ pub fn Curve.greatest_at(self, wavelength: Wavelength) -> Density {
 pub fn Curve.stacked_with(self, other: Curve) -> Curve {
   claim every i, density in result.least { density == @least[i] + other.least[i] }
   claim every i, density in result.greatest { density == @greatest[i] + other.greatest[i] }
+  claim every wavelength: Wavelength {
+    result.is_measured_at(wavelength)
+      == (@is_measured_at(wavelength) and other.is_measured_at(wavelength))
+  }
 
   Curve {
     least: List.filled_by(table_size, i => @least[i] + other.least[i]),
