@@ -45,6 +45,8 @@ pub fn in_band(band: Band, curve: Curve) -> Reading {
   var weakest = read_at(band.from, band, curve)
   for wavelength in band.from..=band.to {
     invariant is_reading_of(weakest, band, table_of(curve)) and weakest.wavelength <= wavelength
+
+    // Nothing so far has less to spare, and what ties comes no sooner.
     invariant every earlier in band.from..wavelength {
       lead = rules.spare_of(rules.tested_at(table_of(curve), earlier, band.demand), band.demand)
         - rules.spare_of(weakest.density, band.demand)
