@@ -4,15 +4,15 @@ import uploads
 import ./drawer { OwnFilter }
 import ./editor
 import ./entry_form { ChosenFile, EntryForm }
+import ./scan_files
 
 var chosen: ChosenFile? = none
 
-// A heading in another encoding is skipped like any other, so the text needn't be UTF-8.
 action read(file: File) {
   restart if running
 
   bytes = await Files.read_bytes(file)
-  @chosen = ChosenFile { name: Files.name(file), text: bytes.map(it => it.utf8_lossy()) }
+  @chosen = ChosenFile { name: Files.name(file), text: bytes.map(it => scan_files.text_of(it)) }
 }
 
 fn close_form() {

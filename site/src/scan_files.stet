@@ -39,6 +39,12 @@ pub fn Flaw.reason(self) -> Text {
   }
 }
 
+// Excel's "Unicode Text" is UTF-16. Any other encoding matters only in a heading, which is skipped.
+pub fn text_of(bytes: [u8]) -> Text {
+  if bytes.le16(0) != 0xfeff { return bytes.utf8_lossy() }
+  Text.from_utf16(bytes.chunks(2).filter_map(pair => pair.le16(0)))
+}
+
 pub fn read(text: Str, unit: Unit, trust: Trust) -> Scan {
   var wavelengths = List<F64>(), densities = List<MeasuredDensity>()
   for i, spaced in text.replace("\r\n", "\n").replace("\r", "\n").lines() {

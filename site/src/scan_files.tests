@@ -17,6 +17,12 @@ test "any separator and any line end will do, under any heading" {
   expect points(text) == [(400.0, 10_000), (400.5, 25_000), (401.0, 5000)]
 }
 
+test "a file may be in UTF-16" {
+  var bytes = List<u8>()
+  for unit in "\u{feff}400\t1\r\n402\t2\r\n".to_utf16() { bytes.put_le16(unit) }
+  expect points(text_of(bytes)) == [(400.0, 10_000), (402.0, 20_000)]
+}
+
 test "wavelengths may fall, and go beyond the plot" {
   expect points("25000,1\n1100,2\n0.1,3") == [(0.1, 30_000), (1100.0, 20_000), (25_000.0, 10_000)]
   expect points("349,1\n350,2").size == 2
