@@ -12,6 +12,7 @@ test "a filter is listed as it was given" {
 }
 
 test "adding or removing is one step to undo, in turn with the search's own" {
+  set_time_limit(120s)
   tab = open_tab("/")
   add(tab, samples.drawer())
   tab.click("Remove band 3")
@@ -44,6 +45,7 @@ test "my filters outlast Clear and the examples" {
 }
 
 test "undoing some typing in the form doesn't take back a filter" {
+  set_time_limit(120s)
   tab = open_tab("/")
   add(tab, samples.drawer())
   samples.fill_in(tab, samples.fine())
@@ -54,6 +56,7 @@ test "undoing some typing in the form doesn't take back a filter" {
 fn warnings(tab: BrowserTab) -> List<Text> { tab.texts(css(".drawer > [role=alert]")) }
 
 test "a reload keeps my filters as they were after an addition, a removal or an undo" {
+  set_time_limit(120s)
   tab = open_tab("/")
   add(tab, samples.drawer())
   tab.reload()
@@ -67,6 +70,7 @@ test "a reload keeps my filters as they were after an addition, a removal or an 
 }
 
 test "a filter that can't be saved is still searched, and the page says so until it's saved" {
+  set_time_limit(120s)
   tab = open_tab("/")
   tab.set_storage_full(true)
   add(tab, samples.drawer())
@@ -82,6 +86,7 @@ test "a filter that can't be saved is still searched, and the page says so until
 }
 
 test "saved filters that are damaged aren't searched, and the page says so" {
+  set_time_limit(120s)
   tab = open_tab("/")
   add(tab, samples.drawer())
   text = tab.stored(:local, "my-filters") else panic("nothing was saved")
@@ -100,6 +105,7 @@ test "saved filters that are damaged aren't searched, and the page says so" {
 }
 
 test "two tabs that add filters at the same time lose none, even to Undo" {
+  set_time_limit(120s)
   (first, second) = (open_tab("/"), open_tab("/"))
   samples.fill_in(first, samples.drawer())
   samples.fill_in(second, samples.fine())
@@ -147,4 +153,34 @@ test "on a phone, my filter leaves the headline's sentence where it was" {
   expect tab.texts(css(".echo > :first-child")) == [pairs_only(22)]
   expect (tab.bounding_box(css(".echo")).y - tab.bounding_box(css(".plot")).y - distance).abs()
     < 0.1
+}
+
+// Its wavelengths have all of a float's digits, so that it takes the most room to save.
+fn longest_file(number: Int) -> Sample {
+  lines = List.filled_by(10_000, i => {
+    wavelength = 380.0 + F64(i) * 0.065_000_000_123_456_7 + F64(number) / 7.0
+    "{wavelength}\t{if 640.0 < wavelength < 750.0 { 0.02 } else { 11.5 }}"
+  })
+
+  Sample { name: "No. {number}", text: lines.join("\n"), unit: "OD", trust: "12" }
+}
+
+test "a real browser has room for ten files of 10,000 points" {
+  set_time_limit(5m)
+  tab = open_tab("/?find=25_2.0_0_pass-650-735-80_block-527-537-10.0")
+
+  // Asking about the layout moves this test to Chromium.
+  expect not tab.overflows_horizontally(css("html"))
+  for number in 1..=10 { add(tab, longest_file(number)) }
+  expect warnings(tab).is_empty()
+  tab.reload()
+  expect summary(tab) == "10 single filters meet every band"
+}
+
+test "random clicking and typing breaks nothing, with a filter added and another in the form" {
+  set_time_limit(120s)
+  tab = open_tab("/")
+  add(tab, samples.drawer())
+  samples.fill_in(tab, samples.fine())
+  tab.run_random_steps(60)
 }

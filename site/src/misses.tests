@@ -4,6 +4,7 @@ import ./examples { Example }
 import ./filters { Depth, Filter }
 import ./model
 import ./optics { Design }
+import ./samples
 
 // A filter that has one density everywhere.
 fn gray(
@@ -141,4 +142,23 @@ test "a stricter example has the model's near misses" (
 
   tilted = filters.tilt_all(catalog.all(), tilt)
   expect nearest(tilted, request, 5).map(it => it.code) == modeled_codes(tilted, request)
+}
+
+test "with a filter of mine, the near misses are still the model's" (
+  steps: [Few; 3],
+  tilt: optics.Tilt,
+  depth: Depth,
+) {
+  set_time_limit(120s)
+  usual = Example.diamond.request()
+  request = Request {
+    bands: List.filled_by(3, i => stricter(usual.bands[i], steps[i])),
+    tilt,
+    mount: Mount { ..usual.mount, depth },
+  }
+
+  own = samples.added_drawer()
+  tilted = filters.tilt_all(catalog.all() + [own.as_filter()], tilt)
+  expect nearest(tilted, request, 5).map(it => it.code)
+    == modeled_codes(model.stock_at(tilt) + [model.own_at(own, tilt)], request)
 }

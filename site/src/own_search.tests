@@ -1,10 +1,8 @@
 // Searches with the owner's filters, from the file to the figures.
 import test_tabs { BrowserTab, css, open_tab }
-import ./drawer { OwnFilter }
 import ./helpers { codes, downloaded, enter, figures, look_up, pairs_only, summary, weakest_lines }
 import ./model
 import ./samples { Sample, add }
-import ./scan_files
 
 with test_tabs
 
@@ -163,18 +161,7 @@ test "every line of each row's CSV is the model's, with my filter or without, at
   set_time_limit(120s)
   tab = open_with(samples.drawer())
   tab.type("Tilt", "10")
-  scan = Frozen.of(scan_files.read(samples.drawer().text, :percent, 6.0))
-  own = OwnFilter {
-    name: "Drawer",
-    diameter: :standard,
-    thickness: 2.0,
-    price: 0,
-    make: :hard,
-    trust: 6.0,
-    scan,
-  }
-
-  stock = model.stock_at(10) + [model.own_at(own, 10)]
+  stock = model.stock_at(10) + [model.own_at(samples.added_drawer(), 10)]
   expect 0 < codes(tab).count(code => code.contains("Drawer")) < 5
   for code in codes(tab) {
     tab.click(code)

@@ -1,5 +1,7 @@
 // The owner's two filters, as they'd be typed into the form.
 import test_tabs { BrowserTab, becomes_true, css }
+import ./drawer { OwnFilter }
+import ./scan_files
 
 pub data Sample {
   name: Text,
@@ -20,6 +22,19 @@ pub fn drawer(dark: Str = "0", without: List<Int> = []) -> Sample {
   }
 
   Sample { name: "Drawer", text, unit: "Percent" }
+}
+
+// The same, as it is once it's been added.
+pub fn added_drawer() -> OwnFilter {
+  OwnFilter {
+    name: "Drawer",
+    diameter: :standard,
+    thickness: 2.0,
+    price: 0,
+    make: :hard,
+    trust: 6.0,
+    scan: Frozen.of(scan_files.read(drawer().text, :percent, 6.0)),
+  }
 }
 
 pub fn fine(is_flawed: Bool = false) -> Sample {
