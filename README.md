@@ -1,8 +1,9 @@
 # Pass This, Block That
 
 A catalog of 94 made-up optical filters, which you search by marking the light to keep and the light
-to reject. If no single filter will do, it finds the stacked pairs that will. It's a page with no
-server, written in Stet. Stet's pages are experimental, and this one has been tried only in Chromium.
+to reject. If no single filter will do, it finds the stacked pairs that will. You can add your own
+filters from files, too. It's a page with no server, written in Stet. Stet's pages are experimental,
+and this one has been tried only in Chromium.
 
     stet run --watch    # serves the page, and prints its address
     stet test           # runs the tests, some of them in Chromium
@@ -79,6 +80,18 @@ row's unmeasured stretches. A row with a filter of yours has both in its CSV.
 on the bench. And a coarse file makes an edge look worse than it is, since each wavelength between
 two points is judged by the worse of them.
 
+**Where the ticket was open:**
+
+- The form starts at 25 mm and Hard coating. Thickness and trust go in tenths, and anything finer is
+  refused and not rounded. Spaces around a name are dropped.
+- A line may have spaces around its comma or semicolon. A third column, a decimal comma, quotes or a
+  closing remark make it malformed. Lines are numbered as in an editor, with those that are skipped.
+- A filter can't be edited, and only its points up to the trusted OD are kept. To change anything,
+  remove it and add its file again.
+- If saving fails, the filter is still searched until you reload.
+- All of a browser's tabs have the same filters. When one changes them, the others forget their
+  steps to undo, which would erase that change.
+
 ## Where the brief was open
 
 The owner has accepted the choices about near misses and ties, and settled these four:
@@ -94,7 +107,8 @@ The owner has accepted the choices about near misses and ties, and settled these
 The other choices are these:
 
 - *Tabulated* means at each whole nanometer from 350 to 1100. A curve comes from a formula, which is
-  shifted for the tilt and then tabulated, so the table that's tested is the one that's drawn.
+  shifted for the tilt and then tabulated, so the table that's tested is the one that's drawn. Your
+  own filters are tabulated as described above.
 - *To fit the mount,* a filter has its diameter and is no thicker than its depth. A pair's
   thicknesses are added. A single filter has to fit too.
 - *Pairs* are always tried. When a single filter will do, a switch lists them as well. Two of the
@@ -127,11 +141,27 @@ band, as it does every band that it fails.
 
 The claims take their terms from rules.stet, which calls none of the page's code. It has its own
 table of limits, worked out in whole numbers, and the code's limits are proved to equal those. Some
-claims also share `Design.curve` or `percent_of` with the code, so they'd miss a slip in those two. A
+claims also share `Source.curve` or `percent_of` with the code, so they'd miss a slip in those two. A
 proof is about a call that returns: none of these rules out a panic, as an enormous density would
 cause.
 
 ### Proved, for any curves, bands and mount
+
+A curve has a least and a greatest density at each wavelength, which are equal in the catalog. In all
+that follows, a block band goes by the least and a pass band by the greatest, and a filter may be one
+of yours.
+
+**Your filter's curve,** for any points and any shift:
+
+- A wavelength is not measured exactly when the rule above says so, and there it's OD 0 to OD 12.
+  Elsewhere its two densities are the brightest and the darkest of just the points that count. A gap
+  may be 10⁻¹² nm over 10 nm, so that rounding can't make one of exactly 10 nm too wide.
+- For each point that's within a band after the shift, the filter is tested somewhere in that band
+  on the point's density or a worse one. Alone, it meets no band that isn't measured throughout.
+- A row is measured at a wavelength exactly when each of its members is.
+- You never have over ten filters, or two with one name.
+
+Reading the points from a file, and the size of the shift for a make and a tilt, are only tested.
 
 **Finalists,** as far as the two lists that `listings.finalists` gives the page:
 
@@ -176,13 +206,14 @@ cause.
   every band.
 
 **The stock** has each filter that it was given, with its curve at the stock's tilt. This and the
-working tilts take `Design.curve` as given, and assume that it returns. A test runs it for all 94
-filters at every tilt.
+working tilts take `Source.curve` as given, and assume that it returns. A test runs it for the
+catalog's 94 filters at every tilt.
 
 ### Checked at run time
 
 The page keeps its stock until the tilt changes. Each search checks that the stock's tilt is the
-request's, and panics if it isn't.
+request's, and panics if it isn't. Saved filters are checked as they're loaded, and if any is damaged
+or out of range, the page says so and loads none.
 
 ### Only tested
 
@@ -195,6 +226,10 @@ request's, and panics if it isn't.
 - The CSV. Each of its lines is read against the model, for finalists, near misses and rows of the
   catalog, at three tilts.
 - That a drag or a slide that's called off leaves no trace, by mouse and by finger.
+- Reading a file, with its units, rounding and refusals, and the form's own refusals.
+- Saving your filters, undoing, and two tabs that add at once. Chromium has room for ten files of
+  10,000 points.
+- The "Mine" and "not measured" marks, the hatching and the preview.
 - The sentence under the plot. The tests read its markup, and no screen reader has been tried.
 - Links, and all that's drawn, sorted by column, dragged or typed.
 
@@ -203,7 +238,9 @@ and for drawn requests that a filter or a pair only just meets or misses: by 1%,
 of depth, or by OD 0.0001 at one wavelength. The page is also opened and tilted for such requests
 over the catalog, and its count and first 15 rows are read against the model. Another model gives
 the near misses for stricter versions of the examples. For three failing searches, the lines that
-name failed bands are read against the model too.
+name failed bands are read against the model too. The model also tabulates drawn files by the
+ticket's words, at any spacing and tilt, and has to give the same curves, finalists and near misses
+with your filters in the stock.
 
 ## The code
 
@@ -212,13 +249,15 @@ It's all in site/src.
 | Part | Files |
 |-|-|
 | The words that claims use | rules |
-| The proved code | spectrum, bands, weakest, search, listings, closeness, misses, tolerance |
-| The filters | optics, filters, catalog |
-| Other plain functions | request, examples, drags, scales, hues, links, words |
+| The proved code | spectrum, scans, bands, weakest, search, listings, closeness, misses, tolerance |
+| The filters | optics, filters, catalog, drawer |
+| Other plain functions | request, examples, scan_files, entries, drags, scales, runs, hues, links, words |
 | The state | editor, results, address, zoom |
-| The views | app, plot, pane, gate, datasheet, summary, and the three panels |
+| The views | app, plot, pane, gate, datasheet, summary, marks, entry_form, and the four panels |
 
-The page uses Stet's look, data table, undo, tabs, range slider, shortcuts, toasts, tooltips and
-icons. It leaves out extra/zoomable, since a drag here marks a band and only the wavelengths zoom;
-extra/panes, since the page scrolls and doesn't fill the window; and the data table's footer, which
-would allow more rows than the plot has colors.
+The page uses Stet's look, data table, undo, tabs, range slider, shortcuts, toasts, tooltips, icons
+and file button. It leaves out extra/zoomable, since a drag here marks a band and only the wavelengths
+zoom; extra/panes, since the page scrolls and doesn't fill the window; the data table's footer, which
+would allow more rows than the plot has colors; the uploads' queue and drop zone, since one file is
+chosen at a time and nothing is sent; and the dialog, so that a filter can be removed to make room
+while the form is open.
