@@ -86,8 +86,8 @@ two points is judged by the worse of them.
   refused and not rounded. Spaces around a name are dropped.
 - A line may have spaces around its comma or semicolon. A third column, a decimal comma, quotes or a
   closing remark make it malformed. Lines are numbered as in an editor, with those that are skipped.
-- A filter can't be edited, and only its points up to the trusted OD are kept. To change anything,
-  remove it and add its file again.
+- A filter can't be edited. To change anything, even its trusted OD, remove it and add its file again.
+- A file may be in UTF-8 or in Excel's UTF-16, and its heading in any encoding such as Latin-1.
 - If saving fails, the filter is still searched until you reload.
 - All of a browser's tabs have the same filters. When one changes them, the others forget their
   steps to undo, which would erase that change.
@@ -141,9 +141,9 @@ band, as it does every band that it fails.
 
 The claims take their terms from rules.stet, which calls none of the page's code. It has its own
 table of limits, worked out in whole numbers, and the code's limits are proved to equal those. Some
-claims also share `Source.curve` or `percent_of` with the code, so they'd miss a slip in those two. A
-proof is about a call that returns: none of these rules out a panic, as an enormous density would
-cause.
+claims also share `Source.curve`, `Curve.is_measured_at` or `percent_of` with the code, so they'd miss
+a slip in those. A proof is about a call that returns: none of these rules out a panic, as an
+enormous density would cause.
 
 ### Proved, for any curves, bands and mount
 
