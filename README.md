@@ -18,6 +18,9 @@ and this one has been tried only in Chromium.
 - Your filter gets no credit for what wasn't measured, and no point of its file within a band is
   overlooked, at any tilt.
 - A pair with your filter is offered once, and only if neither member passes alone and both fit.
+- A band keeps the edges that you typed, through Undo, Redo, a link and a reload.
+- A search whose edges are all whole has the same answers and the same link as it had before edges
+  could have tenths.
 
 ## Using it
 
@@ -42,6 +45,28 @@ and this one has been tried only in Chromium.
 - **To keep or share a search,** copy its address. That follows a change at once, or within 0.3 s if
   several come quickly.
 
+## A band's edges
+
+- **Type either edge** to a tenth of a nanometer, from 350 to 1100. Anything finer or out of range is
+  refused with its reason, and the search stays as it was. An edge that's typed past the other takes
+  the band along.
+- The fields, the datasheet, the advice and the link give an edge as you typed it, but a whole one has
+  no ".0". The plot draws a band at its exact edges.
+- **A drag** marks a band with whole edges. It moves a band or an edge by whole nanometers and keeps
+  its tenths, unless it stops at 350 or 1100. A band that's moved keeps its width.
+- Curves are tabulated at whole nanometers, so those are what the figures, the rings and the CSV give.
+
+**Where the ticket was open:** it doesn't say which wavelengths test an edge that's between two.
+
+- *A band is tested from the whole nanometer at or below its first edge to the one at or above its
+  last.* So 632.8 alone is tested at 632 and 633, and 526.5–537.2 from 526 to 538. The nanometers
+  inside a band aren't enough: there may be none, and they'd overlook a point of your file at 526.5.
+  Rounding to the nearest would give a file that ends at 800 credit for a band that ends at 800.4.
+- **The limit:** a figure or a ring may be up to 0.9 nm outside its band, and a filter with a steep
+  edge may fail there though it would do on the bench.
+- So a pass band and a block band that don't quite overlap contradict each other if they're tested at
+  the same nanometer. The advice then names that nanometer, and doesn't say that they overlap.
+
 ## Your own filters
 
 **Adding.** Under "My filters", choose a file. Give the filter's name, diameter, thickness, price and
@@ -54,6 +79,8 @@ make, the file's unit, and the OD up to which you trust it. The curve shows befo
 - You can have ten. Adding or removing one is a step to undo. They're kept in this browser through
   a reload, Clear and the examples, and the page says so if they can't be saved. A link doesn't
   carry them, and copying one says so.
+- Press a filter's name to see how it did. That opens the whole catalog, with no search text and its
+  row chosen and in view. It isn't a step to undo.
 
 **The file.** Blank lines are skipped, and so are leading lines that don't begin with a digit after
 any spaces. Every other line is two numbers, nanometers and value, separated by a comma, a semicolon,
@@ -80,7 +107,7 @@ row's unmeasured stretches. A row with a filter of yours has both in its CSV.
 on the bench. And a coarse file makes an edge look worse than it is, since each wavelength between
 two points is judged by the worse of them.
 
-**Where the ticket was open:**
+**Choices that the owner has accepted:**
 
 - The form starts at 25 mm and Hard coating. Thickness and trust go in tenths, and anything finer is
   refused and not rounded. Spaces around a name are dropped.
