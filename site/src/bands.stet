@@ -12,19 +12,42 @@ pub type Od = Tenths where 0.1 <= it <= 10.0
 // Either at least this much of the light gets through, or the filter is at least this dark.
 pub type Demand = pass(Percent) | block(Od)
 
+// In nanometers. Unlike a Wavelength, it may lie between two that are tabulated.
+pub type Edge = Tenths where 350.0 <= it <= 1100.0
+
+pub const shortest_edge: Edge = Tenths(spectrum.shortest)
+pub const longest_edge: Edge = Tenths(spectrum.longest)
+
+// Anything finer than a tenth is refused, and not rounded.
+pub fn read_edge(text: Str) -> Edge? { Edge.of(try Tenths.read(text)) }
+
 // Both ends belong to the band.
-pub data Band { from: Wavelength, to: Wavelength, demand: Demand } where from <= to
+pub data Band { from: Edge, to: Edge, demand: Demand } where from <= to
+
+// A band is tested out to the whole nanometers around it. Those within it may be none at all, and
+// would leave out what a file says of its last few tenths.
+pub fn Band.first_tested(self) -> Wavelength {
+  claim result == rules.first_tested(self)
+
+  @from.units / 10
+}
+
+pub fn Band.last_tested(self) -> Wavelength {
+  claim result == rules.last_tested(self)
+
+  (@to.units + 9) / 10
+}
 
 // An end that's set past the other takes the whole band along, so ends can be typed in any order.
-pub fn Band.starting_at(self, from: Wavelength) -> Band {
-  Band { ..self, from, to: if from <= @to { @to } else { min(from + @width(), spectrum.longest) } }
+pub fn Band.starting_at(self, from: Edge) -> Band {
+  Band { ..self, from, to: if from <= @to { @to } else { min(from + @width(), longest_edge) } }
 }
 
-pub fn Band.ending_at(self, to: Wavelength) -> Band {
-  Band { ..self, from: if to >= @from { @from } else { max(to - @width(), spectrum.shortest) }, to }
+pub fn Band.ending_at(self, to: Edge) -> Band {
+  Band { ..self, from: if to >= @from { @from } else { max(to - @width(), shortest_edge) }, to }
 }
 
-fn Band.width(self) -> Int { @to - @from }
+fn Band.width(self) -> Tenths { @to - @from }
 
 // For 1%, 2% and so on, the greatest density that lets that much through.
 const darkest_passing: List<Density> =
@@ -63,7 +86,7 @@ pub fn are_met(bands: [Band], curve: Curve) -> Bool {
   claim result == every band in bands { is_met_everywhere(band, table_of(curve)) }
 
   for band in bands {
-    for wavelength in band.from..=band.to {
+    for wavelength in band.first_tested()..=band.last_tested() {
       if not band.demand.allows(band.demand.tested_at(curve, wavelength)) { return false }
     }
   }
@@ -76,7 +99,7 @@ pub fn are_met_together(bands: [Band], first: Curve, second: Curve) -> Bool {
   claim result == every band in bands { is_met_by_stack(band, table_of(first), table_of(second)) }
 
   for band in bands {
-    for wavelength in band.from..=band.to {
+    for wavelength in band.first_tested()..=band.last_tested() {
       total = band.demand.tested_at(first, wavelength) + band.demand.tested_at(second, wavelength)
       if not band.demand.allows(total) { return false }
     }
@@ -98,6 +121,7 @@ pub fn contradict(passed: Band, blocked: Band) -> Bool {
   prove rules.satisfies(passed.demand.limit(), passed.demand)
   passed.demand is :pass(_)
     and blocked.demand is :block(_)
-    and max(passed.from, blocked.from) <= min(passed.to, blocked.to)
+    and passed.first_tested() <= blocked.last_tested()
+    and blocked.first_tested() <= passed.last_tested()
     and passed.demand.limit() < blocked.demand.limit()
 }

@@ -37,3 +37,14 @@ test "bands contradict each other only where they overlap and leave no room" {
   expect not contradict(passed, Band { from: 601, to: 700, demand: :block(1.1) })
   expect not contradict(passed, Band { from: 550, to: 700, demand: :block(1.0) })
 }
+
+test "a band is tested out to the whole nanometers around it, even if there's none within it" {
+  (from, to, first, last) = each(
+    (Edge(526.5), Edge(537.2), 526, 538),
+    (Edge(526.9), Edge(537.0), 526, 537),
+    (Edge(632.8), Edge(632.8), 632, 633),
+  )
+  laser = [Band { from, to, demand: :block(6.0) }]
+  expect not are_met(laser, flat_but(90_000, each(first, last), 59_999))
+  expect are_met(laser, flat_but(60_000, each(first - 1, last + 1), 0))
+}

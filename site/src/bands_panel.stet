@@ -1,11 +1,11 @@
 // The bands, as numbers to type.
 import icons { Icon }
-import ./bands { Band, Demand }
+import ./bands { Band, Demand, Edge, Tenths }
 import ./editor
 import ./hues
 import ./request { Request }
-import ./spectrum { Wavelength }
 import ./words
+import ./spectrum
 
 const new_pass = Band { from: 680, to: 700, demand: :pass(80) }
 const new_block = Band { from: 480, to: 500, demand: :block(4.0) }
@@ -41,15 +41,15 @@ view BandRow(index: Int, band: Band) {
 
   <div class="band" style.--tint="rgb({color.red} {color.green} {color.blue})">
     <strong>{words.verb(band.demand)}</strong>
-    <WavelengthField
+    <EdgeField
       label="{name} from"
-      wavelength={band.from}
+      edge={band.from}
       on.change={editor.set_band(index, band.starting_at(value))}
     />
     <span class="hint">"–"</span>
-    <WavelengthField
+    <EdgeField
       label="{name} to"
-      wavelength={band.to}
+      edge={band.to}
       on.change={editor.set_band(index, band.ending_at(value))}
     />
     <span class="hint">"nm, ≥"</span>
@@ -68,14 +68,28 @@ view BandRow(index: Int, band: Band) {
   </div>
 }
 
-view WavelengthField(label: Str, wavelength: Wavelength, on.change: Wavelength) {
+// The field holds text, since as a number a whole edge would have ".0". Text that isn't of this
+// type is refused, for the reason that `min`, `max` or `step` gives.
+type EdgeText = Text where bands.read_edge(it) is not none
+
+view EdgeField(label: Str, edge: Edge, on.change: Edge) {
+  fn enter(text: Str, plus: Tenths = 0) {
+    // An arrow key may come while the text is only half typed.
+    typed = bands.read_edge(text) else return
+    on.change((typed + plus).clamp(bands.shortest_edge, bands.longest_edge))
+  }
+
+  // Left to the browser, the arrow keys would go by tenths.
   <input
     type="number"
     min={spectrum.shortest}
     max={spectrum.longest}
+    step="0.1"
     aria-label={label}
-    value={wavelength}
-    on.change={on.change(value)}
+    value={EdgeText(words.tenths(edge))}
+    on.change={enter(value)}
+    on.keydown.up.prevent={enter(value, plus: 1)}
+    on.keydown.down.prevent={enter(value, plus: -1)}
   />
 }
 

@@ -1,6 +1,6 @@
 // Drawn requests that a filter or a pair only just meets, or only just misses, against the model.
 import test_tabs { BrowserTab, css, open_tab }
-import ./bands { Band, Demand, Tenths }
+import ./bands { Band, Demand, Edge, Tenths }
 import ./catalog
 import ./drawer { Drawer, OwnFilter }
 import ./filters { Filter, Millimeters, Mount, Tilted }
@@ -14,11 +14,11 @@ import ./scans { Scan }
 import ./spectrum { Curve, Wavelength }
 
 type Position = Int where 0 <= it < 94
-type Width = Int where 0 <= it <= 30
+type Width = Tenths where 0.0 <= it <= 30.0
 type Place = Int where 0 <= it <= 2
 
 // The second filter is left out if it has another diameter.
-data Draw { first: Position, second: Position?, tilt: Tilt, ranges: [(Wavelength, Width); 3] }
+data Draw { first: Position, second: Position?, tilt: Tilt, ranges: [(Edge, Width); 3] }
 
 fn Draw.stack(self, stock: [Tilted]) -> List<Tilted> {
   other = @second else return [stock[@first]]
@@ -38,7 +38,7 @@ fn Draw.request(self, stock: [Tilted]) -> Request {
 }
 
 // A range that spans an edge may be neither passed nor blocked, and is then cut short.
-fn strictest_band(from: Wavelength, to: Wavelength, stack: [Tilted]) -> Band {
+fn strictest_band(from: Edge, to: Edge, stack: [Tilted]) -> Band {
   values = model.values_in(Band { from, to, demand: :pass(1) }, stack).sorted()
   (brightest, darkest) = (values[0].0, values[values.size - 1].0)
   percent = 10.0.pow(2.0 - F64(darkest) / 10_000.0).floor().to_int_clamped(0, 99)
@@ -140,7 +140,7 @@ test "with filters of mine, the finalists are the model's, on both sides of a bo
 }
 
 // There's no band at all where the stack can't be relied on either to pass or to block.
-fn strictest_bands(from: Wavelength, to: Wavelength, stack: [Tilted]) -> List<Band> {
+fn strictest_bands(from: Edge, to: Edge, stack: [Tilted]) -> List<Band> {
   passed = List.filled_by(99, i => Band { from, to, demand: :pass(99 - i) })
   blocked = List.filled_by(100, i => Band { from, to, demand: :block(Tenths.units(100 - i)) })
   mount = Mount { diameter: :standard, depth: 20.0 }

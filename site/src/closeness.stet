@@ -32,7 +32,7 @@ pub fn is_close(bands: [Band], curve: Curve) -> Bool {
 pub fn pass_half_together(bands: [Band], first: Curve, second: Curve) -> Bool {
   claim result == every band in bands {
     if band.demand is :pass(_) {
-      every wavelength in band.from..=band.to {
+      every wavelength in rules.first_tested(band)..=rules.last_tested(band) {
         total = rules.density_at(first.greatest, wavelength)
           + rules.density_at(second.greatest, wavelength)
         rules.half_satisfies(total, band.demand)
@@ -42,7 +42,7 @@ pub fn pass_half_together(bands: [Band], first: Curve, second: Curve) -> Bool {
 
   for band in bands {
     if band.demand is :block(_) { continue }
-    for wavelength in band.from..=band.to {
+    for wavelength in band.first_tested()..=band.last_tested() {
       total = first.greatest_at(wavelength) + second.greatest_at(wavelength)
       if not gives_half(band.demand, total) { return false }
     }
@@ -54,7 +54,7 @@ pub fn pass_half_together(bands: [Band], first: Curve, second: Curve) -> Bool {
 fn is_half_met(band: Band, curve: Curve) -> Bool {
   claim result == gives_half_everywhere(band, table_of(curve))
 
-  for wavelength in band.from..=band.to {
+  for wavelength in band.first_tested()..=band.last_tested() {
     if not gives_half(band.demand, band.demand.tested_at(curve, wavelength)) { return false }
   }
 
@@ -71,7 +71,7 @@ pub fn shortfall(bands: [Band], curve: Curve) -> Density {
 }
 
 fn worst_miss(band: Band, curve: Curve) -> Density {
-  claim result == rules.worst_miss_up_to(band.to, band, table_of(curve))
+  claim result == rules.worst_miss_up_to(rules.last_tested(band), band, table_of(curve))
   claim result >= 0
   claim (result == 0) == is_met_everywhere(band, table_of(curve))
 

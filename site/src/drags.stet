@@ -1,5 +1,5 @@
 // What a drag on the plot does to the bands.
-import ./bands { Band, Demand }
+import ./bands { Band, Demand, Edge, Tenths }
 import ./request { Request }
 import ./scales { Scale }
 import ./spectrum { Wavelength }
@@ -17,16 +17,17 @@ pub data Drag { grip: Grip, scale: Scale, start: Wavelength }
 // `before` is the request as it was when the drag began.
 pub fn Drag.applied_to(self, before: Request, spot: Spot) -> Request {
   match @grip {
-    :new_band => before.adding(between(@start, spot.wavelength, @scale.demand_at(spot.y)))
+    :new_band =>
+      before.adding(between(Tenths(@start), Tenths(spot.wavelength), @scale.demand_at(spot.y)))
     :band(index, part) => before.replacing(index, @reshaped(before.bands[index], part, spot))
   }
 }
 
 fn Drag.reshaped(self, band: Band, part: Part, spot: Spot) -> Band {
-  moved = spot.wavelength - @start
+  moved = Tenths(spot.wavelength - @start)
   match part {
     :whole => {
-      step = moved.clamp(spectrum.shortest - band.from, spectrum.longest - band.to)
+      step = moved.clamp(bands.shortest_edge - band.from, bands.longest_edge - band.to)
       Band { ..band, from: band.from + step, to: band.to + step }
     }
     :from_edge => between(band.to, band.from + moved, band.demand)
@@ -36,8 +37,8 @@ fn Drag.reshaped(self, band: Band, part: Part, spot: Spot) -> Band {
 }
 
 // The moving end stops at the end of the spectrum, and may cross the fixed one.
-fn between(fixed: Wavelength, moving: Int, demand: Demand) -> Band {
-  end = moving.clamp(spectrum.shortest, spectrum.longest)
+fn between(fixed: Edge, moving: Tenths, demand: Demand) -> Band {
+  end = moving.clamp(bands.shortest_edge, bands.longest_edge)
   Band { from: min(fixed, end), to: max(fixed, end), demand }
 }
 

@@ -1,8 +1,7 @@
 // Ready-made requests to start from.
-import ./bands { Band, Od, Percent }
+import ./bands { Band, Edge, Od, Percent }
 import ./filters { Mount }
 import ./request { Request }
-import ./spectrum { Wavelength }
 
 pub table Example | label: Str           | story: Str {
   diamond         | "Diamond sensor"     | "See a diamond's faint red glow, and shut out the green laser that excites it, along with that laser's infrared leak."
@@ -35,8 +34,8 @@ pub fn Example.request(self) -> Request {
   }
 }
 
-fn pass(from: Wavelength, to: Wavelength, percent: Percent) -> Band {
+fn pass(from: Edge, to: Edge, percent: Percent) -> Band {
   Band { from, to, demand: :pass(percent) }
 }
 
-fn block(from: Wavelength, to: Wavelength, od: Od) -> Band { Band { from, to, demand: :block(od) } }
+fn block(from: Edge, to: Edge, od: Od) -> Band { Band { from, to, demand: :block(od) } }

@@ -13,8 +13,8 @@ pub view Gate(band: Band, scale: Scale, span: Span, on.grab: Part) {
     class="gate"
     class.pass={band.demand is :pass(_)}
     class.block={band.demand is :block(_)}
-    style.left="{span.x_of(band.from)}%"
-    style.right="{100.0 - span.x_of(band.to)}%"
+    style.left="{span.x_at(F64(band.from))}%"
+    style.right="{100.0 - span.x_at(F64(band.to))}%"
     style.--limit="{scale.y_of(band.demand.limit())}%"
     style.--tint="rgb({color.red} {color.green} {color.blue})"
   >
@@ -32,16 +32,17 @@ pub view Gate(band: Band, scale: Scale, span: Span, on.grab: Part) {
 // The label is over the middle of what's in view of its band. It leans away from the nearer edge of
 // the pane, which would cut off its digits.
 view Label(band: Band, span: Span, on.grab) {
-  (from, to) = (max(band.from, span.from), min(band.to, span.to))
+  (left, right) = (F64(band.from), F64(band.to))
+  (from, to) = (max(left, F64(span.from)), min(right, F64(span.to)))
 
   if from > to { return }
 
-  middle = (from + to) / 2
+  middle = (from + to) / 2.0
 
   <span
     class="demand"
-    style.left="{F64(middle - band.from) * 100.0 / F64(max(1, band.to - band.from))}%"
-    style.--lean="{-span.x_of(middle)}%"
+    style.left="{(middle - left) * 100.0 / max(0.1, right - left)}%"
+    style.--lean="{-span.x_at(middle)}%"
     on.pointerdown={on.grab()}
   >
     "≥ {words.asked(band.demand)}"

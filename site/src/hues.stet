@@ -17,7 +17,7 @@ pub fn color_at(wavelength: Wavelength) -> Color {
   Color { red: mixed[0], green: mixed[1], blue: mixed[2] }
 }
 
-pub fn color_of(band: Band) -> Color { color_at((band.from + band.to) / 2) }
+pub fn color_of(band: Band) -> Color { color_at((band.first_tested() + band.last_tested()) / 2) }
 
 expect color_at(350) == Color { red: 110, green: 96, blue: 150 }
 expect color_at(555) == Color { red: 150, green: 225, blue: 50 }

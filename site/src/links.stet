@@ -1,17 +1,18 @@
-// A request as a short text for the page's address, such as "25_7.0_0_pass-650-735-80". That has
-// the mount's diameter and depth, the tilt, and then each band.
+// A request as a short text for the page's address, such as "25_7.0_0_pass-650-735.5-80". That
+// has the mount's diameter and depth, the tilt, and then each band.
 import ./bands { Band, Demand, Od, Percent, Tenths }
 import ./filters { Depth, Diameter, Millimeters, Mount }
 import ./optics { Tilt }
 import ./request { Request }
-import ./spectrum { Wavelength }
+import ./words
 
 pub fn write(request: Request) -> Text {
   var text = "{request.mount.diameter.label}_{request.mount.depth}_{request.tilt}"
   for band in request.bands {
+    edges = "{words.tenths(band.from)}-{words.tenths(band.to)}"
     text.add(match band.demand {
-      :pass(percent) => "_pass-{band.from}-{band.to}-{percent}"
-      :block(od) => "_block-{band.from}-{band.to}-{od}"
+      :pass(percent) => "_pass-{edges}-{percent}"
+      :block(od) => "_block-{edges}-{od}"
     })
   }
 
@@ -35,8 +36,8 @@ pub fn read(text: Str) -> Request? {
 
 fn read_band(text: Str) -> Band? {
   [verb, first, last, level] = text.split('-').list() else return none
-  from = try Wavelength.of(try first.to_int())
-  to = try Wavelength.of(try last.to_int())
+  from = try bands.read_edge(first)
+  to = try bands.read_edge(last)
   if from > to { return none }
   Band { from, to, demand: try read_demand(verb, level) }
 }
@@ -53,12 +54,21 @@ test "a request reads back as it was written" (request: Request) {
   expect read(write(request)) == request
 }
 
+test "an edge has its tenths in a link, unless it's whole" {
+  request = read("25_7.0_0_pass-650.0-735-80_block-632.8-1099.9-6.0") else panic("it's sound")
+  expect write(request) == "25_7.0_0_pass-650-735-80_block-632.8-1099.9-6.0"
+}
+
 test "a damaged link isn't read" {
   expect read(each("", "25_7.0", "26_7.0_0", "25_0.5_0", "25_7.0_46", "25_7.0_0_")) is none
   band = each(
     "pass-700-600-80",
     "pass-600-700",
     "pass-1-700-80",
+    "pass-349.9-700-80",
+    "pass-600-1100.1-80",
+    "pass-600.2-600.1-80",
+    "block-526.55-537-6.0",
     "pass-600-700-100",
     "block-600-700-0",
     "keep-600-700-5",

@@ -233,7 +233,10 @@ spec fn blocked_bands(bands: [Band]) -> [Band] { bands.filter(band => band.deman
 spec fn is_worst_in(bands: [Band], wavelength: Int, table: Table) -> Bool {
   opaque
 
-  is_in_a_band = any band in bands { band.from <= wavelength <= band.to }
+  is_in_a_band = any band in bands {
+    rules.first_tested(band) <= wavelength <= rules.last_tested(band)
+  }
+
   is_in_a_band and every band in bands { rules.is_nothing_worse(wavelength, band, table) }
 }
 

@@ -1,5 +1,6 @@
 import ./filters { Filter, Mount }
 import ./optics { Design }
+import ./model
 
 const asked = Request {
   bands: [
@@ -49,7 +50,8 @@ test "a figure's wavelength is the shortest at which it occurs" (
   item = stepped("any", 1, levels.map(level => level * 3000))
   var passed = List<(Int, Int)>(), blocked = List<(Int, Int)>()
   for band in request.bands {
-    for wavelength in band.from..=band.to {
+    (first, last) = model.reach_of(band)
+    for wavelength in first..=last {
       density = item.curve.least_at(wavelength)
       match band.demand {
         :pass(_) => passed.push((-density, wavelength))

@@ -62,7 +62,7 @@ pub fn nearest(stock: [Tilted], request: Request, count: Size) -> List<Listing> 
 spec fn keeps_half_the_light(stock: [Tilted], members: [Int], bands: [Band]) -> Bool {
   every band in bands {
     if band.demand is :pass(_) {
-      every wavelength in band.from..=band.to {
+      every wavelength in rules.first_tested(band)..=rules.last_tested(band) {
         total = members.sum(i => rules.density_at(stock[i].curve.greatest, wavelength))
         rules.half_satisfies(total, band.demand)
       }

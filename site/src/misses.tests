@@ -105,10 +105,7 @@ fn modeled_shortfall(stack: [Tilted], request: Request) -> Int {
 }
 
 fn worst_density(stack: [Tilted], band: Band) -> Int {
-  densities = List.filled_by(
-    band.to - band.from + 1,
-    i => stack.sum(it => model.tested(it, band.from + i, band)),
-  )
+  densities = model.values_in(band, stack).map(it => it.0)
   worst = if band.demand is :pass(_) { densities.max() } else { densities.min() }
   worst else panic("a band has at least one wavelength")
 }

@@ -76,7 +76,8 @@ pub fn would_do(stack: [Tilted], asked: Request) -> Bool {
   if stack.any(item => item.filter.diameter != asked.mount.diameter) { return false }
   if stack.sum(item => item.filter.thickness.units) > asked.mount.depth.units { return false }
   for band in asked.bands {
-    for wavelength in band.from..=band.to {
+    (first, last) = reach_of(band)
+    for wavelength in first..=last {
       var share = 1.0
       for item in stack {
         share *= 10.0.pow(F64(-tested(item, wavelength, band)) / 10_000.0)
@@ -94,6 +95,9 @@ pub fn would_do(stack: [Tilted], asked: Request) -> Bool {
   true
 }
 
+// The whole nanometers at or just outside a band's edges.
+pub fn reach_of(band: Band) -> (Int, Int) { (band.from.to_int(:floor), band.to.to_int(:ceiling)) }
+
 // A blocked band is tested on the brightest, and a passed one on the darkest.
 pub fn tested(item: Tilted, wavelength: Int, band: Band) -> Int {
   if band.demand is :block(_) { return item.curve.least[wavelength - 350] }
@@ -109,7 +113,8 @@ pub fn stack_of(code: Str, stock: [Tilted]) -> List<Tilted> {
 // Each density in the band, with its wavelength.
 pub fn values_in(band: Band, stack: [Tilted]) -> List<(Int, Int)> {
   var values = List<(Int, Int)>()
-  for wavelength in band.from..=band.to {
+  (first, last) = reach_of(band)
+  for wavelength in first..=last {
     values.push((stack.sum(item => tested(item, wavelength, band)), wavelength))
   }
 

@@ -168,3 +168,22 @@ test "every line of each row's CSV is the model's, with my filter or without, at
     expect downloaded(tab).text() == model.csv_of(model.stack_of(code, stock))
   }
 }
+
+test "a leak or a dip in a band's last few tenths isn't overlooked" {
+  (band, failure) = each(
+    ("block-532.4-537-6.0", "Fails at 532 nm"),
+    ("block-532.4-532.4-6.0", "Fails at 532 nm"),
+    ("pass-650-700.6-80", "Fails at 701 nm"),
+  )
+  tab = open_with(samples.fine(is_flawed: true), address: "/?find=25_7.0_0_{band}")
+  expect look_up(tab, "Fine")[0] == failure
+}
+
+test "Drawer gets no credit for a tenth of a nanometer beyond its file" {
+  (band, failure, figure) = each(
+    ("pass-650-800.1-80", "Fails at 801 nm", "<0.1%, needs 80% not measured"),
+    ("block-399.9-500-6.0", "Fails at 399 nm", "OD 0.00, needs OD 6 not measured"),
+  )
+  tab = open_with(samples.drawer(), address: "/?find=25_7.0_0_{band}")
+  expect look_up(tab, "Drawer") == [failure, figure]
+}

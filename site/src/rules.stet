@@ -97,23 +97,37 @@ pub spec fn half_satisfies(density: Int, demand: Demand) -> Bool {
   }
 }
 
-// The rule for a band: it's met at every tabulated wavelength in it, whatever the average is.
+// A band is tested from the whole nanometer at or below its first edge, which is in tenths.
+pub spec fn first_tested(band: Band) -> Int {
+  claim band.from.units - 10 < result * 10 <= band.from.units
+
+  band.from.units.floor_div(10)
+}
+
+// It's tested up to the one at or above its last edge.
+pub spec fn last_tested(band: Band) -> Int {
+  claim band.to.units <= result * 10 < band.to.units + 10
+
+  band.to.units.ceil_div(10)
+}
+
+// The rule for a band: it's met at every wavelength that's tested, whatever the average is.
 pub spec fn is_met_everywhere(band: Band, table: Table) -> Bool {
-  every wavelength in band.from..=band.to {
+  every wavelength in first_tested(band)..=last_tested(band) {
     satisfies(tested_at(table, wavelength, band.demand), band.demand)
   }
 }
 
 // The same rule, for two filters whose densities add up.
 pub spec fn is_met_by_stack(band: Band, first: Table, second: Table) -> Bool {
-  every wavelength in band.from..=band.to {
+  every wavelength in first_tested(band)..=last_tested(band) {
     total = tested_at(first, wavelength, band.demand) + tested_at(second, wavelength, band.demand)
     satisfies(total, band.demand)
   }
 }
 
 pub spec fn gives_half_everywhere(band: Band, table: Table) -> Bool {
-  every wavelength in band.from..=band.to {
+  every wavelength in first_tested(band)..=last_tested(band) {
     half_satisfies(tested_at(table, wavelength, band.demand), band.demand)
   }
 }
@@ -153,14 +167,14 @@ pub proof fn margins_keep_order(first: Int, second: Int, demand: Demand) {
 }
 
 pub spec fn is_reading_of(reading: Reading, band: Band, table: Table) -> Bool {
-  band.from <= reading.wavelength <= band.to
+  first_tested(band) <= reading.wavelength <= last_tested(band)
     and reading.density == tested_at(table, reading.wavelength, band.demand)
     and reading.demand == band.demand
 }
 
 // What ties with the reading isn't at a shorter wavelength, so the order of bands doesn't matter.
 pub spec fn is_nothing_weaker(reading: Reading, band: Band, table: Table) -> Bool {
-  every wavelength in band.from..=band.to {
+  every wavelength in first_tested(band)..=last_tested(band) {
     lead = margin_of(tested_at(table, wavelength, band.demand), band.demand)
       - margin_of(reading.density, reading.demand)
     lead > 0 or (lead == 0 and wavelength >= reading.wavelength)
@@ -170,7 +184,7 @@ pub spec fn is_nothing_weaker(reading: Reading, band: Band, table: Table) -> Boo
 // Nothing in a passed band is darker than the curve is at `worst`, and nothing in a blocked band is
 // brighter. What ties with it isn't at a shorter wavelength. This doesn't rely on margins.
 pub spec fn is_nothing_worse(worst: Int, band: Band, table: Table) -> Bool {
-  every wavelength in band.from..=band.to {
+  every wavelength in first_tested(band)..=last_tested(band) {
     darker_by = tested_at(table, wavelength, band.demand) - tested_at(table, worst, band.demand)
     is_better = if band.demand is :pass(_) { darker_by < 0 } else { darker_by > 0 }
     is_better or (darker_by == 0 and wavelength >= worst)
@@ -212,17 +226,17 @@ pub spec fn failing(readings: [Reading]) -> [Reading] {
 
 // The largest miss from the band's start up to `last`, or 0 if there's none.
 pub spec fn worst_miss_up_to(last: Int, band: Band, table: Table) -> Int {
-  decreases max(0, last - band.from + 1)
+  decreases max(0, last - first_tested(band) + 1)
   claim result >= 0
-  claim every wavelength in band.from..=last {
+  claim every wavelength in first_tested(band)..=last {
     result >= -spare_of(tested_at(table, wavelength, band.demand), band.demand)
   }
 
-  claim result == 0 or any wavelength in band.from..=last {
+  claim result == 0 or any wavelength in first_tested(band)..=last {
     result == -spare_of(tested_at(table, wavelength, band.demand), band.demand)
   }
 
-  if last < band.from { return 0 }
+  if last < first_tested(band) { return 0 }
   miss = -spare_of(tested_at(table, last, band.demand), band.demand)
   max(miss, worst_miss_up_to(last - 1, band, table))
 }
@@ -233,7 +247,7 @@ pub spec fn shortfall_of(bands: [Band], table: Table) -> Int {
   claim result >= 0
   claim (result == 0) == every band in bands { is_met_everywhere(band, table) }
 
-  bands.sum(band => worst_miss_up_to(band.to, band, table))
+  bands.sum(band => worst_miss_up_to(last_tested(band), band, table))
 }
 
 // A pair is named in the stock's order alone, so that it can't be listed both ways round.
@@ -269,9 +283,11 @@ pub spec fn is_finalist(stock: [Tilted], members: [Int], bands: [Band], mount: M
     and (members.size == 1 or every i in members { not meets_all(bands, table_of(stock[i].curve)) })
 }
 
-// The bands share a wavelength, and no density there would suit them both.
+// The bands are both tested at some wavelength, and no density there would suit them both.
 pub spec fn are_at_odds(first: Band, second: Band) -> Bool {
-  first.from <= second.to and second.from <= first.to and every density: Int {
+  share_one =
+    first_tested(first) <= last_tested(second) and first_tested(second) <= last_tested(first)
+  share_one and every density: Int {
     not (satisfies(density, first.demand) and satisfies(density, second.demand))
   }
 }

@@ -75,8 +75,8 @@ pub fn Span.covering(low: Int, high: Int) -> Span {
 }
 
 pub fn Span.around(bands: [Band]) -> Span {
-  low = bands.map(band => band.from).min() else spectrum.shortest
-  high = bands.map(band => band.to).max() else spectrum.longest
+  low = bands.map(band => band.first_tested()).min() else spectrum.shortest
+  high = bands.map(band => band.last_tested()).max() else spectrum.longest
   Span.covering(low - 20, high + 20)
 }
 
@@ -84,7 +84,9 @@ pub fn Span.width(self) -> Int { @to - @from }
 
 pub fn Span.has(self, wavelength: Int) -> Bool { @from <= wavelength <= @to }
 
-pub fn Span.x_of(self, wavelength: Int) -> F64 { F64(wavelength - @from) * 100.0 / F64(@width()) }
+pub fn Span.x_of(self, wavelength: Int) -> F64 { @x_at(F64(wavelength)) }
+
+pub fn Span.x_at(self, nanometers: F64) -> F64 { (nanometers - F64(@from)) * 100.0 / F64(@width()) }
 
 pub fn Span.wavelength_at(self, x: F64) -> Wavelength {
   spectrum.nearest_wavelength(F64(@from) + x / 100.0 * F64(@width()))

@@ -35,13 +35,13 @@ pub fn Scan.curve(self, shift: Shift) -> Curve {
       if F64(band.from) <= at <= F64(band.to) { is_heeded(@densities[point], band, result) }
     }
   } by {
-    some_wavelength_is_near(at, band.from, band.to)
+    some_wavelength_is_near(at, band.first_tested(), band.last_tested())
   }
 
   // Alone, it meets no band that wasn't measured throughout.
   claim every band: Band {
     if rules.is_met_everywhere(band, rules.table_of(result)) {
-      every wavelength in band.from..=band.to {
+      every wavelength in rules.first_tested(band)..=rules.last_tested(band) {
         rules.is_measured(F64(wavelength), self, rules.shifted_by(shift, self))
       }
     }
@@ -72,7 +72,7 @@ spec fn follows_the_points(
 
 // Somewhere in the band, the curve is tested on this density or on one that's worse for the band.
 spec fn is_heeded(density: Int, band: Band, curve: Curve) -> Bool {
-  any wavelength in band.from..=band.to {
+  any wavelength in rules.first_tested(band)..=rules.last_tested(band) {
     tested = rules.tested_at(rules.table_of(curve), wavelength, band.demand)
     rules.spare_of(tested, band.demand) <= rules.spare_of(density, band.demand)
   }

@@ -42,12 +42,12 @@ pub fn in_band(band: Band, curve: Curve) -> Reading {
   claim is_nothing_worse(result.wavelength, band, table_of(curve))
   claim result.is_met() == is_met_everywhere(band, table_of(curve))
 
-  var weakest = read_at(band.from, band, curve)
-  for wavelength in band.from..=band.to {
+  var weakest = read_at(band.first_tested(), band, curve)
+  for wavelength in band.first_tested()..=band.last_tested() {
     invariant is_reading_of(weakest, band, table_of(curve)) and weakest.wavelength <= wavelength
 
     // Nothing so far has less to spare, and what ties comes no sooner.
-    invariant every earlier in band.from..wavelength {
+    invariant every earlier in band.first_tested()..wavelength {
       lead = rules.spare_of(rules.tested_at(table_of(curve), earlier, band.demand), band.demand)
         - rules.spare_of(weakest.density, band.demand)
       lead > 0 or (lead == 0 and earlier >= weakest.wavelength)

@@ -1,6 +1,6 @@
 // How filters, bands and figures are written. A figure is rounded down, so that a filter never
 // looks better than it is.
-import ./bands { Band, Demand }
+import ./bands { Band, Demand, Tenths }
 import ./filters { Filter }
 import ./spectrum { Density }
 import ./weakest { Reading }
@@ -33,11 +33,15 @@ pub fn measured(reading: Reading) -> Text {
   }
 }
 
+// A whole number has no ".0".
+pub fn tenths(number: Tenths) -> Text {
+  if number.units % 10 == 0 { "{number.units / 10}" } else { "{number}" }
+}
+
 pub fn asked(demand: Demand) -> Text {
   match demand {
     :pass(least) => "{least}%"
-    :block(least) if least.units % 10 == 0 => "OD {least.units / 10}"
-    :block(least) => "OD {least}"
+    :block(least) => "OD {tenths(least)}"
   }
 }
 
@@ -50,7 +54,8 @@ pub fn verb(demand: Demand) -> Str {
 }
 
 pub fn range(band: Band) -> Text {
-  if band.from == band.to { "{band.from} nm" } else { "{band.from}–{band.to} nm" }
+  (from, to) = (band.from, band.to)
+  if from == to { "{tenths(from)} nm" } else { "{tenths(from)}–{tenths(to)} nm" }
 }
 
 test "a figure that just misses isn't rounded up to its limit" {
@@ -61,3 +66,5 @@ test "a figure that just misses isn't rounded up to its limit" {
 
 expect asked(:block(6.0)) == "OD 6" and asked(:block(0.5)) == "OD 0.5"
 expect range(Band { from: 532, to: 532, demand: :pass(1) }) == "532 nm"
+expect range(Band { from: 632.8, to: 632.8, demand: :pass(1) }) == "632.8 nm"
+expect range(Band { from: 1058.5, to: 1070, demand: :pass(1) }) == "1058.5–1070 nm"
