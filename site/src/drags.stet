@@ -9,8 +9,9 @@ pub type Part = whole | from_edge | to_edge | level
 // A drag either marks a new band, or holds a part of the band at this index.
 pub type Grip = new_band | band(index: Int, part: Part)
 
-// `y` is a percentage of the pane's height, and may be outside the pane.
-pub data Spot { wavelength: Wavelength, y: F64 }
+// `y` is a percentage of the pane's height, and may be outside the pane. So may the wavelength be
+// outside the spectrum, or what's held a little beyond its edge could never reach the end.
+pub data Spot { wavelength: Int, y: F64 }
 
 pub data Drag { grip: Grip, scale: Scale, start: Wavelength }
 
@@ -42,12 +43,11 @@ fn between(fixed: Edge, moving: Tenths, demand: Demand) -> Band {
   Band { from: min(fixed, end), to: max(fixed, end), demand }
 }
 
-test "moving a band keeps its width and its demand" (
-  band: Band,
-  start: Wavelength,
-  end: Wavelength,
-) {
+type Reach = Int where 0 <= it <= 1500
+
+test "moving a band keeps its width and its demand" (band: Band, start: Wavelength, end: Reach) {
   drag = Drag { grip: :band(0, :whole), scale: :log, start }
   moved = drag.applied_to(Request { bands: [band] }, Spot { wavelength: end, y: 0.0 }).bands[0]
   expect moved.to - moved.from == band.to - band.from and moved.demand == band.demand
+  expect moved.from - band.from == Tenths(end - start) or moved.from == 350 or moved.to == 1100
 }

@@ -24,7 +24,7 @@ pub view Pane(scale: Scale, span: Span) {
     grabbed = replace(edit @grip, :new_band)
     if event.button != 0 or (@press is some(other) and other.pointer != event.id) { return }
     @press = Press { pointer: event.id, x: event.x, y: event.y }
-    editor.start_drag(Drag { grip: grabbed, scale, start: spot_of(event, span).wavelength })
+    editor.start_drag(Drag { grip: grabbed, scale, start: wavelength_of(event, span) })
   }
 
   <div
@@ -73,8 +73,12 @@ fn spot_of(event: PointerEvent, span: Span) -> Spot {
   }
 }
 
+fn wavelength_of(event: PointerEvent, span: Span) -> Wavelength {
+  spectrum.nearest_wavelength(spot_of(event, span).wavelength)
+}
+
 fn follow(event: PointerEvent, span: Span) {
-  @hovered = spot_of(event, span).wavelength
+  @hovered = wavelength_of(event, span)
   held = @press else return
   if held.pointer != event.id { return }
   if held.has_moved or (event.x - held.x).hypot(event.y - held.y) >= drag_threshold {

@@ -1,5 +1,5 @@
 import test_tabs { BrowserTab, css, open_tab }
-import ./helpers { band_rows, diamond_rows, open_touch_screen, summary }
+import ./helpers { band_rows, diamond_rows, enter, open_touch_screen, summary }
 
 with test_tabs
 
@@ -50,6 +50,59 @@ test "a drag that leaves the pane stops at the ends of the scales" {
   tab = open_wide()
   drag(tab, :log, (400, 0.5), (320, 1.1))
   expect band_rows(tab)[3] == "Block 350 400 10.0"
+}
+
+fn open_with_tenths() -> BrowserTab {
+  tab = open_wide()
+  for (field, text) in [("from", "526.5"), ("to", "537.2"), ("from", "600.2")] {
+    enter(tab, "Band 2 {field}", text)
+  }
+
+  tab
+}
+
+test "a dragged band keeps its tenths and its width, until it stops at an end" {
+  tab = open_with_tenths()
+  moves = [
+    (605, 615, "Block 610.2 620.9 6.0"),
+    (615, 330, "Block 350 360.7 6.0"),
+    (355, 1110, "Block 1089.3 1100 6.0"),
+  ]
+  for (from, to, moved) in moves {
+    before = band_rows(tab)
+    hold(tab, :log, (from, 0.1), (to, 0.1))
+    expect band_rows(tab)[1] == moved
+    tab.press("escape")
+    tab.pointer_up()
+    expect band_rows(tab) == before
+    drag(tab, :log, (from, 0.1), (to, 0.1))
+    expect band_rows(tab)[1] == moved
+  }
+}
+
+test "a dragged edge keeps its tenths, even past the other, until it stops at an end" {
+  tab = open_with_tenths()
+  (from, to, moved) = each(
+    (597, 587, "Block 590.2 610.9 6.0"),
+    (614, 594, "Block 590.9 600.2 6.0"),
+    (597, 330, "Block 350 610.9 6.0"),
+    (614, 1110, "Block 600.2 1100 6.0"),
+  )
+  drag(tab, :log, (from, 0.1), (to, 0.1))
+  expect band_rows(tab)[1] == moved
+}
+
+test "a band that's held just inside its first edge can still be dragged to 350" {
+  tab = open_with_tenths()
+  pane = css(".pane-log")
+  enter(tab, "Band 2 to", "410.9")
+  tab.type("Longest wavelength in view", "450")
+  width = tab.bounding_box(pane).width
+  tab.point_at(pane, width * 0.504, 20.0)
+  tab.pointer_down()
+  tab.point_at(pane, width * -0.1, 20.0)
+  tab.pointer_up()
+  expect band_rows(tab)[1] == "Block 350 360.7 6.0"
 }
 
 test "a click marks nothing" {

@@ -88,8 +88,9 @@ pub fn Span.x_of(self, wavelength: Int) -> F64 { @x_at(F64(wavelength)) }
 
 pub fn Span.x_at(self, nanometers: F64) -> F64 { (nanometers - F64(@from)) * 100.0 / F64(@width()) }
 
-pub fn Span.wavelength_at(self, x: F64) -> Wavelength {
-  spectrum.nearest_wavelength(F64(@from) + x / 100.0 * F64(@width()))
+// The nearest whole nanometer, even beyond the spectrum.
+pub fn Span.wavelength_at(self, x: F64) -> Int {
+  (F64(@from) + x / 100.0 * F64(@width())).round().to_int() else panic("a pane has a width")
 }
 
 // The left and right of each stretch in view where the curve wasn't measured. It reaches halfway to

@@ -9,9 +9,7 @@ pub const table_size = longest - shortest + 1
 // In nanometers. Every curve is tabulated at each of these.
 pub type Wavelength = Int where shortest <= it <= longest
 
-pub fn nearest_wavelength(nanometers: F64) -> Wavelength {
-  nanometers.round().to_int_clamped(shortest, longest)
-}
+pub fn nearest_wavelength(nanometers: Int) -> Wavelength { nanometers.clamp(shortest, longest) }
 
 // Optical density (OD), in ten-thousandths. Each OD cuts the light to a tenth, so the densities of
 // stacked filters add up. With whole numbers, that sum and every comparison of it are exact.
