@@ -1,6 +1,6 @@
 .band {
   display: grid;
-  grid-template-columns: 2.7rem 1fr auto 1fr auto 1fr 1.3rem auto;
+  grid-template-columns: 2.7rem 3fr auto 3fr auto 2fr 1.3rem auto;
   align-items: center;
   gap: 0.25rem;
   padding-left: 0.5rem;
@@ -8,6 +8,13 @@
 }
 .band input { width: 100%; min-width: 0; padding-inline: 0.1rem; text-align: center; appearance: textfield }
 .band input::-webkit-inner-spin-button { display: none }
+
+/* On a small phone, an edge such as 1099.9 fits only if the fields have a line to themselves. */
+@media (width < 390px) {
+  .band { grid-template-columns: 3fr auto 3fr auto 2fr 1.3rem; row-gap: 0 }
+  .band > strong { grid-area: 1 / 1 / auto / 5 }
+  .band > button { grid-area: 1 / 5 / auto / -1; justify-self: end }
+}
 
 .buttons { display: flex; gap: 0.4rem }
 .buttons > :last-child { margin-left: auto }

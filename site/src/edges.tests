@@ -1,5 +1,5 @@
 // Bands whose edges have tenths, from the fields and the link to the figures.
-import test_tabs { css, open_tab, role, wait }
+import test_tabs { css, open_blank_tab, open_tab, role, wait }
 import ./helpers { band_rows, codes, diamond_rows, downloaded, enter, figures, pairs_only, summary }
 
 with test_tabs
@@ -103,4 +103,20 @@ test "the advice gives the edges of bands that overlap" {
   tab = open_tab("/?find=25_7.0_0_pass-650.5-735-80_block-700.2-710.8-6.0")
   expect summary(tab) == "Two bands contradict each other"
   expect tab.texts(css(".advice"))[0].starts_with("Where 650.5–735 nm and 700.2–710.8 nm overlap")
+}
+
+test "the longest edges fit their fields at any width, in a touch screen's larger type" {
+  tab = open_blank_tab()
+  tab.add_touch_screen()
+  tab.visit("/?find=25_7.0_0_block-1088.8-1099.9-10.0")
+  for width in [320, 360, 389, 390, 414, 1041] {
+    tab.resize(width, 800)
+    expect not tab.overflows_horizontally(css("html"))
+    expect not tab.overflows_horizontally("Band 1 least density")
+
+    // At 54 pixels the text is cut short, by too little to count as an overflow.
+    for field in ["Band 1 from", "Band 1 to"] {
+      expect not tab.overflows_horizontally(field) and tab.bounding_box(field).width >= 60.0
+    }
+  }
 }

@@ -135,14 +135,26 @@ test "someone with only a keyboard can find out what OD stands for" {
   expect open_tab("/").screen().contains("optical density (OD)")
 }
 
-// The wavelengths at the ends of each hatched stretch, when the view starts and ends at these.
 fn hatched(tab: BrowserTab, from: F64 = 350.0, to: F64 = 1100.0) -> List<List<Text>> {
+  ends(tab, ".unmeasured", from, to)
+}
+
+// The wavelengths at the ends of each of these, when the view starts and ends at `from` and `to`.
+fn ends(tab: BrowserTab, selector: Str, from: F64, to: F64) -> List<List<Text>> {
   pane = tab.bounding_box(css(".pane-log"))
-  tab.bounding_boxes(css(".pane-log .unmeasured")).map(box => {
+  tab.bounding_boxes(css(".pane-log {selector}")).map(box => {
     [box.x, box.x + box.width].map(
       x => (from + (x - pane.x) / pane.width * (to - from)).to_fixed(1)
     )
   })
+}
+
+test "a band is drawn at its exact edges, and zooming to the bands shows all of it" {
+  tab = open_tab("/?find=25_7.0_0_pass-655.3-656.7-70_block-627.8-637.2-5.0")
+  tab.resize(1500, 1000)
+  tab.click("Zoom to bands")
+  expect tab.attribute(css(".pane-log svg"), "viewBox") == "607 0 70 100"
+  expect ends(tab, ".gate", 607.0, 677.0) == [["655.3", "656.7"], ["627.8", "637.2"]]
 }
 
 test "my filter is drawn at its brightest and its darkest" {
