@@ -63,7 +63,8 @@ view Page() {
     </main>
     <footer class="hint">
       "Every filter in the catalog is made up, and so is its price. Curves are tested at each whole "
-      "nanometer, and the table gives the worst values in your bands, never averages."
+      "nanometer, and the table gives the worst values in your bands, never averages. A band whose "
+      "edge has tenths is tested out to the next whole nanometer."
     </footer>
     <Tooltips/>
     <ToastList/>

@@ -31,9 +31,10 @@ test "a percentage's limit is the last density that lets that much through" {
   expect spectrum.percent_of(limit + 1) < F64(percent)
 }
 
-test "bands contradict each other only where they overlap and leave no room" {
+test "bands contradict each other only where both are tested and they leave no room" {
   passed = Band { from: 500, to: 600, demand: :pass(10) }
   expect contradict(passed, Band { from: 600, to: 700, demand: :block(1.1) })
+  expect contradict(passed, Band { from: 600.9, to: 700, demand: :block(1.1) })
   expect not contradict(passed, Band { from: 601, to: 700, demand: :block(1.1) })
   expect not contradict(passed, Band { from: 550, to: 700, demand: :block(1.0) })
 }

@@ -105,6 +105,16 @@ test "the advice gives the edges of bands that overlap" {
   expect tab.texts(css(".advice"))[0].starts_with("Where 650.5–735 nm and 700.2–710.8 nm overlap")
 }
 
+test "bands that only share a tested nanometer aren't said to overlap" {
+  (edges, opening) = each(
+    ("600-650.3-80_block-650.6-700", "600–650.3 nm and 650.6–700 nm are both tested at 650 nm"),
+    ("651-700-80_block-600-650.1", "651–700 nm and 600–650.1 nm are both tested at 651 nm"),
+  )
+  tab = open_tab("/?find=25_7.0_0_pass-{edges}-6.0")
+  expect tab.texts(css(".advice"))
+    == ["{opening}, where no filter can both pass 80% and block to OD 6. Move them apart."]
+}
+
 test "the longest edges fit their fields at any width, in a touch screen's larger type" {
   tab = open_blank_tab()
   tab.add_touch_screen()

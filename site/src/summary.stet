@@ -1,4 +1,5 @@
 // Says how the search came out, and what to try if it found nothing.
+import ./bands { Band }
 import ./editor
 import ./misses
 import ./results { Outcome }
@@ -49,13 +50,20 @@ pub view Advice() {
     }
     :contradiction(passed, blocked) => {
       <p class="advice">
-        "Where {words.range(passed)} and {words.range(blocked)} overlap, no filter can both pass "
+        "{meeting_place(passed, blocked)} no filter can both pass "
         "{words.asked(passed.demand)} and block to {words.asked(blocked.demand)}. Move them apart."
       </p>
     }
     :nothing => <OtherMounts/>
     else => {}
   }
+}
+
+// Bands that don't quite overlap are still both tested at a whole nanometer beside their gap.
+fn meeting_place(passed: Band, blocked: Band) -> Text {
+  both = "{words.range(passed)} and {words.range(blocked)}"
+  if passed.from <= blocked.to and blocked.from <= passed.to { return "Where {both} overlap," }
+  "{both} are both tested at {max(passed.first_tested(), blocked.first_tested())} nm, where"
 }
 
 view OtherMounts() {
