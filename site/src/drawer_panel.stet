@@ -4,6 +4,7 @@ import uploads
 import ./drawer { OwnFilter }
 import ./editor
 import ./entry_form { ChosenFile, EntryForm }
+import ./results_panel
 import ./scan_files
 
 var chosen: ChosenFile? = none
@@ -60,7 +61,13 @@ pub view DrawerPanel() {
 view OwnRow(own: OwnFilter) {
   <li>
     <div class="own">
-      <strong>{own.name}</strong>
+      <button
+        class="link"
+        aria-label="Show {own.name} in the whole catalog"
+        on.click={results_panel.go_to(own.name)}
+      >
+        <strong>{own.name}</strong>
+      </button>
       <small class="hint">
         "{own.make.label}, {own.diameter.label} × {own.thickness} mm, ${own.price.with_commas()}, "
         "trusted to OD {own.trust}"

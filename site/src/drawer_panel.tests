@@ -1,5 +1,5 @@
-import test_tabs { BrowserTab, css, open_tab, wait }
-import ./helpers { band_rows, diamond_rows, look_up, pairs_only, summary }
+import test_tabs { BrowserTab, css, open_blank_tab, open_tab, wait }
+import ./helpers { band_rows, codes, diamond_rows, look_up, pairs_only, summary, weakest_lines }
 import ./samples { Sample, add, own_names }
 
 with test_tabs
@@ -51,6 +51,67 @@ test "undoing some typing in the form doesn't take back a filter" {
   samples.fill_in(tab, samples.fine())
   tab.press_in(each("Name", "Price in dollars"), "ctrl+z")
   expect own_names(tab) == ["Drawer"]
+}
+
+const show_drawer = "Show Drawer in the whole catalog"
+
+fn expect_drawer_chosen(tab: BrowserTab) {
+  expect tab.value("Search by name or code") == ""
+  expect tab.texts(css("tr:has([aria-pressed=true]) .code")) == ["Drawer"]
+  expect tab.texts(css(".datasheet h2")) == ["Drawer"] and tab.is_focused("Drawer")
+}
+
+test "pressing a name shows how the filter did, whatever was searched for, and isn't a step" {
+  set_time_limit(120s)
+  tab = open_tab("/")
+  add(tab, Sample { ..samples.drawer(), trust: "5" })
+  expect summary(tab) == pairs_only(18)
+  if each(none, some(0s), some(1s)) is some(pause) {
+    tab.click("Whole catalog")
+    tab.type("Search by name or code", "notch")
+    wait(pause)
+  }
+
+  tab.click(show_drawer)
+  wait(1s)
+  expect_drawer_chosen(tab)
+  expect tab.texts(css("#range")) == ["Plotting 91–95 of 95"]
+  expect weakest_lines(tab, "Drawer") == [
+    "Fails at 1058 nm",
+    "OD 0.00, needs OD 4 not measured",
+    "Also at 527 nm: OD 5.00, needs OD 6",
+  ]
+  tab.click("Undo")
+  expect own_names(tab).is_empty() and tab.is_disabled("Undo")
+}
+
+test "a pressed name's row is found from another page, in the order that the catalog is in" {
+  set_time_limit(120s)
+  tab = open_tab("/")
+  for sample in [samples.drawer(), samples.fine()] { add(tab, sample) }
+  tab.click("Show Fine in the whole catalog")
+  expect codes(tab) == ["Fine"]
+  for button in ["Price", "Page 20", show_drawer] { tab.click(button) }
+  expect_drawer_chosen(tab)
+  expect codes(tab)[0] == "Drawer" and tab.texts(css("#range")) == ["Plotting 1–5 of 96"]
+}
+
+test "all of a pressed name's row comes into view, on a phone too" {
+  set_time_limit(120s)
+  tab = open_blank_tab()
+  tab.add_touch_screen()
+  tab.visit("/")
+  (width, height) = each((360, 640), (1400, 700))
+  tab.resize(width, height)
+  add(tab, Sample { ..samples.drawer(), trust: "5" })
+  for is_searched in [false, true] {
+    if is_searched { tab.type("Search by name or code", "notch") }
+    tab.tap(show_drawer)
+    wait(1s)
+    expect_drawer_chosen(tab)
+    row = tab.bounding_box(css("tr:has([aria-pressed=true])"))
+    expect row.y >= -1.0 and row.y + row.height <= F64(height) + 1.0
+  }
 }
 
 fn warnings(tab: BrowserTab) -> List<Text> { tab.texts(css(".drawer > [role=alert]")) }

@@ -78,6 +78,14 @@ pub fn show(shelf: Shelf) {
   @query = Query { page_size: rows_per_page }
 }
 
+// Opens the whole catalog at this filter's row. If it's open already, it keeps its order.
+pub fn look_up(code: Str) {
+  show(:catalog)
+  @query.search = ""
+  @chosen_code = code
+  turn_to_chosen_row()
+}
+
 pub fn want_pairs(is_wanted: Bool) { @wants_pairs = is_wanted }
 
 pub fn is_chosen(listing: Listing) -> Bool { @chosen?.listing.code == listing.code }
@@ -101,6 +109,10 @@ pub fn turn_to(page_number: Int) {
 task follow_chosen_row {
   restart on @rows
 
+  turn_to_chosen_row()
+}
+
+fn turn_to_chosen_row() {
   position = @table.matching_rows().find_where(row => row.code == @chosen_code) else 0
   @query.page = position / rows_per_page + 1
 }

@@ -33,11 +33,28 @@ pub view ResultsPanel() {
         :catalog => <data_table.Search table={results.table} label="Search by name or code"/>
       }
       if not results.rows.is_empty() {
-        <data_table.Table table={results.table} label="Filters" cell={Cell}/>
+        <data_table.Table table={results.table} label="Filters" row={Row}/>
         <Pages table={results.table}/>
       }
     </tabs.Panel>
   </section>
+}
+
+// Takes the person to a filter's row in the whole catalog, which may be far from where they are.
+pub fn go_to(code: Str) {
+  results.look_up(code)
+  Window.focus("chosen-name")
+  Window.scroll_into_view("chosen-row")
+}
+
+view Row(index: Size, row: data_table.Row<Listing>) {
+  <data_table.TableRow
+    table={results.table}
+    index={index}
+    row={row}
+    cell={Cell}
+    id={if results.is_chosen(row.record) { "chosen-row" } else { none }}
+  />
 }
 
 // The table's own footer would let a page have more rows than the plot has colors.
@@ -80,6 +97,7 @@ view Name(trace: Trace) {
   listing = trace.listing
 
   <button
+    id={if results.is_chosen(listing) { "chosen-name" } else { none }}
     class="plain row-link name trace-{trace.place}"
     aria-label={listing.code}
     aria-pressed={results.is_chosen(listing)}
