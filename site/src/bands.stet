@@ -40,10 +40,24 @@ pub fn Band.last_tested(self) -> Wavelength {
 
 // An end that's set past the other takes the whole band along, so ends can be typed in any order.
 pub fn Band.starting_at(self, from: Edge) -> Band {
+  claim result.from == from and result.demand == @demand
+  claim if from <= @to {
+    result.to == @to
+  } else {
+    result.to - from == @to - @from or result.to == 1100
+  }
+
   Band { ..self, from, to: if from <= @to { @to } else { min(from + @width(), longest_edge) } }
 }
 
 pub fn Band.ending_at(self, to: Edge) -> Band {
+  claim result.to == to and result.demand == @demand
+  claim if to >= @from {
+    result.from == @from
+  } else {
+    to - result.from == @to - @from or result.from == 350
+  }
+
   Band { ..self, from: if to >= @from { @from } else { max(to - @width(), shortest_edge) }, to }
 }
 

@@ -25,6 +25,13 @@ pub fn Drag.applied_to(self, before: Request, spot: Spot) -> Request {
 }
 
 fn Drag.reshaped(self, band: Band, part: Part, spot: Spot) -> Band {
+  claim if part == :whole {
+    result.to - result.from == band.to - band.from
+      and (result.from == 350
+        or result.to == 1100
+        or result.from.units - band.from.units == (spot.wavelength - @start) * 10)
+  }
+
   moved = Tenths(spot.wavelength - @start)
   match part {
     :whole => {

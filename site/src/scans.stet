@@ -38,7 +38,7 @@ pub fn Scan.curve(self, shift: Shift) -> Curve {
     some_wavelength_is_near(at, band.first_tested(), band.last_tested())
   }
 
-  // Alone, it meets no band that wasn't measured throughout.
+  // Alone, it meets no band that wasn't measured at each wavelength that's tested.
   claim every band: Band {
     if rules.is_met_everywhere(band, rules.table_of(result)) {
       every wavelength in rules.first_tested(band)..=rules.last_tested(band) {

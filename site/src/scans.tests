@@ -1,4 +1,4 @@
-import ./bands { Band, are_met, are_met_together }
+import ./bands { Band, Tenths, are_met, are_met_together }
 import ./model
 import ./optics { Make, Tilt }
 
@@ -88,5 +88,22 @@ test "a scan's curve is the model's, at any spacing and any tilt" (
   scan = scan_of(points.map(it => (F64(it.0) / 100.0, it.1)))
   for degrees in [0, tilt] {
     expect scan.curve(make.shift_factor(degrees)) == model.measured_curve(points, make, degrees)
+  }
+}
+
+test "a clear filter passes no band that has any tenth of a nanometer that wasn't measured" (
+  steps: [Step; 12],
+  make: Make,
+  tilt: Tilt,
+) {
+  hundredths = List.filled_by(12, i => 60_000 + steps[..=i].sum(step => step.hundredths))
+  shift = make.shift_factor(tilt)
+  curve = scan_of(hundredths.map(it => (F64(it) / 100.0, MeasuredDensity(0)))).curve(shift)
+  for tenths in 5000..=7300 {
+    edge = Tenths.units(tenths)
+    if not are_met([Band { from: edge, to: edge, demand: :pass(99) }], curve) { continue }
+    below = hundredths.last_where(it => F64(it) / 100.0 * shift <= F64(edge))
+    above = hundredths.first_where(it => F64(it) / 100.0 * shift >= F64(edge))
+    expect below is some(low) and above is some(high) and high - low <= 1000
   }
 }
