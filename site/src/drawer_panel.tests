@@ -1,5 +1,7 @@
 import test_tabs { BrowserTab, css, open_blank_tab, open_tab, wait }
-import ./helpers { band_rows, codes, diamond_rows, look_up, pairs_only, summary, weakest_lines }
+import ./helpers {
+  band_rows, codes, diamond_rows, enter, look_up, pairs_only, summary, weakest_lines,
+}
 import ./samples { Sample, add, own_names }
 
 with test_tabs
@@ -236,6 +238,11 @@ test "a real browser has room for ten files of 10,000 points" {
   expect warnings(tab).is_empty()
   tab.reload()
   expect summary(tab) == "10 single filters meet every band"
+
+  // Each of them is dark at 640 nm or just above it.
+  enter(tab, "Band 1 from", "640.1")
+  tab.click("Show No. 10 in the whole catalog")
+  expect weakest_lines(tab, "No. 10")[0] == "Fails at 640 nm"
 }
 
 test "random clicking and typing breaks nothing, with a filter added and another in the form" {
