@@ -49,7 +49,7 @@ and this one has been tried only in Chromium.
 
 - **Type either edge** to a tenth of a nanometer, from 350 to 1100. Anything finer or out of range is
   refused with its reason, and the search stays as it was. An edge that's typed past the other takes
-  the band along.
+  the band along. The arrow keys move an edge by a nanometer.
 - The fields, the datasheet, the advice and the link give an edge as you typed it, but a whole one has
   no ".0". The plot draws a band at its exact edges.
 - **A drag** marks a band with whole edges. It moves a band or an edge by whole nanometers and keeps
@@ -80,7 +80,7 @@ make, the file's unit, and the OD up to which you trust it. The curve shows befo
   a reload, Clear and the examples, and the page says so if they can't be saved. A link doesn't
   carry them, and copying one says so.
 - Press a filter's name to see how it did. That opens the whole catalog, with no search text and its
-  row chosen and in view. It isn't a step to undo.
+  row chosen, focused and in view. An open catalog keeps its order. It isn't a step to undo.
 
 **The file.** Blank lines are skipped, and so are leading lines that don't begin with a digit after
 any spaces. Every other line is two numbers, nanometers and value, separated by a comma, a semicolon,
@@ -176,15 +176,28 @@ enormous density would cause.
 
 A curve has a least and a greatest density at each wavelength, which are equal in the catalog. In all
 that follows, a block band goes by the least and a pass band by the greatest, and a filter may be one
-of yours.
+of yours. A band's wavelengths are those at which it's tested, so "in a band" takes in the whole
+nanometer just outside an edge that has tenths.
+
+**A band's edges:**
+
+- A band is tested from the whole nanometer at or below its first edge to the one at or above its
+  last. So one with whole edges is tested between just those.
+- Setting an edge gives the band that very edge. The other stays put unless it's passed, and then the
+  band keeps its width or stops at 350 or 1100.
+- A band that's dragged keeps its width. It moves by the pointer's whole nanometers, or else is at 350
+  or 1100.
+
+Reading what's typed, dragging one edge, Undo and the link are only tested.
 
 **Your filter's curve,** for any points and any shift:
 
 - A wavelength is not measured exactly when the rule above says so, and there it's OD 0 to OD 12.
   Elsewhere its two densities are the brightest and the darkest of just the points that count. A gap
   may be 10⁻¹² nm over 10 nm, so that rounding can't make one of exactly 10 nm too wide.
-- For each point that's within a band after the shift, the filter is tested somewhere in that band
-  on the point's density or a worse one. Alone, it meets no band that isn't measured throughout.
+- For each point that's between a band's exact edges after the shift, the filter is tested somewhere
+  in that band on the point's density or a worse one. Alone, it meets no band unless it's measured at
+  each of the band's wavelengths. That the tenths between those are then measured is only tested.
 - A row is measured at a wavelength exactly when each of its members is.
 - You never have over ten filters, or two with one name.
 
@@ -193,7 +206,7 @@ Reading the points from a file, and the size of the shift for a make and a tilt,
 **Finalists,** as far as the two lists that `listings.finalists` gives the page:
 
 - A single filter is listed exactly when it fits the mount and is within each band's limit at every
-  tabulated wavelength in that band, ends included. With no bands, nothing is listed.
+  wavelength at which that band is tested. With no bands, nothing is listed.
 - A pair is listed exactly when both members fit the mount together, neither passes alone, and their
   summed densities meet every band in the same way.
 - Each filter is listed once, and so is each pair, whatever its order. Both lists have the cheapest
@@ -227,8 +240,9 @@ Reading the points from a file, and the size of the shift for a make and a tilt,
 
 - A suggested mount has a finalist, and no shallower mount of its diameter has one. A diameter is
   suggested once if any depth up to 20 mm would do.
-- A contradiction is found exactly when two bands share a wavelength at which no density suits both.
-  The bands that it names are two such, so no curve meets the request.
+- A contradiction is found exactly when two bands are tested at one wavelength, and no density suits
+  both. The bands that it names are two such, so no curve meets the request. Whether the advice says
+  that they overlap is only tested.
 - The working tilts are exactly the whole degrees from 0 to 45 at which the filter or the pair meets
   every band.
 
@@ -257,17 +271,18 @@ or out of range, the page says so and loads none.
 - Saving your filters, undoing, and two tabs that add at once. Chromium has room for ten files of
   10,000 points.
 - The "Mine" and "not measured" marks, the hatching and the preview.
+- That pressing a filter's name brings its row into view, and that an edge fits its field.
 - The sentence under the plot. The tests read its markup, and no screen reader has been tried.
 - Links, and all that's drawn, sorted by column, dragged or typed.
 
 A slow model, which multiplies transmissions, has to give the same finalists for the six examples,
 and for drawn requests that a filter or a pair only just meets or misses: by 1%, by OD 0.1, by 0.1 mm
-of depth, or by OD 0.0001 at one wavelength. The page is also opened and tilted for such requests
-over the catalog, and its count and first 15 rows are read against the model. Another model gives
-the near misses for stricter versions of the examples. For three failing searches, the lines that
-name failed bands are read against the model too. The model also tabulates drawn files by the
-ticket's words, at any spacing and tilt, and has to give the same curves, finalists and near misses
-with your filters in the stock.
+of depth, or by OD 0.0001 at one wavelength. Most of their edges have tenths. The page is also opened
+and tilted for such requests over the catalog, and its count and first 15 rows are read against the
+model. Another model gives the near misses for stricter versions of the examples. For three failing
+searches, the lines that name failed bands are read against the model too. The model also tabulates
+drawn files by the ticket's words, at any spacing and tilt, and has to give the same curves,
+finalists and near misses with your filters in the stock.
 
 ## The code
 
