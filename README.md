@@ -166,44 +166,50 @@ band, as it does every band that it fails.
 
 ## The rules
 
-The claims take their terms from rules.stet, which calls none of the page's code. It has its own
-table of limits, worked out in whole numbers, and the code's limits are proved to equal those. Some
-claims also share `Source.curve`, `Curve.is_measured_at` or `percent_of` with the code, so they'd miss
-a slip in those. A proof is about a call that returns: none of these rules out a panic, as an
-enormous density would cause.
+The proofs cover the search, from a request and the filters' curves to the rows and the advice. What
+comes before and after is only tested: reading what you type or load, making the catalog's curves,
+handing all that to the search, and showing its answers. No proof rules out a panic.
+
+The claims take their terms from rules.stet, which has its own table of limits and calls none of the
+page's code. Some claims do share `Source.curve`, `Curve.is_measured_at` or `percent_of` with the
+code, so they'd miss a slip in those.
 
 ### Proved, for any curves, bands and mount
 
-A curve has a least and a greatest density at each wavelength, which are equal in the catalog. In all
-that follows, a block band goes by the least and a pass band by the greatest, and a filter may be one
-of yours. A band's wavelengths are those at which it's tested, so "in a band" takes in the whole
-nanometer just outside an edge that has tenths.
+In all that follows:
+
+- A filter may be one of yours. At each wavelength, a block band goes by the brightest that it may
+  be, and a pass band by the darkest. For a filter in the catalog, those are the same.
+- A *density* is an OD, already rounded down to four decimals. So a file's 79.99% meets 80%.
+- "In a band" means at the whole nanometers where it's tested, even one that's just outside its edge.
 
 **A band's edges:**
 
 - A band is tested from the whole nanometer at or below its first edge to the one at or above its
   last. So one with whole edges is tested between just those.
-- Setting an edge gives the band that very edge. The other stays put unless it's passed, and then the
-  band keeps its width or stops at 350 or 1100.
-- A band that's dragged keeps its width. It moves by the pointer's whole nanometers, or else is at 350
-  or 1100.
+- An edge that you set is kept exactly. The other stays put unless you pass it, and then the band
+  keeps its width or ends at 350 or 1100.
+- A band that you drag keeps its width. It moves as far as the pointer, in whole nanometers, or ends
+  at 350 or 1100.
 
-Reading what's typed, dragging one edge, Undo and the link are only tested.
+That a band goes to 350 or 1100 only when it runs out of room is only tested. So are dragging one
+edge, and keeping your edges through Undo, Redo, a link and a reload.
 
 **Your filter's curve,** for any points and any shift:
 
-- A wavelength is not measured exactly when the rule above says so, and there it's OD 0 to OD 12.
-  Elsewhere its two densities are the brightest and the darkest of just the points that count. A gap
-  may be 10⁻¹² nm over 10 nm, so that rounding can't make one of exactly 10 nm too wide.
-- For each point that's between a band's exact edges after the shift, the filter is tested somewhere
-  in that band on the point's density or a worse one. Alone, it meets no band unless it's measured at
-  each of the band's wavelengths. That the tenths between those are then measured is only tested.
-- A row is measured at a wavelength exactly when each of its members is.
-- You never have over ten filters, or two with one name.
+- The curve follows the rules under "Testing" above: which points count, which wavelengths are not
+  measured, and that those count as OD 0 for blocking and OD 12 for passing.
+- No point between a band's exact edges is overlooked. After the shift, the filter is tested somewhere
+  in that band on the point's density or a worse one.
+- Alone, your filter meets a band only if it's measured at every whole nanometer in it. That the
+  tenths between those are measured too is only tested.
+- A pair is measured at a wavelength exactly when both members are.
+- You never have over ten filters, or two with one name. That a name can't be a code from the catalog
+  is only tested.
 
 Reading the points from a file, and the size of the shift for a make and a tilt, are only tested.
 
-**Finalists,** as far as the two lists that `listings.finalists` gives the page:
+**Finalists,** before you sort the table or turn its pages:
 
 - A single filter is listed exactly when it fits the mount and is within each band's limit at every
   wavelength at which that band is tested. With no bands, nothing is listed.
@@ -217,21 +223,18 @@ Reading the points from a file, and the size of the shift for a make and a tilt,
 - Passes is taken at the darkest point of the row's own curve in any pass band, and Blocks at the
   brightest in any block band, each at the shortest wavelength if tied. Turning that density into a
   percentage is only tested.
-- Its ring is on that curve and in a band, at the largest miss if there's any, and otherwise where
-  the least share of a limit is to spare, at the shortest wavelength if tied. Between bands, shares
-  are compared to a millionth.
-- Its failures, which are a failing ring and then the "Also at" readings, have one reading for each
-  band that it fails, and none for a band that it meets. Each is that band's worst, at the shortest
-  wavelength if tied. They go by largest miss in OD, and then by shortest wavelength. Writing them
-  as lines of the table is only tested.
+- Its ring is at its largest miss. If it misses nothing, the ring is where it has the least to spare,
+  as a share of the band's limit, to a millionth. A tie goes to the shortest wavelength.
+- "Fails at" and "Also at" name each band that it fails once, at that band's worst wavelength, and
+  none that it meets. The largest miss in OD comes first, and ties go to the shortest wavelength.
 - Its code is its members' codes, its thickness and price are their totals, and it's said to fit
   exactly when it does.
 
 **Near misses:**
 
-- None is darker, anywhere in a pass band, than the limit for half the percentage asked.
-- Each follows the rule above, so it fits the mount. It's listed once, and its weakest wavelength is
-  one at which it fails.
+- Each passes at least half the percentage asked, throughout every pass band.
+- Each is a near miss as defined above, so it fits the mount. It's listed once, and its weakest
+  wavelength is one at which it fails.
 - They're in order of shortfall, which is the sum of each band's worst miss, and then of price. One
   is left out only when the list is full of others that are at least as good. That five fill it is
   only tested.
@@ -240,25 +243,26 @@ Reading the points from a file, and the size of the shift for a make and a tilt,
 
 - A suggested mount has a finalist, and no shallower mount of its diameter has one. A diameter is
   suggested once if any depth up to 20 mm would do.
-- A contradiction is found exactly when two bands are tested at one wavelength, and no density suits
-  both. The bands that it names are two such, so no curve meets the request. Whether the advice says
-  that they overlap is only tested.
+- A contradiction is found exactly when two bands are tested at the same nanometer and no density
+  suits both, and it names two such bands. Nothing could then pass the search, though a real filter
+  might do if they don't overlap. Whether the advice says that they overlap is only tested.
 - The working tilts are exactly the whole degrees from 0 to 45 at which the filter or the pair meets
   every band.
 
-**The stock** has each filter that it was given, with its curve at the stock's tilt. This and the
-working tilts take `Source.curve` as given, and assume that it returns. A test runs it for the
-catalog's 94 filters at every tilt.
+**The stock,** which is the filters to search with their curves at one tilt, has every filter that it
+was given. That it's given all of yours, with the sizes and prices that you typed, is only tested.
 
 ### Checked at run time
 
-The page keeps its stock until the tilt changes. Each search checks that the stock's tilt is the
-request's, and panics if it isn't. Saved filters are checked as they're loaded, and if any is damaged
-or out of range, the page says so and loads none.
+The page keeps its stock until the tilt or your filters change. Each search checks that the stock has
+the right tilt, and panics if it hasn't. That the stock keeps up with your filters is only tested.
+
+If any saved filter is unreadable or out of range, the page says so and loads none. Damage that leaves
+a plausible number isn't noticed.
 
 ### Only tested
 
-- The curves, and turning a density into a percentage.
+- The catalog's curves, and turning a density into a percentage. A test makes all 94 at every tilt.
 - Their shift. At every tilt, each edge in the catalog has to be within 1 nm of where Snell's law
   puts it.
 - Which list and which advice the page shows, and what it passes to the proved functions.
