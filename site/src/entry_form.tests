@@ -111,3 +111,33 @@ test "the curve shows before it's added, and follows the unit and the trust" {
   tab.type("File's unit", "Fraction")
   expect tab.count(css(".preview")) == 0 and own_names(tab).is_empty()
 }
+
+test "a file with missing readings, or in decibels, is refused at its first such line" {
+  text = samples.drawer().text
+  var with_gaps = text
+  for wavelength in 700..=750 by 2 {
+    with_gaps = with_gaps.replace("{wavelength},92", "{wavelength},-9999")
+  }
+
+  in_decibels = samples.drawer(dark: "-60").text.replace(",92", ",-0.4")
+  (flawed, line): (Text, Int) = each((with_gaps, 152), (in_decibels, 2))
+  tab = open_tab("/")
+  fill_in(tab, Sample { ..samples.drawer(), text: flawed })
+  tab.click("Add filter")
+  expect own_names(tab).is_empty() and refusal(tab) == too_negative(line)
+}
+
+fn too_negative(line: Int) -> Text {
+  "Line {line} is under -10%, which is more than noise. Is it a missing reading, or in decibels?"
+}
+
+test "noise may go down to -10%, in Percent or in Fraction" {
+  (unit, bright, least, under) =
+    each(("Percent", ",92", "-10", "-10.1"), ("Fraction", ",0.92", "-0.1", "-0.11"))
+  tab = open_tab("/")
+  text = samples.drawer(dark: under).text.replace(",92", bright)
+  fill_in(tab, Sample { ..samples.drawer(), text, unit })
+  expect refusal(tab) == too_negative(2)
+  add(tab, Sample { ..samples.drawer(), text: text.replace(under, least), unit })
+  expect summary(tab) == pairs_only(22)
+}
