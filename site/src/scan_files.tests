@@ -70,6 +70,31 @@ test "noise counts as the trusted OD" {
   expect density("2.99996", :od, trust: 3.0) == 29_999
 }
 
+type Digits = Int where -120 <= it <= 120
+type Line = Int where 1 <= it <= 5
+type Exponent = Int where -3 <= it <= 2
+
+// A reading may be off by a tenth of all the light, either way. Anything further out isn't one.
+test "a file is taken only if each value could be a share of the light, wherever it stands" (
+  digits: Digits,
+  exponent: Exponent,
+  line: Line,
+) {
+  (unit, shift) = each((Unit.percent, 0), (Unit.fraction, -2))
+  lines = List.filled_by(5, i => {
+    if i + 1 == line { "{400 + i},{digits}e{exponent + shift}" } else { "{400 + i},1" }
+  })
+
+  thousandths_of_a_percent = digits * 10.pow(exponent + 3)
+  is_plausible = -10_000 <= thousandths_of_a_percent <= 110_000
+  _ = points(lines.join("\n"), unit: unit) catch flaw {
+    expect not is_plausible and flaw.reason().starts_with("Line {line} ")
+    return
+  }
+
+  expect is_plausible
+}
+
 test "up to 110% counts as 100%, and more is refused" {
   (unit, most, over) = each(
     (Unit.percent, "110", "110.0001"),
