@@ -56,7 +56,7 @@ and this one has been tried only in Chromium.
   its tenths, unless it stops at 350 or 1100. A band that's moved keeps its width.
 - Curves are tabulated at whole nanometers, so those are what the figures, the rings and the CSV give.
 
-**Where the ticket was open:** it doesn't say which wavelengths test an edge that's between two.
+**Which wavelengths test an edge that's between two?** The owner has accepted this, with its limit.
 
 - *A band is tested from the whole nanometer at or below its first edge to the one at or above its
   last.* So 632.8 alone is tested at 632 and 633, and 526.5–537.2 from 526 to 538. The nanometers
@@ -75,7 +75,7 @@ make, the file's unit, and the OD up to which you trust it. The curve shows befo
 - The name is the filter's code. It has 1 to 24 characters and no "+", and can't be another
   filter's code, ignoring case.
 - The file is taken at 0°, and a tilt shifts its wavelengths as for that make.
-- Anything darker than the trusted OD counts as that, and so does zero or negative transmission.
+- Anything darker than the trusted OD counts as that, and so does a transmission from 0 down to -10%.
 - You can have ten. Adding or removing one is a step to undo. They're kept in this browser through
   a reload, Clear and the examples, and the page says so if they can't be saved. A link doesn't
   carry them, and copying one says so.
@@ -87,8 +87,9 @@ any spaces. Every other line is two numbers, nanometers and value, separated by 
 tabs or spaces. Exponents are allowed. Wavelengths rise or fall throughout, at any spacing, and may
 go beyond the plot. Over 100% counts as 100%, and densities round down to four decimals.
 
-A file is refused at its first line that's malformed, repeats a wavelength, is out of order, or is
-over 110% in any unit. So is one with under 2 or over 10,000 points, or none within 350–1100 nm.
+A file is refused at its first line that's malformed, repeats a wavelength, is out of order, is over
+110% in any unit, or is under -10 in Percent or -0.1 in Fraction. So is one with under 2 or over
+10,000 points, or none within 350–1100 nm. Filters that are already saved aren't checked again.
 
 **Testing.** Nothing is interpolated or averaged. At each whole nanometer, after the shift, these
 points count: the nearest at or below it, the nearest at or above it, and all within 0.5 nm,
@@ -107,12 +108,22 @@ row's unmeasured stretches. A row with a filter of yours has both in its CSV.
 on the bench. And a coarse file makes an edge look worse than it is, since each wavelength between
 two points is judged by the worse of them.
 
+**Check the preview before you add a filter,** since the page can't tell every bad file. These are
+all taken, and may get credit for blocking light that the filter passes:
+
+- Some files in the wrong unit, such as fractions added as Percent, or decibels that never go under -10.
+- A last line that's cut short, as when `800,0.92` becomes `800,0`.
+- A missing reading that's written as a possible value, such as 0, or -1 in Percent.
+
 **Choices that the owner has accepted:**
 
 - The form starts at 25 mm and Hard coating. Thickness and trust go in tenths, and anything finer is
   refused and not rounded. Spaces around a name are dropped.
 - A line may have spaces around its comma or semicolon. A third column, a decimal comma, quotes or a
   closing remark make it malformed. Lines are numbered as in an editor, with those that are skipped.
+- A first line such as `+400,1` is a heading.
+- Two of your filters add their trusted densities, and densities round down.
+- One damaged saved filter keeps all from loading.
 - A filter can't be edited. To change anything, even its trusted OD, remove it and add its file again.
 - A file may be in UTF-8 or in Excel's UTF-16, and its heading in any encoding such as Latin-1.
 - If saving fails, the filter is still searched until you reload.

@@ -7,10 +7,11 @@ import ./spectrum { Density, units_per_od }
 const most_points = 10_000
 
 // `brightest` is 110% in that unit. A file with more than that is probably in another.
-pub table Unit | label: Str | brightest: F64 {
-  percent      | "Percent"  | 110.0
-  fraction     | "Fraction" | 1.1
-  od           | "OD"       | -0.041_392_685_158_225_04
+// `darkest` is -10%, which is as far as noise goes. No OD stands for less light than none.
+pub table Unit | label: Str | darkest: F64? | brightest: F64 {
+  percent      | "Percent"  | -10.0         | 110.0
+  fraction     | "Fraction" | -0.1          | 1.1
+  od           | "OD"       | none          | -0.041_392_685_158_225_04
 }
 
 // The OD past which an instrument shows only its own noise.
@@ -22,6 +23,7 @@ pub type Flaw =
   | repeated(line: Int)
   | out_of_order(line: Int)
   | too_bright(line: Int)
+  | too_dark(line: Int)
   | too_few_points
   | too_many_points
   | off_the_plot
@@ -33,6 +35,7 @@ pub fn Flaw.reason(self) -> Text {
     :out_of_order(line) =>
       "Line {line} is out of order. Wavelengths have to rise or fall throughout."
     :too_bright(line) => "Line {line} is over 110%. Is that the file's unit?"
+    :too_dark(line) => "Line {line} is under -10%, which is more than noise. Is it a missing reading, or in decibels?"
     :too_few_points => "The file has fewer than 2 points."
     :too_many_points => "The file has more than {most_points.with_commas()} points."
     :off_the_plot => "No point is within 350–1100 nm. Are the wavelengths in nanometers?"
@@ -55,6 +58,7 @@ pub fn read(text: Str, unit: Unit, trust: Trust) -> Scan {
     if wavelengths.last() == wavelength { fail Flaw.repeated(i + 1) }
     if turns_back(wavelengths, wavelength) { fail Flaw.out_of_order(i + 1) }
     if unit.is_brighter(value, unit.brightest) { fail Flaw.too_bright(i + 1) }
+    if unit.darkest is some(darkest) and value < darkest { fail Flaw.too_dark(i + 1) }
     if wavelengths.size == most_points { fail Flaw.too_many_points }
     wavelengths.push(wavelength)
     densities.push(unit.density_of(value, trust))

@@ -62,7 +62,7 @@ test "a share of the light is never read as darker than it is, or a step brighte
 
 test "noise counts as the trusted OD" {
   expect density(
-    each("0", "-0", "-0.3", "-500", "1e-7", "1e-999"),
+    each("0", "-0", "-0.003", "-0.1", "1e-7", "1e-999"),
     each(:percent, :fraction),
     trust: 6.5,
   ) == 65_000
@@ -105,6 +105,13 @@ test "up to 110% counts as 100%, and more is refused" {
   expect density(over, unit) fails Flaw.too_bright(1)
 }
 
+test "down to -10% is noise, and less is refused" {
+  (unit, least, under) =
+    each((Unit.percent, "-10", "-10.0001"), (Unit.fraction, "-0.1", "-0.100001"))
+  expect density(least, unit, trust: 6.5) == 65_000
+  expect density(each(under, "-500", "-1e308"), unit) fails Flaw.too_dark(1)
+}
+
 test "a line that isn't two numbers is refused" {
   line = each(
     "404;0,5",
@@ -134,6 +141,7 @@ test "the first bad line is the one that's named" {
   expect points("400,0\n402,0\n400,0\nx") fails Flaw.out_of_order(3)
   expect points("404,0\n402,0\n403,0\n403,0") fails Flaw.out_of_order(3)
   expect points("400,0\n402,-1\nx") fails Flaw.too_bright(2)
+  expect points("400,0\n402,-11\n404,111", unit: :percent) fails Flaw.too_dark(2)
   expect points(samples.drawer().text, unit: :fraction) fails Flaw.too_bright(103)
 }
 
