@@ -2,7 +2,7 @@ import test_tabs { BrowserTab, css, open_blank_tab, open_tab, wait }
 import ./helpers {
   band_rows, codes, diamond_rows, enter, look_up, pairs_only, summary, weakest_lines,
 }
-import ./samples { Sample, add, own_names }
+import ./samples { Sample, add, own_names, warnings }
 
 with test_tabs
 
@@ -115,8 +115,6 @@ test "all of a pressed name's row comes into view, on a phone too" {
     expect row.y >= -1.0 and row.y + row.height <= F64(height) + 1.0
   }
 }
-
-fn warnings(tab: BrowserTab) -> List<Text> { tab.texts(css(".drawer > [role=alert]")) }
 
 test "a reload keeps my filters as they were after an addition, a removal or an undo" {
   set_time_limit(120s)

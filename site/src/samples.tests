@@ -78,3 +78,5 @@ pub fn add(tab: BrowserTab, sample: Sample) {
 }
 
 pub fn own_names(tab: BrowserTab) -> List<Text> { tab.texts(css(".own strong")) }
+
+pub fn warnings(tab: BrowserTab) -> List<Text> { tab.texts(css(".drawer > [role=alert]")) }
