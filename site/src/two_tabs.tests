@@ -1,5 +1,7 @@
 // My filters in two tabs, when saving fails or a tab misses what the other has saved.
+import json
 import test_tabs { BrowserTab, becomes_true, css, open_tab, wait }
+import ./drawer { Drawer, OwnFilter }
 import ./helpers { codes }
 import ./samples { Sample, add, own_names, warnings }
 
@@ -70,4 +72,80 @@ test "a filter that couldn't be saved gives way to ten that were, and the page s
   for tab in [first, second] { expect own_names(tab) == names }
   expect warnings(first)
     == ["This tab's Unsaved couldn't be kept, since you can have only ten filters."]
+}
+
+type Tag = a | b | c
+type Deed = add(Tag) | remove(Tag) | undo | redo | reload | miss_a_save(Tag)
+data Step { is_first: Bool, is_full: Bool, deed: Deed }
+
+fn saved_in(tab: BrowserTab) -> Drawer {
+  json.decode<Drawer>(tab.stored(:local, "my-filters") else return Drawer())
+}
+
+// Names come back, so each filter is known by its price, which no other has.
+fn saved_prices(tab: BrowserTab) -> List<Int> { saved_in(tab).filters.map(own => own.price) }
+
+fn listed_prices(tab: BrowserTab) -> List<Int> {
+  tab.texts(css(".own small")).filter_map(line => (try line.cut('$').1).cut(',').0.to_int())
+}
+
+// What's been done in a tab. `given_up` has what the person has asked to be rid of there.
+data Diary { added: List<Int> = [], removed: List<Int> = [], given_up: List<Int> = [] }
+
+fn Diary.act(edit self, tab: BrowserTab, deed: Deed, price: drawer.Price) {
+  before = listed_prices(tab)
+  match deed {
+    :add(tag) if not own_names(tab).has(tag.name) => {
+      samples.fill_in(tab, Sample { ..named(tag.name), text: "400,1\n402,1", price: "{price}" })
+      tab.click("Add filter")
+      @added.push(price)
+    }
+    :remove(tag) => {
+      gone = before[own_names(tab).find(tag.name) else return]
+      tab.click("Remove {tag.name}")
+      expect not listed_prices(tab).has(gone)
+      @removed.push(gone)
+      @given_up.push(gone)
+    }
+    :undo if tab.is_enabled("Undo") => {
+      tab.click("Undo")
+      @given_up += before.filter(it => @added.has(it) and not listed_prices(tab).has(it))
+    }
+    :redo if tab.is_enabled("Redo") => {
+      tab.click("Redo")
+      @given_up += before.filter(it => @removed.has(it) and not listed_prices(tab).has(it))
+    }
+    :reload => tab.reload()
+    :miss_a_save(tag) => {
+      own = OwnFilter { ..samples.added_drawer(), name: tag.name, price }
+      fuller = saved_in(tab).adding(own) catch _ { return }
+      tab.store(:local, "my-filters", json.encode(fuller), is_heard: false)
+    }
+    else => {}
+  }
+
+  @given_up = @given_up.filter(it => not listed_prices(tab).has(it))
+}
+
+test "whatever two tabs do, a saved filter goes only when it's removed or its addition is undone" (
+  steps: [Step; 10],
+) {
+  set_time_limit(5m)
+  tabs = [open_tab("/?find=25_7.0_0"), open_tab("/?find=25_7.0_0")]
+  var diaries = [Diary {}, Diary {}]
+  for price, step in steps {
+    which = if step.is_first { 0 } else { 1 }
+    tab = tabs[which]
+    before = saved_prices(tab)
+    tab.set_storage_full(step.is_full and step.deed is not :miss_a_save(_))
+    diaries[which].act(tab, step.deed, price)
+    wait(10ms)
+    (saved, listed) = (saved_prices(tab), listed_prices(tab))
+    expect before.all(it => saved.has(it) or diaries[which].given_up.has(it))
+
+    // Nor is a new filter lost, or left unsaved, without a word.
+    if diaries[which].added.has(price) and warnings(tab).is_empty() {
+      expect saved.has(price) and listed == saved
+    }
+  }
 }
