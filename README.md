@@ -18,6 +18,7 @@ and this one has been tried only in Chromium.
 - Your filter gets no credit for what wasn't measured, and no point of its file within a band is
   overlooked, at any tilt.
 - A pair with your filter is offered once, and only if neither member passes alone and both fit.
+- A saved filter goes only when you remove it or undo adding it, whatever another tab does.
 - A band keeps the edges that you typed, through Undo, Redo, a link and a reload.
 - A search whose edges are all whole has the same answers and the same link as it had before edges
   could have tenths.
@@ -126,9 +127,18 @@ all taken, and may get credit for blocking light that the filter passes:
 - One damaged saved filter keeps all from loading.
 - A filter can't be edited. To change anything, even its trusted OD, remove it and add its file again.
 - A file may be in UTF-8 or in Excel's UTF-16, and its heading in any encoding such as Latin-1.
-- If saving fails, the filter is still searched until you reload.
-- All of a browser's tabs have the same filters. When one changes them, the others forget their
+
+**Saving, and several tabs:**
+
+- All of a browser's tabs have the same saved filters. When one changes them, the others forget their
   steps to undo, which would erase that change.
+- If saving fails, that tab keeps its change until you reload, on top of whatever other tabs save. So
+  an unsaved filter is still searched, after the saved ones. The tab tries again when you next change
+  your filters there.
+- If another tab saves a filter of the same name, or so many that an unsaved one would be the
+  eleventh, the unsaved one goes. "My filters" says so until you next add or remove one.
+- **The limit:** a browser has no lock on its storage, so if two tabs save within a few milliseconds
+  of each other, one change may be lost.
 
 ## Where the brief was open
 
@@ -220,6 +230,14 @@ edge, and keeping your edges through Undo, Redo, a link and a reload.
 
 Reading the points from a file, and the size of the shift for a make and a tilt, are only tested.
 
+**Putting one tab's changes on top of another's:**
+
+- A saved filter stays unless that very filter was removed, and none that was removed comes back.
+- A filter that was added is kept, or is named as lost.
+
+That one is lost only for its name or as an eleventh is only tested. So is that the page does this
+before every save.
+
 **Finalists,** before you sort the table or turn its pages:
 
 - A single filter is listed exactly when it fits the mount and is within each band's limit at every
@@ -283,8 +301,8 @@ a plausible number isn't noticed.
   catalog, at three tilts.
 - That a drag or a slide that's called off leaves no trace, by mouse and by finger.
 - Reading a file, with its units, rounding and refusals, and the form's own refusals.
-- Saving your filters, undoing, and two tabs that add at once. Chromium has room for ten files of
-  10,000 points.
+- Saving your filters and undoing. Two tabs take drawn steps, with full storage and missed saves, and
+  may lose no saved filter. Chromium has room for ten files of 10,000 points.
 - The "Mine" and "not measured" marks, the hatching and the preview.
 - That pressing a filter's name brings its row into view, and that an edge fits its field.
 - The sentence under the plot. The tests read its markup, and no screen reader has been tried.

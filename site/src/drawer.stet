@@ -78,6 +78,55 @@ pub fn Drawer.removing(self, name: Str) -> Drawer {
   Drawer { filters: @filters.filter(own => own.name != name) }
 }
 
+// A filter that had to give way to those that another tab has saved.
+pub data Loss { name: Name, refusal: Refusal }
+
+pub fn Loss.reason(self) -> Text {
+  cause = match @refusal {
+    :full => "you can have only ten filters"
+    :name_taken(code) => "another tab has saved a filter called {code}"
+  }
+
+  "This tab's {@name} couldn't be kept, since {cause}."
+}
+
+pub data Merged { drawer: Drawer, losses: List<Loss> }
+
+// Makes the changes that led from `before` to `after`, in a drawer that may have changed meanwhile.
+pub fn Drawer.merging(self, before: Drawer, after: Drawer) -> Merged {
+  // A filter that's here stays, unless that very filter was removed.
+  claim every own in @filters {
+    result.drawer.filters.has(own) or (before.filters.has(own) and not after.filters.has(own))
+  }
+
+  // One that was added is kept, or is named as lost.
+  claim every own in after.filters {
+    before.filters.has(own)
+      or result.drawer.filters.has(own)
+      or result.losses.any(loss => loss.name == own.name)
+  }
+
+  // Nothing that either side has removed comes back.
+  claim every own in result.drawer.filters {
+    not before.filters.has(own) or (@filters.has(own) and after.filters.has(own))
+  }
+
+  var drawer = Drawer {
+    filters: @filters.filter(own => after.filters.has(own) or not before.filters.has(own)),
+  }
+
+  var losses = List<Loss>()
+  for own in after.filters {
+    if before.filters.has(own) { continue }
+    drawer = drawer.adding(own) catch refusal {
+      losses.push(Loss { name: own.name, refusal })
+      continue
+    }
+  }
+
+  Merged { drawer, losses }
+}
+
 // All that there is to search.
 pub fn Drawer.after_catalog(self) -> List<Filter> {
   catalog.all() + @filters.map(own => own.as_filter())

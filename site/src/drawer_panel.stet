@@ -44,6 +44,7 @@ pub view DrawerPanel() {
         "Your saved filters couldn't be read. Please add them again."
       </p>
     }
+    for i, loss in editor.losses key i { <p class="missed" role="alert">{loss.reason()}</p> }
     if not editor.mine.filters.is_empty() {
       <ul>
         for own in editor.mine.filters { <OwnRow own={own}/> }

@@ -5,7 +5,7 @@ import extra/undo { History }
 import ./address
 import ./bands { Band }
 import ./drags { Drag, Spot }
-import ./drawer { Drawer }
+import ./drawer { Drawer, Loss }
 import ./filters { Mount }
 import ./optics { Tilt }
 import ./request { Request }
@@ -21,13 +21,17 @@ var drag: Drag? = none
 var is_sliding = false
 var history = History<Bench>.new()
 
-// Once another tab has changed my filters, a step from before that would erase its work.
-live saved =
-  storage.slot("my-filters", Drawer(), shows_notice: false, on.outside_change: @history.clear())
+// A slot whose save has failed no longer hears other tabs, so the one that reads never saves.
+live reader = storage.slot("my-filters", Drawer(), on.outside_change: catch_up())
+live writer = storage.slot("my-filters", Drawer(), shows_notice: false)
 
-pub live mine = @saved.value
-pub live has_save_failed = @saved.has_failed
-pub live is_save_unreadable = @saved.is_unreadable
+// `mine` is what this tab last knew to be saved, with any changes that it couldn't save.
+var saved = @reader.value
+pub var mine = @reader.value
+pub var losses: List<Loss> = []
+
+pub live has_save_failed = @mine != @saved
+pub live is_save_unreadable = @reader.is_unreadable
 pub live asked = @draft else @settled
 pub live is_previewing = @draft is not none
 pub live can_undo = @history.can_undo()
@@ -37,7 +41,34 @@ pub live can_redo = @history.can_redo()
 pub fn set(request: Request) { step_to(Bench { request, mine: @mine }) }
 
 // So does this.
-pub fn set_mine(mine: Drawer) { step_to(Bench { request: @settled, mine }) }
+pub fn set_mine(wanted: Drawer) {
+  shown = @mine
+  @losses = []
+  catch_up()
+  merged = @mine.merging(shown, wanted)
+  @losses += merged.losses
+  step_to(Bench { request: @settled, mine: merged.drawer })
+}
+
+// Takes in what other tabs have saved. This comes before any step that may save, since a tab that
+// was frozen hasn't heard of that.
+fn catch_up() {
+  @reader.read_again()
+  if @reader.value == @saved { return }
+  merged = @reader.value.merging(@saved, @mine)
+  @saved = @reader.value
+  @mine = merged.drawer
+  @losses += merged.losses
+
+  // A step from before this would erase the other tab's work.
+  @history.clear()
+}
+
+fn save(mine: Drawer) {
+  @mine = mine
+  @writer.set(mine)
+  if not @writer.has_failed { @saved = mine }
+}
 
 fn step_to(next: Bench) {
   var bench = current()
@@ -49,7 +80,7 @@ fn current() -> Bench { Bench { request: @settled, mine: @mine } }
 
 fn restore(bench: Bench) {
   @settled = bench.request
-  if bench.mine != @mine { @saved.set(bench.mine) }
+  if bench.mine != @mine { save(bench.mine) }
   drop_preview()
 }
 
@@ -84,12 +115,14 @@ pub fn slide_to(tilt: Tilt) {
 }
 
 pub fn undo() {
+  catch_up()
   var bench = current()
   @history.undo(edit bench)
   restore(bench)
 }
 
 pub fn redo() {
+  catch_up()
   var bench = current()
   @history.redo(edit bench)
   restore(bench)

@@ -74,6 +74,33 @@ test "a filter that couldn't be saved gives way to ten that were, and the page s
     == ["This tab's Unsaved couldn't be kept, since you can have only ten filters."]
 }
 
+test "a removal that couldn't be saved is saved with the next change, beside another tab's" {
+  set_time_limit(120s)
+  (first, second) = (open_tab("/"), open_tab("/"))
+  for name in ["A", "B"] { add(first, named(name)) }
+  first.set_storage_full(true)
+  first.click("Remove A")
+  first.set_storage_full(false)
+  add(second, named("C"))
+  wait(1s)
+  expect own_names(first) == ["B", "C"] and warnings(first) == [unsaved]
+  add(first, named("D"))
+  wait(1s)
+  for tab in [first, second] {
+    expect own_names(tab) == ["B", "C", "D"] and warnings(tab).is_empty()
+  }
+}
+
+test "a tab that was frozen takes in what it missed before it saves" {
+  tab = open_tab("/")
+  add(tab, named("A"))
+  fuller = saved_in(tab).adding(samples.added_drawer())
+  tab.store(:local, "my-filters", json.encode(fuller), is_heard: false)
+  (button, left): (Text, List<Text>) = each(("Undo", ["A", "Drawer"]), ("Remove A", ["Drawer"]))
+  tab.click(button)
+  expect own_names(tab) == left and saved_in(tab).filters.map(own => own.name) == left
+}
+
 type Tag = a | b | c
 type Deed = add(Tag) | remove(Tag) | undo | redo | reload | miss_a_save(Tag)
 data Step { is_first: Bool, is_full: Bool, deed: Deed }
