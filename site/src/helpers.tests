@@ -1,4 +1,4 @@
-import test_tabs { BrowserTab, css, open_blank_tab, wait }
+import test_tabs { BrowserTab, css, open_blank_tab, role, wait }
 
 pub fn open_touch_screen() -> BrowserTab {
   tab = open_blank_tab()
@@ -58,4 +58,12 @@ pub fn look_up(tab: BrowserTab, code: Str) -> List<Text> {
   tab.type("Search by name or code", code)
   wait(1s)
   weakest_lines(tab, code)
+}
+
+pub fn alerts(tab: BrowserTab) -> Text { tab.texts(role(:alert)).join("") }
+
+// The address, once it has had time to follow.
+pub fn link(tab: BrowserTab) -> Text {
+  wait(1s)
+  tab.address()
 }
