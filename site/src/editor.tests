@@ -1,5 +1,5 @@
 import test_tabs { BrowserTab, css, open_tab, wait }
-import ./helpers { band_rows, open_touch_screen }
+import ./helpers { alerts, band_rows, link, number_fields, open_touch_screen, shown }
 
 with test_tabs
 
@@ -74,4 +74,36 @@ test "a gesture that's called off leaves no trace, and the next one is one step"
   hand.lift()
   tab.click("Undo")
   expect tab.is_disabled("Undo") and tab.value("Tilt") == "0"
+}
+
+type Timing = before | refused_before | during
+
+test "once a gesture ends, the results and the link are for the numbers that the fields show" {
+  set_time_limit(5m)
+  tab = open_touch_screen()
+  (target, x, y) = each(
+    ("Tilt", 8.0, 8.0),
+    (css(".pane-log"), 600.0, 100.0),
+    (css(".pass .grip-whole"), 20.0, 60.0),
+    ("Shortest wavelength in view", 8.0, 8.0),
+  )
+  hand = Hand { tab, pointer: each(Pointer.all), target, x, y }
+  timing = each(Timing.all)
+  fresh = open_tab("/", browser: "another")
+  for i, (field, number) in number_fields {
+    tab.visit("/")
+    if timing != :during {
+      tab.type(field, if timing == :before { number } else { "2000" })
+    }
+
+    hand.press()
+    hand.move_by(40.0)
+    if timing == :during { tab.type(field, number) }
+    if hand.pointer == :finger and i % 2 == 1 { tab.cancel_touch() } else { hand.lift() }
+
+    expect (tab.value(field) == number) == (timing != :refused_before)
+    expect alerts(tab).starts_with(field) == (timing == :refused_before)
+    fresh.visit(link(tab))
+    expect shown(fresh) == shown(tab)
+  }
 }

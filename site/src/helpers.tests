@@ -67,3 +67,17 @@ pub fn link(tab: BrowserTab) -> Text {
   wait(1s)
   tab.address()
 }
+
+// A field of each kind, with a number that it takes. In Diamond sensor, that changes the search.
+pub const number_fields: List<(Text, Text)> = [
+  ("Depth in mm", "5.5"),
+  ("Band 1 least percent", "85"),
+  ("Band 2 from", "520.5"),
+  ("Band 2 to", "540.5"),
+  ("Band 3 least density", "6.5"),
+]
+
+// The search as the fields show it, and what has been found.
+pub fn shown(tab: BrowserTab) -> List<Text> {
+  band_rows(tab) + ["Diameter", "Depth in mm", "Tilt"].map(it => tab.value(it)) + [summary(tab)] + codes(tab)
+}
