@@ -46,3 +46,65 @@ test "an edge with a comma, or one that's far too fine, is refused with its reas
   tab.focus("Tilt")
   expect band_rows(tab) == diamond_rows and link(tab) == "/" and summary(tab) == pairs_only(18)
 }
+
+// A number with one stray key anywhere in it, or written in another way, or left out.
+fn variations(number: Str) -> List<Text> {
+  var texts: List<Text> = ["", "0{number}", "{number}e0", "{number}.0", "{number}.00000000001"]
+  for at in 0..=number.size {
+    for stray in [",", " ", ".", "/", "-", "o"] {
+      texts.push("{number[..at]}{stray}{number[at..]}")
+    }
+  }
+
+  texts
+}
+
+fn is_a_reason(text: Str) -> Bool {
+  ["comma", "a number", "equal to", "nearest valid", "in tenths", "whole dollars"].any(
+    words => text.contains(words)
+  )
+}
+
+test "in a band or the mount, a number is taken as it was typed, or refused with its reason" {
+  set_time_limit(120s)
+  tab = open_in()
+  (field, number): (Text, Text) = each(
+    ("Depth in mm", "15"),
+    ("Band 1 least percent", "85"),
+    ("Band 2 from", "528"),
+    ("Band 2 to", "538"),
+    ("Band 3 least density", "10"),
+  )
+  before = tab.value(field)
+  for text in variations(number) {
+    tab.type(field, text)
+    tab.press("tab")
+    if alerts(tab).is_empty() {
+      expect tab.value(field).to_float() == text.trim().to_float()
+      tab.click("Undo")
+    } else {
+      expect alerts(tab).starts_with(field) and is_a_reason(alerts(tab))
+    }
+
+    expect tab.value(field) == before and tab.is_disabled("Undo")
+  }
+}
+
+test "in the form, a number is taken as it was typed, or refused with its reason" {
+  set_time_limit(5m)
+  tab = open_in()
+  (field, word_before) =
+    each(("Thickness in mm", "× "), ("Price in dollars", "$"), ("Trust up to OD", "OD "))
+  for text in variations("12") {
+    if tab.count(css("form")) == 0 { fill_in(tab, samples.drawer()) }
+    tab.type(field, text)
+    tab.click("Add filter")
+    if tab.texts(css(".own small")).first() is some(line) {
+      taken = (line.cut_text(word_before).1 else panic("it's listed")).cut(' ').0.cut(',').0
+      expect taken.to_float() == text.trim().to_float()
+      tab.click("Undo")
+    } else {
+      expect is_a_reason(alerts(tab)) and tab.value(field) == text
+    }
+  }
+}
