@@ -3,6 +3,8 @@ import ./drawer { Drawer }
 import ./editor
 import ./entries { Checked, Entry, Measurement }
 import ./filters { Diameter }
+import ./number_input { NumberInput, respelled }
+import ./numbers { Quantity }
 import ./optics { Make }
 import ./plot { Preview }
 import ./scan_files { Unit }
@@ -18,14 +20,17 @@ pub view EntryForm(file: ChosenFile, on.close) {
 
   // These are values of their own, so that typing a name doesn't read the file again.
   live unit = @entry.unit
-  live trust = @entry.trust
+  live trust = respelled(@entry.trust)
   live measured: Checked<Measurement> = match file.text {
     some(text) => entries.measurement(text, @unit, @trust)
     none => :refused("That file couldn't be read. Try choosing it again.")
   }
 
   live added: Checked<Drawer> = match @measured {
-    :accepted(measurement) => @entry.added_to(editor.mine, measurement)
+    :accepted(measurement) => {
+      (thickness, price) = (respelled(@entry.thickness), respelled(@entry.price))
+      Entry { ..@entry, thickness, price }.added_to(editor.mine, measurement)
+    }
     :refused(reason) => :refused(reason)
   }
 
@@ -83,7 +88,7 @@ view Fields(edit entry: Entry) {
     </label>
     <label>
       "Thickness in mm"
-      <input type="number" min="1" max="20" step="0.1" value={edit @entry.thickness}/>
+      <Number quantity={:depth} text={edit @entry.thickness}/>
     </label>
     <label>
       "Make"
@@ -92,7 +97,7 @@ view Fields(edit entry: Entry) {
       </select>
     </label>
     <label>
-      "Price in dollars" <input type="number" min="0" max="9999" value={edit @entry.price}/>
+      "Price in dollars" <Number quantity={:price} text={edit @entry.price}/>
     </label>
     <label>
       "File's unit"
@@ -103,7 +108,16 @@ view Fields(edit entry: Entry) {
     </label>
     <label>
       "Trust up to OD"
-      <input type="number" min="3" max="12" step="0.1" value={edit @entry.trust}/>
+      <Number quantity={:trust} text={edit @entry.trust}/>
     </label>
   </div>
+}
+
+view Number(quantity: Quantity, edit text: Text) {
+  <NumberInput
+    quantity={quantity}
+    text={@text}
+    on.type={@text = value}
+    on.step={@text = quantity.write(value)}
+  />
 }

@@ -141,3 +141,13 @@ test "noise may go down to -10%, in Percent or in Fraction" {
   add(tab, Sample { ..samples.drawer(), text: text.replace(under, least), unit })
   expect summary(tab) == pairs_only(22)
 }
+
+test "the arrow keys step the form's numbers, within their limits" {
+  tab = open_tab("/")
+  choose_file(tab, "drawer.csv", samples.drawer().text.bytes)
+  for _ in 0..2 { tab.press_in("Thickness in mm", "up") }
+  tab.type("Price in dollars", "9998")
+  for _ in 0..2 { tab.press("up") }
+  tab.press_in("Trust up to OD", "down")
+  expect typed(tab) == ["", "standard", "1.1", "9999", "hard", "", "5.9"]
+}
