@@ -19,6 +19,8 @@ and this one has been tried only in Chromium.
   overlooked, at any tilt.
 - A pair with your filter is offered once, and only if neither member passes alone and both fit.
 - A saved filter goes only when you remove it or undo adding it, whatever another tab does.
+- A number that you type is taken as you typed it, or refused with its reason.
+- Once a slide or a drag ends, the results and the link are for the numbers that the fields show.
 - A band keeps the edges that you typed, through Undo, Redo, a link and a reload.
 - A search whose edges are all whole has the same answers and the same link as it had before edges
   could have tenths.
@@ -45,6 +47,17 @@ and this one has been tried only in Chromium.
   If the results have shrunk, the page gets shorter only when the finger lifts.
 - **To keep or share a search,** copy its address. That follows a change at once, or within 0.3 s if
   several come quickly.
+
+## Typing a number
+
+- **In a band or the mount,** it's entered when you press Enter, leave the field, or begin a slide or
+  a drag, by mouse or by finger. That's a step of its own, which stays if the drag is called off.
+  Typing during a slide or a drag ends that where it is.
+- **A refusal** gives its reason at the foot of the window, until you dismiss it or type again. After
+  Enter the entry stays, to be mended. Otherwise the field goes back to what's being searched.
+- **A comma** is refused in every number field, even in 1,250. So is any other stray character. Only a
+  browser whose language writes decimals with a comma, and isn't English, takes one for a point.
+- The arrow keys step from what you've typed, unless that would be refused.
 
 ## A band's edges
 
@@ -306,6 +319,8 @@ a plausible number isn't noticed.
 - The "Mine" and "not measured" marks, the hatching and the preview.
 - That pressing a filter's name brings its row into view, and that an edge fits its field.
 - The sentence under the plot. The tests read its markup, and no screen reader has been tried.
+- Reading what you type. Each kind of field is given a number with a stray key at each place in it,
+  and is typed in before and during each kind of slide and drag. Touch is only emulated.
 - Links, and all that's drawn, sorted by column, dragged or typed.
 
 A slow model, which multiplies transmissions, has to give the same finalists for the six examples,
@@ -326,13 +341,14 @@ It's all in site/src.
 | The words that claims use | rules |
 | The proved code | spectrum, scans, bands, weakest, search, listings, closeness, misses, tolerance |
 | The filters | optics, filters, catalog, drawer |
-| Other plain functions | request, examples, scan_files, entries, drags, scales, runs, hues, links, words |
+| Other plain functions | request, examples, scan_files, entries, numbers, fields, drags, scales, runs, hues, links, words |
 | The state | editor, results, address, zoom |
-| The views | app, plot, pane, gate, datasheet, summary, marks, entry_form, and the four panels |
+| The views | app, plot, pane, gate, datasheet, summary, marks, entry_form, number_input, request_field, and the four panels |
 
 The page uses Stet's look, data table, undo, tabs, range slider, shortcuts, toasts, tooltips, icons
 and file button. It leaves out extra/zoomable, since a drag here marks a band and only the wavelengths
 zoom; extra/panes, since the page scrolls and doesn't fill the window; the data table's footer, which
 would allow more rows than the plot has colors; the uploads' queue and drop zone, since one file is
 chosen at a time and nothing is sent; and the dialog, so that a filter can be removed to make room
-while the form is open.
+while the form is open. A number's refusal isn't a toast, since it has to go once the entry is mended.
+Nor are the number fields the browser's own, which drop a comma without a word.

@@ -25,7 +25,6 @@
 .hint { color: var(--muted-foreground); font-size: 0.8rem }
 .met { color: var(--met) }
 .missed { color: var(--missed) }
-input:invalid { border-color: var(--missed); outline-color: var(--missed) }
 
 /* Each row of a page of results has a color, on the plot and off it. Their rings differ in size,
    so that all of them show when several are weakest at one spot. */

@@ -12,6 +12,7 @@ import ./editor
 import ./examples { Example }
 import ./mount_panel { MountPanel }
 import ./plot { Plot }
+import ./request_field { Refusal }
 import ./results
 import ./results_panel { ResultsPanel }
 import ./scales
@@ -66,6 +67,7 @@ view Page() {
       "nanometer, and the table gives the worst values in your bands, never averages. A band whose "
       "edge has tenths is tested out to the next whole nanometer."
     </footer>
+    <Refusal/>
     <Tooltips/>
     <ToastList/>
   </div>

@@ -6,8 +6,8 @@
   padding-left: 0.5rem;
   border-left: 4px solid var(--tint);
 }
-.band input { width: 100%; min-width: 0; padding-inline: 0.1rem; text-align: center; appearance: textfield }
-.band input::-webkit-inner-spin-button { display: none }
+.band :global(input) { padding-inline: 0.1rem; text-align: center }
+.band :global(.arrows) { visibility: hidden }
 
 /* On a small phone, an edge such as 1099.9 fits only if the fields have a line to themselves. */
 @media (width < 390px) {

@@ -71,7 +71,7 @@ pub fn Drawer.adding(self, own: OwnFilter) -> Drawer {
     fail Refusal.name_taken(code)
   }
 
-  Drawer { filters: @filters + [own] }
+  Drawer { filters: (copy @filters) + [own] }
 }
 
 pub fn Drawer.removing(self, name: Str) -> Drawer {

@@ -91,6 +91,13 @@ test "the arrow keys still move an edge by a nanometer" {
   expect band_rows(tab) == ["Pass 649 735 80", "Block 527.5 537 6.0", "Block 1058 1100 4.0"]
 }
 
+test "an arrow key goes on from what was typed, even through the edge's old value" {
+  tab = open_tab("/")
+  tab.type("Band 2 from", "528")
+  for key in ["down", "down", "down", "enter"] { tab.press(key) }
+  expect band_rows(tab)[1] == "Block 525 537 6.0"
+}
+
 test "an arrow key doesn't round an entry that will be refused" {
   tab = open_tab("/")
   tab.type("Band 2 from", each("526.55", "52", ""))

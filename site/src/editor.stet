@@ -3,15 +3,20 @@
 import storage
 import extra/undo { History }
 import ./address
-import ./bands { Band }
+import ./bands { Band, Tenths }
 import ./drags { Drag, Spot }
 import ./drawer { Drawer, Loss }
+import ./fields { Field }
 import ./filters { Mount }
+import ./number_input
 import ./optics { Tilt }
 import ./request { Request }
 
 // All that Undo can bring back.
 data Bench { request: Request, mine: Drawer }
+
+// What's been typed in a field, and not yet entered.
+data Typing { field: Field, text: Text }
 
 pub var settled = address.linked_request()
 
@@ -20,6 +25,11 @@ var draft: Request? = none
 var drag: Drag? = none
 var is_sliding = false
 var history = History<Bench>.new()
+
+// This is kept here and not in its field, since a finger can change the request without taking the
+// focus from that field. There's never both typing and a draft.
+var typing: Typing? = none
+pub var refusal: Text? = none
 
 // A slot whose save has failed no longer hears other tabs, so the one that reads never saves.
 live reader = storage.slot("my-filters", Drawer(), on.outside_change: catch_up())
@@ -38,7 +48,10 @@ pub live can_undo = @history.can_undo()
 pub live can_redo = @history.can_redo()
 
 // Makes one step, which Undo takes back.
-pub fn set(request: Request) { step_to(Bench { request, mine: @mine }) }
+pub fn set(request: Request) {
+  finish_typing()
+  step_to(Bench { request, mine: @mine })
+}
 
 // So does this.
 pub fn set_mine(wanted: Drawer) {
@@ -86,7 +99,16 @@ fn restore(bench: Bench) {
 
 fn preview(request: Request) { @draft = request }
 
-pub fn keep_preview() { set(@asked) }
+pub fn keep_preview() {
+  finish_typing()
+  set(@asked)
+}
+
+// Ends a drag or a slide that's been interrupted.
+pub fn call_off() {
+  drop_preview()
+  finish_typing()
+}
 
 // This ends a drag or a slide too, so that its next move can't bring the preview back. The band
 // that a drag holds may also be about to change or go.
@@ -97,7 +119,7 @@ pub fn drop_preview() {
 }
 
 pub fn start_drag(started: Drag) {
-  drop_preview()
+  call_off()
   @drag = started
 }
 
@@ -106,7 +128,7 @@ pub fn drag_to(spot: Spot) {
 }
 
 pub fn start_slide() {
-  drop_preview()
+  call_off()
   @is_sliding = true
 }
 
@@ -115,6 +137,7 @@ pub fn slide_to(tilt: Tilt) {
 }
 
 pub fn undo() {
+  finish_typing()
   catch_up()
   var bench = current()
   @history.undo(edit bench)
@@ -122,6 +145,7 @@ pub fn undo() {
 }
 
 pub fn redo() {
+  finish_typing()
   catch_up()
   var bench = current()
   @history.redo(edit bench)
@@ -130,10 +154,47 @@ pub fn redo() {
 
 pub fn set_mount(mount: Mount) { set(Request { ..@asked, mount }) }
 
-pub fn set_tilt(tilt: Tilt) { set(Request { ..@asked, tilt }) }
+pub fn set_tilt(tilt: Tilt) {
+  finish_typing()
+  set(Request { ..@asked, tilt })
+}
 
 pub fn add_band(band: Band) { set(@asked.adding(band)) }
 
-pub fn set_band(index: Int, band: Band) { set(@asked.replacing(index, band)) }
-
 pub fn remove_band(index: Int) { set(@asked.removing(index)) }
+
+pub fn typed_in(field: Field) -> Text? {
+  typed = try @typing
+  if typed.field == field { typed.text } else { none }
+}
+
+// Typing ends a drag or a slide where it is, since the field may be of the band that it's marking.
+pub fn type_in(field: Field, text: Str) {
+  if @typing?.field != field { keep_preview() }
+  @typing = Typing { field, text }
+  dismiss_refusal()
+}
+
+// An entry that's refused stays in its field, to be mended.
+pub fn enter_typing() {
+  Typing { field, text } = @typing else return
+  respelled = number_input.respelled(text)
+  match field.quantity().read(respelled) {
+    some(number) => set_number(field, number)
+    none => @refusal = "{field.label()}: {field.quantity().reason_against(respelled)}"
+  }
+}
+
+// Takes or refuses the entry, so that every field shows what's being searched.
+pub fn finish_typing() {
+  enter_typing()
+  @typing = none
+}
+
+pub fn set_number(field: Field, number: Tenths) {
+  @typing = none
+  dismiss_refusal()
+  set(field.set_in(@asked, number))
+}
+
+pub fn dismiss_refusal() { @refusal = none }

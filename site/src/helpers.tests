@@ -79,5 +79,8 @@ pub const number_fields: List<(Text, Text)> = [
 
 // The search as the fields show it, and what has been found.
 pub fn shown(tab: BrowserTab) -> List<Text> {
-  band_rows(tab) + ["Diameter", "Depth in mm", "Tilt"].map(it => tab.value(it)) + [summary(tab)] + codes(tab)
+  band_rows(tab)
+    + ["Diameter", "Depth in mm", "Tilt"].map(it => tab.value(it))
+    + [summary(tab)]
+    + codes(tab)
 }

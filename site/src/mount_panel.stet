@@ -1,7 +1,9 @@
 // The mount's size and tilt.
+import ./bands { Tenths }
 import ./editor
 import ./filters { Diameter, Mount }
 import ./optics { Make, Tilt }
+import ./request_field { RequestField }
 
 pub view MountPanel() {
   (mount, tilt) = (editor.asked.mount, editor.asked.tilt)
@@ -22,14 +24,7 @@ pub view MountPanel() {
       </label>
       <label>
         "Depth in mm"
-        <input
-          type="number"
-          min="1"
-          max="{filters.max_depth}"
-          step="0.1"
-          value={mount.depth}
-          on.change={editor.set_mount(Mount { ..mount, depth: value })}
-        />
+        <RequestField field={:depth} number={Tenths.units(mount.depth.units)}/>
       </label>
     </div>
     <div class="tilt">
@@ -83,7 +78,7 @@ view TiltSlider(tilt: Tilt) {
     on.pointerdown={start(event)}
     on.input={if @pointer is none { editor.set_tilt(value) } else { editor.slide_to(value) }}
     on.pointerup={if release(event) { editor.keep_preview() }}
-    on.pointercancel={if release(event) { editor.drop_preview() }}
+    on.pointercancel={if release(event) { editor.call_off() }}
     on.contextmenu={yield_to_menu(event)}
   />
 }

@@ -11,7 +11,9 @@ fn is_decimal_comma_in(language: Str) -> Bool {
 }
 
 // What was typed, with a point for a comma if that's how the browser's language writes decimals.
-pub fn respelled(text: Str) -> Text { if @has_decimal_comma { text.replace(",", ".") } else { text } }
+pub fn respelled(text: Str) -> Text {
+  if @has_decimal_comma { text.replace(",", ".") } else { text }
+}
 
 pub view NumberInput(quantity: Quantity, text: Str, on.type: Text, on.step: Tenths, ...input) {
   fn step(strides: Int) {
@@ -36,8 +38,8 @@ pub view NumberInput(quantity: Quantity, text: Str, on.type: Text, on.step: Tent
       ...
     />
     <span class="arrows" aria-hidden="true">
-      <span class="up" on.click={step(1)}></span>
-      <span class="down" on.click={step(-1)}></span>
+      <span class="up" role="presentation" on.click={step(1)}></span>
+      <span class="down" role="presentation" on.click={step(-1)}></span>
     </span>
   </span>
 }

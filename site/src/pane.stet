@@ -33,7 +33,7 @@ pub view Pane(scale: Scale, span: Span) {
     on.pointermove={follow(event, span)}
     on.pointerleave={@hovered = none}
     on.pointerup={if release(event) { editor.keep_preview() }}
-    on.pointercancel={if release(event) { editor.drop_preview() }}
+    on.pointercancel={if release(event) { editor.call_off() }}
   >
     <Grid scale={scale} span={span}/>
     <div class="clipped">

@@ -1,7 +1,7 @@
 // Numbers that are typed a key at a time. Asking about the layout moves each test to Chromium,
 // since what a field does with a key is up to the browser.
 import test_tabs { BrowserTab, css, open_blank_tab }
-import ./helpers { alerts, band_rows, diamond_rows, link, pairs_only, summary }
+import ./helpers { alerts, band_rows, diamond_rows, enter, link, pairs_only, summary }
 import ./samples { Sample, fill_in, own_names }
 
 with test_tabs
@@ -107,4 +107,37 @@ test "in the form, a number is taken as it was typed, or refused with its reason
       expect is_a_reason(alerts(tab)) and tab.value(field) == text
     }
   }
+}
+
+test "a decimal comma is taken only if that's how the browser's language writes numbers" {
+  set_time_limit(120s)
+  (language, is_taken) = each(("de-DE", true), ("fr", true), ("ja", false), ("en-ZA", false))
+  tab = open_in(language: language)
+  enter(tab, "Band 2 from", "526,5")
+  expect link(tab).contains("_block-526.5-537-") == is_taken
+  expect alerts(tab).contains("comma") != is_taken
+  fill_in(tab, Sample { ..samples.drawer(), thickness: "1,5", price: "12,00", trust: "5,5" })
+  tab.click("Add filter")
+  expect tab.texts(css(".own small")).has("Hard coating, 25 × 1.5 mm, $12, trusted to OD 5.5")
+    == is_taken
+}
+
+test "the arrow keys and Depth's buttons go by each field's own step, and search at once" {
+  tab = open_in()
+  tab.press_in("Band 1 least percent", "up")
+  tab.press_in("Band 2 least density", "down")
+  tab.press_in("Depth in mm", "down")
+  for _ in 0..2 { tab.click(css("[aria-label=Mount] .up")) }
+  expect link(tab) == "/?find=25_7.1_0_pass-650-735-81_block-527-537-5.9_block-1058-1070-4.0"
+}
+
+test "a refusal stays until it's dismissed or the entry is mended, and fits a phone" {
+  tab = open_in()
+  tab.resize(320, 600)
+  enter(tab, "Depth in mm", "1,{"5".repeat(80)}")
+  expect tab.attribute("Depth in mm", "aria-invalid") == "true"
+  box = tab.bounding_box(css(".refusal"))
+  expect box.x >= 0.0 and box.x + box.width <= 320.0 and box.y + box.height <= 600.0
+  if each(true, false) { tab.click("Dismiss") } else { enter(tab, "Depth in mm", "7") }
+  expect alerts(tab).is_empty() and tab.value("Depth in mm") == "7.0"
 }

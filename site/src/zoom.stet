@@ -24,6 +24,9 @@ pub view Zoom() {
       min={spectrum.shortest}
       max={spectrum.longest}
       value={edit @thumbs}
+      on.pointerdown={editor.finish_typing()}
+      on.pointerup={editor.finish_typing()}
+      on.pointercancel={editor.finish_typing()}
     />
     <button class="small" disabled={next == @span} on.click={show(next)}>
       if is_zoomed { "Zoom out" } else { "Zoom to bands" }
