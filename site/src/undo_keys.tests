@@ -1,6 +1,9 @@
 // Ctrl+Z and Ctrl+Shift+Z in a field.
-import test_tabs { css, open_tab }
-import ./helpers { band_rows, diamond_rows, enter, link, pairs_only, summary }
+import test_tabs { css, open_tab, wait }
+import ./helpers {
+  alerts, band_rows, diamond_rows, enter, link, number_fields, pairs_only, shown, summary,
+}
+import ./samples
 
 with test_tabs
 
@@ -37,4 +40,53 @@ test "Ctrl+Z takes back only typing while there's some that hasn't been entered"
   expect band_rows(tab) == diamond_rows[..2] and summary(tab) == "4 single filters meet every band"
   tab.press("ctrl+z")
   expect band_rows(tab) == diamond_rows
+}
+
+// One tab is given the keys. In the other, Undo and Redo are clicked, and typing that's going to be
+// taken back is never done.
+test "in any field, the keys do what the buttons do, apart from taking back typing" {
+  set_time_limit(5m)
+  (field, number) = each(number_fields)
+  (keys, buttons) = (open_tab("/"), open_tab("/", browser: "another"))
+  expect not keys.overflows_horizontally(css("html"))
+  for tab in [keys, buttons] { tab.click("Pass band") }
+  for last_key in ["enter", "up", "down"] {
+    for typing in [none, some(number), some("600"), some("1,5")] {
+      for tab in [keys, buttons] {
+        tab.type(field, number)
+        tab.press(last_key)
+      }
+
+      if typing is some(text) {
+        keys.type(field, text)
+        keys.press("ctrl+z")
+        expect shown(keys) == shown(buttons)
+      }
+
+      for (key, button) in [("ctrl+z", "Undo"), ("ctrl+shift+z", "Redo"), ("ctrl+z", "Undo")] {
+        keys.press(key)
+        buttons.click(button)
+        expect shown(keys) == shown(buttons) and keys.is_focused(field)
+      }
+    }
+  }
+
+  keys.press("tab")
+  expect link(keys) == link(buttons) and alerts(keys).is_empty()
+}
+
+test "however often it's pressed elsewhere, Ctrl+Z takes back only what was typed there" {
+  set_time_limit(120s)
+  tab = open_tab("/")
+  tab.click("Whole catalog")
+  samples.choose_file(tab, "drawer.csv", samples.drawer().text.bytes)
+  for (field, number) in number_fields { enter(tab, field, number) }
+  elsewhere = each("Search by name or code", "Name", "Price in dollars")
+  before = shown(tab)
+  tab.type(elsewhere, "12")
+  for _ in 0..4 { tab.press("ctrl+z") }
+  expect tab.value(elsewhere) == "" and tab.is_focused(elsewhere)
+  tab.press("tab")
+  wait(1s)
+  expect shown(tab) == before
 }
