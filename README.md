@@ -58,6 +58,9 @@ and this one has been tried only in Chromium.
 - **A comma** is refused in every number field, even in 1,250. So is any other stray character. Only a
   browser whose language writes decimals with a comma, and isn't English, takes one for a point.
 - The arrow keys step from what you've typed, unless that would be refused.
+- **Ctrl+Z and Ctrl+Shift+Z** do what Undo and Redo do, in any field of a band or the mount. But while
+  the field has typing that you haven't entered, Ctrl+Z takes back all of that, and nothing else. In
+  the form and the catalog's search it takes back only typing, as far as your last in a band or the mount.
 
 ## A band's edges
 
@@ -321,6 +324,7 @@ a plausible number isn't noticed.
 - The sentence under the plot. The tests read its markup, and no screen reader has been tried.
 - Reading what you type. Each kind of field is given a number with a stray key at each place in it,
   and is typed in before and during each kind of slide and drag. Touch is only emulated.
+- That the undo keys do what the buttons do, in each kind of field.
 - Links, and all that's drawn, sorted by column, dragged or typed.
 
 A slow model, which multiplies transmissions, has to give the same finalists for the six examples,

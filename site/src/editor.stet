@@ -44,6 +44,7 @@ pub live has_save_failed = @mine != @saved
 pub live is_save_unreadable = @reader.is_unreadable
 pub live asked = @draft else @settled
 pub live is_previewing = @draft is not none
+pub live is_typing = @typing is not none
 pub live can_undo = @history.can_undo()
 pub live can_redo = @history.can_redo()
 
@@ -191,9 +192,13 @@ pub fn finish_typing() {
   @typing = none
 }
 
-pub fn set_number(field: Field, number: Tenths) {
+pub fn drop_typing() {
   @typing = none
   dismiss_refusal()
+}
+
+pub fn set_number(field: Field, number: Tenths) {
+  drop_typing()
   set(field.set_in(@asked, number))
 }
 

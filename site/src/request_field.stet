@@ -1,4 +1,5 @@
 // A number of a band or of the mount, to type over.
+import widgets/shortcuts
 import ./bands { Tenths }
 import ./editor
 import ./fields { Field }
@@ -12,8 +13,24 @@ pub view RequestField(field: Field, number: Tenths) {
     on.type={editor.type_in(field, value)}
     on.step={editor.set_number(field, value)}
     on.keydown.enter={editor.enter_typing()}
+    on.keydown={undo_or_redo(event)}
     on.blur={editor.finish_typing()}
+    on.beforeinput={
+      // A browser has one history for all of a page's fields, so its undo may come from another.
+      if event.input_type.starts_with("history") { event.prevent_default() }
+    }
   />
+}
+
+// The page's own shortcuts leave these keys to a text field, which would put back only its text.
+fn undo_or_redo(event: KeyEvent) {
+  match shortcuts.keys_of(event) else "" {
+    "mod+z" => if editor.is_typing { editor.drop_typing() } else { editor.undo() }
+    "mod+shift+z" => if editor.can_redo { editor.redo() }
+    else => return
+  }
+
+  event.prevent_default()
 }
 
 // This lies over the page, so that nothing moves under a finger when it appears.

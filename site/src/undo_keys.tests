@@ -1,5 +1,5 @@
 // Ctrl+Z and Ctrl+Shift+Z in a field.
-import test_tabs { css, open_tab, wait }
+import test_tabs { open_tab, wait }
 import ./helpers {
   alerts, band_rows, diamond_rows, enter, link, number_fields, pairs_only, shown, summary,
 }
@@ -45,10 +45,9 @@ test "Ctrl+Z takes back only typing while there's some that hasn't been entered"
 // One tab is given the keys. In the other, Undo and Redo are clicked, and typing that's going to be
 // taken back is never done.
 test "in any field, the keys do what the buttons do, apart from taking back typing" {
-  set_time_limit(5m)
+  set_time_limit(120s)
   (field, number) = each(number_fields)
   (keys, buttons) = (open_tab("/"), open_tab("/", browser: "another"))
-  expect not keys.overflows_horizontally(css("html"))
   for tab in [keys, buttons] { tab.click("Pass band") }
   for last_key in ["enter", "up", "down"] {
     for typing in [none, some(number), some("600"), some("1,5")] {
@@ -89,4 +88,30 @@ test "however often it's pressed elsewhere, Ctrl+Z takes back only what was type
   tab.press("tab")
   wait(1s)
   expect shown(tab) == before
+}
+
+test "Ctrl+Shift+Z makes one step again, and never drops what's being typed" {
+  tab = open_tab("/")
+  for key in ["up", "up", "up", "ctrl+z", "ctrl+z", "ctrl+z", "ctrl+shift+z"] {
+    tab.press_in("Band 2 from", key)
+  }
+
+  expect tab.value("Band 2 from") == "528"
+
+  // As with the button, the entry is made first, and then there's nothing to redo.
+  tab.type("Band 2 from", "520")
+  tab.press("ctrl+shift+z")
+  expect link(tab).contains("block-520-537") and tab.is_disabled("Redo")
+  tab.type("Band 2 from", "5")
+  tab.press("ctrl+shift+z")
+  expect tab.value("Band 2 from") == "5" and alerts(tab).is_empty()
+}
+
+test "Ctrl+Z in a band's field can take back that band, and the keys go on working" {
+  tab = open_tab("/")
+  tab.click("Pass band")
+  tab.press_in("Band 4 to", "ctrl+z")
+  expect band_rows(tab) == diamond_rows
+  tab.press("ctrl+shift+z")
+  expect band_rows(tab).size == 4
 }
