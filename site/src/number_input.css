@@ -1,4 +1,5 @@
 .number-input { position: relative; display: grid; min-width: 0 }
+:global(label) > .number-input { grid-column: 1 / -1 }
 input { width: 100%; min-width: 0 }
 input[aria-invalid="true"] { border-color: var(--missed); outline-color: var(--missed) }
 

@@ -37,7 +37,8 @@ pub view NumberInput(quantity: Quantity, text: Str, on.type: Text, on.step: Tent
       on.keydown.down.prevent={step(-1)}
       ...
     />
-    <span class="arrows" aria-hidden="true">
+    // A press on these leaves the focus, and so the typing, in the field.
+    <span class="arrows" aria-hidden="true" on.mousedown.prevent={}>
       <span class="up" role="presentation" on.click={step(1)}></span>
       <span class="down" role="presentation" on.click={step(-1)}></span>
     </span>

@@ -131,6 +131,24 @@ test "the arrow keys and Depth's buttons go by each field's own step, and search
   expect link(tab) == "/?find=25_7.1_0_pass-650-735-81_block-527-537-5.9_block-1058-1070-4.0"
 }
 
+test "Depth's buttons don't hide that an entry won't do" {
+  tab = open_in()
+  tab.type("Depth in mm", "4,5")
+  tab.click(css("[aria-label=Mount] .up"))
+  expect tab.value("Depth in mm") == "4,5" and tab.is_disabled("Undo")
+}
+
+test "a number's field lies under its label, and matches the select beside it" {
+  tab = open_in()
+  fill_in(tab, samples.drawer())
+  for (field, beside) in [("Depth in mm", "Diameter"), ("Price in dollars", "Make")] {
+    (box, other) = (tab.bounding_box(field), tab.bounding_box(beside))
+    expect [box.y - other.y, box.width - other.width, box.height - other.height].all(
+      it => it.abs() < 1.0
+    )
+  }
+}
+
 test "a refusal stays until it's dismissed or the entry is mended, and fits a phone" {
   tab = open_in()
   tab.resize(320, 600)
