@@ -233,7 +233,8 @@ test "a real browser has room for ten files of 10,000 points" {
   // Asking about the layout moves this test to Chromium.
   expect not tab.overflows_horizontally(css("html"))
   for number in 1..=10 { add(tab, longest_file(number)) }
-  expect warnings(tab).is_empty()
+  for button in ["Remove No. 3", "Undo"] { tab.click(button) }
+  expect warnings(tab).is_empty() and tab.is_enabled("Redo")
   tab.reload()
   expect summary(tab) == "10 single filters meet every band"
 
