@@ -53,14 +53,15 @@ and this one has been tried only in Chromium.
 - **In a band or the mount,** it's entered when you press Enter, leave the field, or begin a slide or
   a drag, by mouse or by finger. That's a step of its own, which stays if the drag is called off.
   Typing during a slide or a drag ends that where it is.
-- **A refusal** gives its reason at the foot of the window, until you dismiss it or type again. After
-  Enter the entry stays, to be mended. Otherwise the field goes back to what's being searched.
+- **A refusal** gives its reason at the foot of the window, until you dismiss it or type in that field
+  again. After Enter the entry stays, to be mended. Otherwise the field goes back to what's searched.
 - **A comma** is refused in every number field, even in 1,250. So is any other stray character. Only a
   browser whose language writes decimals with a comma, and isn't English, takes one for a point.
 - The arrow keys step from what you've typed, unless that would be refused.
 - **Ctrl+Z and Ctrl+Shift+Z** do what Undo and Redo do, in any field of a band or the mount. But while
   the field has typing that you haven't entered, Ctrl+Z takes back all of that, and nothing else. In
-  the form and the catalog's search it takes back only typing, as far as your last in a band or the mount.
+  the form and the catalog's search it takes back only typing, and none from before you last typed in
+  a band or the mount.
 
 ## A band's edges
 
@@ -251,8 +252,8 @@ Reading the points from a file, and the size of the shift for a make and a tilt,
 - A saved filter stays unless that very filter was removed, and none that was removed comes back.
 - A filter that was added is kept, or is named as lost.
 
-That one is lost only for its name or as an eleventh is only tested. So is that the page does this
-before every save.
+It's only tested that a filter is lost just for its name or as an eleventh, and that the page does
+this before every save.
 
 **Finalists,** before you sort the table or turn its pages:
 

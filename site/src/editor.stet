@@ -18,6 +18,8 @@ data Bench { request: Request, mine: Drawer }
 // What's been typed in a field, and not yet entered.
 data Typing { field: Field, text: Text }
 
+pub data Refused { field: Field, reason: Text }
+
 pub var settled = address.linked_request()
 
 // The request as it would be if the drag or the slide that's under way ended now.
@@ -29,7 +31,7 @@ var history = History<Bench>.new()
 // This is kept here and not in its field, since a finger can change the request without taking the
 // focus from that field. There's never both typing and a draft.
 var typing: Typing? = none
-pub var refusal: Text? = none
+pub var refusal: Refused? = none
 
 // A slot whose save has failed no longer hears other tabs, so the one that reads never saves.
 live reader = storage.slot("my-filters", Drawer(), on.outside_change: catch_up())
@@ -44,7 +46,6 @@ pub live has_save_failed = @mine != @saved
 pub live is_save_unreadable = @reader.is_unreadable
 pub live asked = @draft else @settled
 pub live is_previewing = @draft is not none
-pub live is_typing = @typing is not none
 pub live can_undo = @history.can_undo()
 pub live can_redo = @history.can_redo()
 
@@ -173,7 +174,7 @@ pub fn typed_in(field: Field) -> Text? {
 pub fn type_in(field: Field, text: Str) {
   if @typing?.field != field { keep_preview() }
   @typing = Typing { field, text }
-  dismiss_refusal()
+  forget_refusal_of(field)
 }
 
 // An entry that's refused stays in its field, to be mended.
@@ -182,7 +183,7 @@ pub fn enter_typing() {
   respelled = number_input.respelled(text)
   match field.quantity().read(respelled) {
     some(number) => set_number(field, number)
-    none => @refusal = "{field.label()}: {field.quantity().reason_against(respelled)}"
+    none => @refusal = Refused { field, reason: field.quantity().reason_against(respelled) }
   }
 }
 
@@ -192,14 +193,19 @@ pub fn finish_typing() {
   @typing = none
 }
 
-pub fn drop_typing() {
+pub fn drop_typing(field: Field) {
   @typing = none
-  dismiss_refusal()
+  forget_refusal_of(field)
 }
 
 pub fn set_number(field: Field, number: Tenths) {
-  drop_typing()
+  drop_typing(field)
   set(field.set_in(@asked, number))
+}
+
+// Another field's refusal stays, or someone who tabs from field to field would never see it.
+fn forget_refusal_of(field: Field) {
+  if @refusal?.field == field { dismiss_refusal() }
 }
 
 pub fn dismiss_refusal() { @refusal = none }

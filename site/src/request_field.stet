@@ -13,7 +13,7 @@ pub view RequestField(field: Field, number: Tenths) {
     on.type={editor.type_in(field, value)}
     on.step={editor.set_number(field, value)}
     on.keydown.enter={editor.enter_typing()}
-    on.keydown={undo_or_redo(event)}
+    on.keydown={undo_or_redo(event, field)}
     on.blur={editor.finish_typing()}
     on.beforeinput={
       // A browser has one history for all of a page's fields, so its undo may come from another.
@@ -23,9 +23,9 @@ pub view RequestField(field: Field, number: Tenths) {
 }
 
 // The page's own shortcuts leave these keys to a text field, which would put back only its text.
-fn undo_or_redo(event: KeyEvent) {
+fn undo_or_redo(event: KeyEvent, field: Field) {
   match shortcuts.keys_of(event) else "" {
-    "mod+z" => if editor.is_typing { editor.drop_typing() } else { editor.undo() }
+    "mod+z" => if editor.typed_in(field) is none { editor.undo() } else { editor.drop_typing(field) }
     "mod+shift+z" => if editor.can_redo { editor.redo() }
     else => return
   }
@@ -36,7 +36,7 @@ fn undo_or_redo(event: KeyEvent) {
 // This lies over the page, so that nothing moves under a finger when it appears.
 pub view Refusal() {
   <div class="refusal">
-    <p role="alert">{editor.refusal else ""}</p>
+    <p role="alert">if editor.refusal is some(refused) { "{refused.field.label()}: {refused.reason}" }</p>
     if editor.refusal is not none {
       <button class="link" on.click={editor.dismiss_refusal()}>"Dismiss"</button>
     }

@@ -149,6 +149,13 @@ test "a number's field lies under its label, and matches the select beside it" {
   }
 }
 
+test "a refusal is still there after the next field has been filled in" {
+  tab = open_in()
+  tab.type("Band 2 from", "52,8")
+  enter(tab, "Band 2 to", "540")
+  expect band_rows(tab)[1] == "Block 527 540 6.0" and alerts(tab).starts_with("Band 2 from: ")
+}
+
 test "a refusal stays until it's dismissed or the entry is mended, and fits a phone" {
   tab = open_in()
   tab.resize(320, 600)
