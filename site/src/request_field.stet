@@ -25,7 +25,11 @@ pub view RequestField(field: Field, number: Tenths) {
 // The page's own shortcuts leave these keys to a text field, which would put back only its text.
 fn undo_or_redo(event: KeyEvent, field: Field) {
   match shortcuts.keys_of(event) else "" {
-    "mod+z" => if editor.typed_in(field) is none { editor.undo() } else { editor.drop_typing(field) }
+    "mod+z" => if editor.typed_in(field) is none {
+      editor.undo()
+    } else {
+      editor.drop_typing(field)
+    }
     "mod+shift+z" => if editor.can_redo { editor.redo() }
     else => return
   }
@@ -36,7 +40,9 @@ fn undo_or_redo(event: KeyEvent, field: Field) {
 // This lies over the page, so that nothing moves under a finger when it appears.
 pub view Refusal() {
   <div class="refusal">
-    <p role="alert">if editor.refusal is some(refused) { "{refused.field.label()}: {refused.reason}" }</p>
+    <p role="alert">
+      if editor.refusal is some(refused) { "{refused.field.label()}: {refused.reason}" }
+    </p>
     if editor.refusal is not none {
       <button class="link" on.click={editor.dismiss_refusal()}>"Dismiss"</button>
     }
