@@ -202,6 +202,14 @@ When nothing meets every band, and no two bands contradict each other, the table
 So a near miss, even the first, may let nearly all the light through in another. Its row names that
 band, as it does every band that it fails.
 
+## Other limits
+
+- A file of about 550 MB gets only "Something went wrong."
+- At 320 px, a ring's label can stick out of the page.
+- A context menu may not call off a drag on the plot.
+- The number of bands has no limit, and a hundred wide ones take seconds.
+- A wavelength such as 1e300 is written out in full under the preview.
+
 ## The rules
 
 The proofs cover the search, from a request and the filters' curves to the rows and the advice. What
