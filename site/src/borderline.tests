@@ -3,15 +3,16 @@ import test_tabs { BrowserTab, css, open_tab }
 import ./bands { Band, Demand, Edge, Tenths }
 import ./catalog
 import ./drawer { Drawer, OwnFilter }
-import ./filters { Filter, Millimeters, Mount, Tilted }
+import ./filters { Millimeters, Mount, Tilted }
 import ./helpers { codes, figures, summary }
 import ./links
 import ./listings
 import ./model
-import ./optics { Design, Make, Tilt }
+import ./optics { Make, Tilt }
 import ./request { Request }
 import ./scans { Scan }
-import ./spectrum { Curve, Wavelength }
+import ./spectrum { Wavelength }
+import ./stubs { stub }
 
 type Position = Int where 0 <= it < 94
 type Width = Tenths where 0.0 <= it <= 30.0
@@ -154,34 +155,31 @@ type Nudge = Int where -1 <= it <= 1
 type Offset = Int where -1 <= it <= 3
 
 // A filter that's at both bands' limits, or halfway to them, but for a nudge in or beside a band.
-data Sample { is_half: Bool, is_nudged_in_pass: Bool, offset: Offset, nudge: Nudge, price: Place }
+data NearLimit {
+  is_half: Bool,
+  is_nudged_in_pass: Bool,
+  offset: Offset,
+  nudge: Nudge,
+  price: Place,
+}
 
-fn Sample.tilted(self, code: Str, blocking: Int, loss: Int) -> Tilted {
-  design = Design { shape: :longpass(600), make: :hard, od: 1.0 }
+fn NearLimit.tilted(self, code: Str, blocking: Int, loss: Int) -> Tilted {
+  stub(code, at => @density_at(at, if at < 600 { blocking } else { loss }), 3.5, price: @price)
+}
+
+fn NearLimit.density_at(self, wavelength: Wavelength, limit: Int) -> Int {
   nudged_at = @offset + if @is_nudged_in_pass { 700 } else { 500 }
-  Tilted {
-    filter: Filter {
-      code,
-      source: :catalog(design),
-      diameter: :standard,
-      thickness: 3.5,
-      price: @price,
-    },
-    curve: Curve.tabulate(wavelength => {
-      limit = if wavelength < 600 { blocking } else { loss }
-      usual = if @is_half { limit / 2 } else { limit }
-      if wavelength == nudged_at { usual + @nudge } else { usual }
-    }),
-  }
+  usual = if @is_half { limit / 2 } else { limit }
+  if wavelength == nudged_at { usual + @nudge } else { usual }
 }
 
 test "OD 0.0001 at one wavelength decides as it does in the model" (
-  samples: [Sample; 4],
+  near_limits: [NearLimit; 4],
   percent: bands.Percent,
   od: bands.Od,
 ) {
   loss = spectrum.density_of(2.0 - F64(percent).log10())
-  stock = List.filled_by(4, i => samples[i].tilted("{i}", od.units * 1000, loss))
+  stock = List.filled_by(4, i => near_limits[i].tilted("{i}", od.units * 1000, loss))
   blocked = Band { from: 500, to: 502, demand: :block(od) }
   passed = Band { from: 700, to: 702, demand: :pass(percent) }
   expect_modeled_finalists(stock, Request { bands: [blocked, passed] })

@@ -1,6 +1,6 @@
-import ./filters { Filter, Mount }
-import ./optics { Design }
+import ./filters { Mount }
 import ./model
+import ./stubs { stub }
 
 const asked = Request {
   bands: [
@@ -13,11 +13,7 @@ const asked = Request {
 
 // A filter with one density below 550 nm, one up to 650, one up to 800, and one beyond.
 fn stepped(code: Str, price: Int, steps: [Density]) -> Tilted {
-  design = Design { shape: :longpass(price), make: :hard, od: 1.0 }
-  Tilted {
-    filter: Filter { code, source: :catalog(design), diameter: :standard, thickness: 2.5, price },
-    curve: Curve.tabulate(wavelength => steps[[550, 650, 800].count(edge => wavelength >= edge)]),
-  }
+  stub(code, at => steps[[550, 650, 800].count(edge => at >= edge)], 2.5, price: price)
 }
 
 fn stock() -> List<Tilted> {

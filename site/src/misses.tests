@@ -1,32 +1,18 @@
 import ./bands { Tenths }
 import ./catalog
 import ./examples { Example }
-import ./filters { Depth, Filter }
+import ./filters { Depth }
 import ./model
-import ./optics { Design }
+import ./optics
 import ./samples
-
-// A filter that has one density everywhere.
-fn gray(
-  code: Str,
-  density: Int,
-  thickness: Depth,
-  diameter: Diameter = :standard,
-  price: Int = 1,
-) -> Tilted {
-  design = Design { shape: :neutral, make: :glass, od: 1.0 }
-  Tilted {
-    filter: Filter { code, source: :catalog(design), diameter, thickness, price },
-    curve: spectrum.Curve.tabulate(_ => density),
-  }
-}
+import ./stubs { stub }
 
 fn stock() -> List<Tilted> {
   [
-    gray("clear", 200, 1.0),
-    gray("light", 10_000, 3.0),
-    gray("dark", 40_000, 4.0),
-    gray("wide", 90_000, 2.0, diameter: :large),
+    stub("clear", _ => 200, 1.0),
+    stub("light", _ => 10_000, 3.0),
+    stub("dark", _ => 40_000, 4.0),
+    stub("wide", _ => 90_000, 2.0, diameter: :large),
   ]
 }
 
@@ -39,13 +25,17 @@ test "the nearest misses fit the mount, and a clear filter doesn't pad them out"
 }
 
 test "a tie goes to the cheaper, even for the last place" {
-  alike = [7, 3, 9, 4, 8, 1].map(price => gray("${price}", 40_000, 7.0, price: price))
-  expect listed(alike + [gray("half", 20_000, 3.0, price: 1)])
+  alike = [7, 3, 9, 4, 8, 1].map(price => stub("${price}", _ => 40_000, 7.0, price: price))
+  expect listed(alike + [stub("half", _ => 20_000, 3.0, price: 1)])
     == ["$1", "half + half", "$3", "$4", "$7"]
 }
 
 test "a pair has to gain OD 0.1 on each of its members" {
-  grays = [gray("faint", 999, 1.0), gray("dark", 40_000, 4.0), gray("pale", 1000, 1.0)]
+  grays = [
+    stub("faint", _ => 999, 1.0),
+    stub("dark", _ => 40_000, 4.0),
+    stub("pale", _ => 1000, 1.0),
+  ]
   expect listed(grays) == ["dark + pale", "dark"]
   expect listed(grays.reversed()) == ["pale + dark", "dark"]
 }

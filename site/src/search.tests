@@ -1,6 +1,5 @@
-import ./filters { Depth, Diameter, Filter }
-import ./optics { Design }
-import ./spectrum { Curve }
+import ./filters { Depth, Diameter }
+import ./stubs { stub }
 
 const needs = [
   Band { from: 530, to: 534, demand: :block(6.0) },
@@ -16,11 +15,7 @@ fn longpass(
   diameter: Diameter = :standard,
   loss: Int = 0,
 ) -> Tilted {
-  design = Design { shape: :longpass(600), make: :hard, od: F64(od) }
-  Tilted {
-    filter: Filter { code: "test", source: :catalog(design), diameter, thickness, price: 1 },
-    curve: Curve.tabulate(wavelength => if wavelength < 600 { od * 10_000 } else { loss }),
-  }
+  stub("test", at => if at < 600 { od * 10_000 } else { loss }, thickness, diameter: diameter)
 }
 
 test "a single filter has to pass and to fit" {
