@@ -1,6 +1,7 @@
-import test_tabs { BrowserTab, css, open_blank_tab, open_tab, wait }
+import test_tabs { BrowserTab, css, open_tab, wait }
 import ./helpers {
-  band_rows, codes, diamond_rows, enter, look_up, pairs_only, summary, weakest_lines,
+  band_rows, codes, diamond_rows, enter, look_up, move_to_chromium, open_touch_screen, pairs_only,
+  summary, weakest_lines,
 }
 import ./samples { Sample, add, own_names, warnings }
 
@@ -100,11 +101,8 @@ test "a pressed name's row is found from another page, in the order that the cat
 
 test "all of a pressed name's row comes into view, on a phone too" {
   set_time_limit(120s)
-  tab = open_blank_tab()
-  tab.add_touch_screen()
-  tab.visit("/")
   (width, height) = each((360, 640), (1400, 700))
-  tab.resize(width, height)
+  tab = open_touch_screen(size: (width, height))
   add(tab, Sample { ..samples.drawer(), trust: "5" })
   for is_searched in [false, true] {
     if is_searched { tab.type("Search by name or code", "notch") }
@@ -229,9 +227,7 @@ fn longest_file(number: Int) -> Sample {
 test "a real browser has room for ten files of 10,000 points" {
   set_time_limit(5m)
   tab = open_tab("/?find=25_2.0_0_pass-650-735-80_block-527-537-10.0")
-
-  // Asking about the layout moves this test to Chromium.
-  expect not tab.overflows_horizontally(css("html"))
+  move_to_chromium(tab)
   for number in 1..=10 { add(tab, longest_file(number)) }
   for button in ["Remove No. 3", "Undo"] { tab.click(button) }
   expect warnings(tab).is_empty() and tab.is_enabled("Redo")

@@ -1,6 +1,9 @@
 // Bands whose edges have tenths, from the fields and the link to the figures.
-import test_tabs { css, open_blank_tab, open_tab, role, wait }
-import ./helpers { band_rows, codes, diamond_rows, downloaded, enter, figures, pairs_only, summary }
+import test_tabs { css, open_tab, role, wait }
+import ./helpers {
+  band_rows, codes, diamond_rows, downloaded, enter, figures, open_touch_screen, pairs_only,
+  summary,
+}
 
 with test_tabs
 
@@ -123,9 +126,7 @@ test "bands that only share a tested nanometer aren't said to overlap" {
 }
 
 test "the longest edges fit their fields at any width, in a touch screen's larger type" {
-  tab = open_blank_tab()
-  tab.add_touch_screen()
-  tab.visit("/?find=25_7.0_0_block-1088.8-1099.9-10.0")
+  tab = open_touch_screen(address: "/?find=25_7.0_0_block-1088.8-1099.9-10.0")
   for width in [320, 360, 389, 390, 414, 1041] {
     tab.resize(width, 800)
     expect not tab.overflows_horizontally(css("html"))

@@ -4,11 +4,7 @@ import ./helpers { alerts, band_rows, link, open_touch_screen, pairs_only, summa
 
 with test_tabs
 
-fn open_phone() -> BrowserTab {
-  tab = open_touch_screen()
-  tab.resize(390, 844)
-  tab
-}
+fn open_phone() -> BrowserTab { open_touch_screen(size: (390, 844)) }
 
 fn slide_to_ten_degrees(tab: BrowserTab) {
   // The middle of the thumb stays 8 pixels from either end.

@@ -1,12 +1,24 @@
-import test_tabs { BrowserTab, css, open_blank_tab, role, wait }
+import test_tabs { BrowserTab, css, open_blank_tab, open_tab, role, wait }
 
-pub fn open_touch_screen() -> BrowserTab {
-  tab = open_blank_tab()
-  tab.add_touch_screen()
-  tab.visit("/")
-  tab.resize(1500, 1000)
+// The controls, all of the plot and the results are in view at this size.
+const wide = (1500, 1000)
+
+pub fn open_wide(address: Str = "/") -> BrowserTab {
+  tab = open_tab(address)
+  tab.resize(wide.0, wide.1)
   tab
 }
+
+pub fn open_touch_screen(address: Str = "/", size: (Int, Int) = wide) -> BrowserTab {
+  tab = open_blank_tab()
+  tab.add_touch_screen()
+  tab.visit(address)
+  tab.resize(size.0, size.1)
+  tab
+}
+
+// A test runs in a simulated browser until it asks about the layout.
+pub fn move_to_chromium(tab: BrowserTab) { expect not tab.overflows_horizontally(css("html")) }
 
 pub fn enter(tab: BrowserTab, field: Str, text: Str) {
   tab.type(field, text)

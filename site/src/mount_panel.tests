@@ -1,5 +1,5 @@
 import test_tabs { css, open_tab }
-import ./helpers { codes, enter, open_touch_screen, summary }
+import ./helpers { codes, enter, open_touch_screen, open_wide, summary }
 
 with test_tabs
 
@@ -59,8 +59,7 @@ test "a slide of the tilt that's interrupted is called off" {
 }
 
 test "a whole slide of the tilt is one step to undo" {
-  tab = open_tab("/")
-  tab.resize(1500, 1000)
+  tab = open_wide()
   tab.point_at("Tilt", 8.0, 8.0)
   tab.pointer_down()
   for x in [50.0, 100.0] { tab.point_at("Tilt", x, 8.0) }
@@ -71,8 +70,7 @@ test "a whole slide of the tilt is one step to undo" {
 }
 
 test "Escape calls off a whole slide, and the next one works as usual" {
-  tab = open_tab("/")
-  tab.resize(1500, 1000)
+  tab = open_wide()
   tab.point_at("Tilt", 8.0, 8.0)
   tab.pointer_down()
   tab.point_at("Tilt", 100.0, 8.0)
@@ -96,8 +94,7 @@ test "Escape calls off a whole slide, and the next one works as usual" {
 }
 
 test "the arrow keys work after a slide that's called off, even if it ends far from the slider" {
-  tab = open_tab("/")
-  tab.resize(1500, 1000)
+  tab = open_wide()
   tab.point_at("Tilt", 100.0, 8.0)
   tab.pointer_down()
   if each(true, false) {

@@ -1,5 +1,5 @@
-import test_tabs { BrowserTab, css, open_tab }
-import ./helpers { band_rows, diamond_rows, enter, open_touch_screen, summary }
+import test_tabs { BrowserTab, css }
+import ./helpers { band_rows, diamond_rows, enter, open_touch_screen, open_wide, summary }
 
 with test_tabs
 
@@ -19,12 +19,6 @@ fn hold(tab: BrowserTab, scale: Scale, from: (Int, F64), to: (Int, F64)) {
 fn drag(tab: BrowserTab, scale: Scale, from: (Int, F64), to: (Int, F64)) {
   hold(tab, scale, from, to)
   tab.pointer_up()
-}
-
-fn open_wide() -> BrowserTab {
-  tab = open_tab("/")
-  tab.resize(1500, 1000)
-  tab
 }
 
 test "a drag marks a passed band above and a blocked one below, in either direction" {

@@ -1,5 +1,5 @@
 import test_tabs { BrowserTab, css, open_tab }
-import ./helpers { enter, look_up, pairs_only, summary }
+import ./helpers { enter, look_up, open_wide, pairs_only, summary }
 import ./optics { Design }
 import ./samples
 
@@ -108,8 +108,7 @@ fn is_label_whole(tab: BrowserTab) -> Bool {
 }
 
 test "a band at the end of the spectrum has all of its label" {
-  tab = open_tab("/?find=25_7.0_0_block-1095-1100-10.0")
-  tab.resize(1500, 1000)
+  tab = open_wide(address: "/?find=25_7.0_0_block-1095-1100-10.0")
   expect is_label_whole(tab)
 }
 
@@ -150,8 +149,7 @@ fn ends(tab: BrowserTab, selector: Str, from: F64, to: F64) -> List<List<Text>> 
 }
 
 test "a band is drawn at its exact edges, and zooming to the bands shows all of it" {
-  tab = open_tab("/?find=25_7.0_0_pass-655.3-656.7-70_block-627.8-637.2-5.0")
-  tab.resize(1500, 1000)
+  tab = open_wide(address: "/?find=25_7.0_0_pass-655.3-656.7-70_block-627.8-637.2-5.0")
   tab.click("Zoom to bands")
   expect tab.attribute(css(".pane-log svg"), "viewBox") == "607 0 70 100"
   expect ends(tab, ".gate", 607.0, 677.0) == [["655.3", "656.7"], ["627.8", "637.2"]]
@@ -178,8 +176,7 @@ test "a row of mine has both lines even if it isn't chosen, but only the chosen 
 }
 
 test "the hatching follows the file's ends and gaps, the tilt and the zoom" {
-  tab = open_tab("/")
-  tab.resize(1500, 1000)
+  tab = open_wide()
   samples.add(tab, samples.drawer(without: [522, 524, 526, 528, 530]))
   _ = look_up(tab, "Drawer")
   expect hatched(tab) == [["350.0", "399.5"], ["520.5", "531.5"], ["800.5", "1100.0"]]
@@ -193,8 +190,7 @@ test "the hatching follows the file's ends and gaps, the tilt and the zoom" {
 }
 
 test "the pointer reads off a range where there is one" {
-  tab = open_tab("/")
-  tab.resize(1500, 1000)
+  tab = open_wide()
   samples.add(tab, samples.drawer())
   _ = look_up(tab, "Drawer")
   width = tab.bounding_box(css(".pane-log")).width

@@ -1,5 +1,5 @@
 import test_tabs { BrowserTab, css, open_tab, wait }
-import ./helpers { codes, enter, figures, look_up, weakest_lines }
+import ./helpers { codes, enter, figures, look_up, open_wide, weakest_lines }
 import ./links
 import ./model
 
@@ -103,8 +103,7 @@ test "however the table is used, a change that keeps its rows keeps its page and
 }
 
 test "a slide that's called off leaves the table on its page, with its chosen row" {
-  tab = open_tab("/")
-  tab.resize(1500, 1000)
+  tab = open_wide()
   tab.click("Page 2")
   tab.click("SP850-H25 + NF532-H25")
   tab.point_at("Tilt", 100.0, 8.0)

@@ -2,7 +2,7 @@
 import json
 import test_tabs { BrowserTab, becomes_true, css, open_tab, wait }
 import ./drawer { Drawer, OwnFilter }
-import ./helpers { codes }
+import ./helpers { codes, move_to_chromium }
 import ./samples { Sample, add, own_names, warnings }
 
 with test_tabs
@@ -15,11 +15,11 @@ fn named(name: Str) -> Sample { Sample { ..samples.drawer(), name } }
 // A is saved, and the first tab also has Big, for which a real browser had no room.
 fn open_with_big_unsaved() -> (BrowserTab, BrowserTab) {
   first = open_tab("/?find=25_2.0_0_pass-650-735-80")
-
-  // Asking about the layout moves the test to Chromium, which keeps 5 * 2^20 characters for a site.
-  expect not first.overflows_horizontally(css("html"))
+  move_to_chromium(first)
   add(first, named("A"))
   second = open_tab("/")
+
+  // Chromium keeps 5 * 2^20 characters for a site.
   first.store(:local, "another page's", "x".repeat(5 * 2.pow(20) - 52_000))
   lines = List.filled_by(10_000, i => "{400.0 + F64(i) / 25.0},92")
   add(first, Sample { name: "Big", text: lines.join("\n"), unit: "Percent" })

@@ -1,16 +1,18 @@
-// Numbers that are typed a key at a time. Asking about the layout moves each test to Chromium,
-// since what a field does with a key is up to the browser.
+// Numbers that are typed a key at a time.
 import test_tabs { BrowserTab, css, open_blank_tab }
-import ./helpers { alerts, band_rows, diamond_rows, enter, link, pairs_only, summary }
+import ./helpers {
+  alerts, band_rows, diamond_rows, enter, link, move_to_chromium, pairs_only, summary,
+}
 import ./samples { Sample, fill_in, own_names }
 
 with test_tabs
 
+// What a field does with a key is up to the browser, so this opens a real one.
 fn open_in(language: Str = "en-US") -> BrowserTab {
   tab = open_blank_tab()
   tab.set_language(language)
   tab.visit("/")
-  expect not tab.overflows_horizontally(css("html"))
+  move_to_chromium(tab)
   tab
 }
 

@@ -1,5 +1,5 @@
 import test_tabs { css, open_tab }
-import ./helpers { band_rows }
+import ./helpers { band_rows, open_wide }
 
 with test_tabs
 
@@ -21,8 +21,7 @@ test "thumbs that meet still leave something in view, and marks outside it are h
 }
 
 test "the crosshair and a drag go by the zoomed scale" {
-  tab = open_tab("/")
-  tab.resize(1500, 1000)
+  tab = open_wide()
   tab.type("Shortest wavelength in view", "500")
   tab.type("Longest wavelength in view", "600")
   pane = css(".pane-log")
