@@ -1,4 +1,5 @@
-import test_tabs { css, open_tab, wait }
+import test_tabs { open_tab, wait }
+import ./hands { gesture_starts, press }
 import ./helpers { band_rows, codes, diamond_rows, enter, open_touch_screen, pairs_only, summary }
 import ./samples
 
@@ -98,18 +99,13 @@ test "however a gesture ends, the address has the request that's on the page" {
   set_time_limit(120s)
   tab = open_touch_screen()
   tab.type("Tilt", "17")
-  (target, x, y) = each(
-    ("Tilt", 100.0, 8.0),
-    (css(".pane-log"), 600.0, 100.0),
-    (css(".pass .grip-whole"), 20.0, 60.0),
-  )
-  tab.finger_down(target, x, y)
-  tab.finger_move(target, x + 60.0, y)
+  hand = press(tab, each(gesture_starts(tilt: 17)), pointer: :finger)
+  hand.move_by(60.0)
   ending = each(Ending.all)
   if ending == :escaped { tab.press("escape") }
   if ending == :undone_and_moved_back { tab.press("ctrl+z") }
-  if ending is :moved_back | :undone_and_moved_back { tab.finger_move(target, x, y) }
-  if ending == :canceled { tab.cancel_touch() } else { tab.finger_up() }
+  if ending is :moved_back | :undone_and_moved_back { hand.move_by(0.0) }
+  if ending == :canceled { hand.interrupt() } else { hand.lift() }
 
   shown = (band_rows(tab), tab.value("Tilt"))
   wait(1s)

@@ -1,29 +1,8 @@
 import test_tabs { BrowserTab, css, open_tab, wait }
+import ./hands { Place, Pointer, gesture_starts, press }
 import ./helpers { alerts, band_rows, link, number_fields, open_touch_screen, shown }
 
 with test_tabs
-
-type Pointer = mouse | finger
-
-// A pointer, and the place on its target where it goes down.
-data Hand { tab: BrowserTab, pointer: Pointer, target: Text, x: F64, y: F64 }
-
-fn Hand.press(self) {
-  if @pointer == :finger { return @tab.finger_down(@target, @x, @y) }
-  @tab.point_at(@target, @x, @y)
-  @tab.pointer_down()
-}
-
-fn Hand.move_by(self, across: F64, down: F64 = 0.0) {
-  match @pointer {
-    :mouse => @tab.point_at(@target, @x + across, @y + down)
-    :finger => @tab.finger_move(@target, @x + across, @y + down)
-  }
-}
-
-fn Hand.lift(self) {
-  if @pointer == :finger { @tab.finger_up() } else { @tab.pointer_up() }
-}
 
 // All that a gesture could leave its mark on.
 fn state_of(tab: BrowserTab) -> List<Text> {
@@ -36,12 +15,7 @@ fn state_of(tab: BrowserTab) -> List<Text> {
 test "a gesture that's called off leaves no trace, and the next one is one step" {
   set_time_limit(120s)
   tab = open_touch_screen()
-  (target, x, y) = each(
-    ("Tilt", 8.0, 8.0),
-    (css(".pane-log"), 600.0, 100.0),
-    (css(".pass .grip-whole"), 20.0, 60.0),
-  )
-  hand = Hand { tab, pointer: each(Pointer.all), target, x, y }
+  (start, pointer) = (each(gesture_starts()), each(Pointer.mouse, Pointer.finger))
 
   // There is a step to redo and none to undo, and the table is on its last page.
   tab.click("Remove band 3")
@@ -50,7 +24,7 @@ test "a gesture that's called off leaves no trace, and the next one is one step"
   wait(1s)
   before = state_of(tab)
 
-  hand.press()
+  hand = press(tab, start, pointer: pointer)
   if each(true, false) {
     hand.move_by(90.0)
     expect state_of(tab) != before
@@ -69,9 +43,9 @@ test "a gesture that's called off leaves no trace, and the next one is one step"
   wait(1s)
   expect state_of(tab) == before
 
-  hand.press()
-  for across in [50.0, 90.0] { hand.move_by(across) }
-  hand.lift()
+  next = press(tab, start, pointer: pointer)
+  for across in [50.0, 90.0] { next.move_by(across) }
+  next.lift()
   tab.click("Undo")
   expect tab.is_disabled("Undo") and tab.value("Tilt") == "0"
 }
@@ -81,13 +55,8 @@ type Timing = before | refused_before | during
 test "once a gesture ends, the results and the link are for the numbers that the fields show" {
   set_time_limit(5m)
   tab = open_touch_screen()
-  (target, x, y) = each(
-    ("Tilt", 8.0, 8.0),
-    (css(".pane-log"), 600.0, 100.0),
-    (css(".pass .grip-whole"), 20.0, 60.0),
-    ("Shortest wavelength in view", 8.0, 8.0),
-  )
-  hand = Hand { tab, pointer: each(Pointer.all), target, x, y }
+  start = each(gesture_starts() + [Place.share_of("Shortest wavelength in view", 0.08, 0.5)])
+  pointer = each(Pointer.mouse, Pointer.finger)
   timing = each(Timing.all)
   fresh = open_tab("/", browser: "another")
   for i, (field, number) in number_fields {
@@ -96,10 +65,10 @@ test "once a gesture ends, the results and the link are for the numbers that the
       tab.type(field, if timing == :before { number } else { "2000" })
     }
 
-    hand.press()
+    hand = press(tab, start, pointer: pointer)
     hand.move_by(40.0)
     if timing == :during { tab.type(field, number) }
-    if hand.pointer == :finger and i % 2 == 1 { tab.cancel_touch() } else { hand.lift() }
+    if pointer == :finger and i % 2 == 1 { hand.interrupt() } else { hand.lift() }
 
     expect (tab.value(field) == number) == (timing != :refused_before)
     expect alerts(tab).starts_with(field) == (timing == :refused_before)

@@ -1,23 +1,16 @@
 // A slide or a drag that comes while a number has been typed and not entered.
-import test_tabs { BrowserTab, css }
+import test_tabs { BrowserTab }
+import ./hands { drag, press }
 import ./helpers { alerts, band_rows, link, open_touch_screen, pairs_only, summary }
 
 with test_tabs
 
 fn open_phone() -> BrowserTab { open_touch_screen(size: (390, 844)) }
 
-fn slide_to_ten_degrees(tab: BrowserTab) {
-  // The middle of the thumb stays 8 pixels from either end.
-  travel = tab.bounding_box("Tilt").width - 16.0
-  tab.finger_down("Tilt", 8.0, 8.0)
-  tab.finger_move("Tilt", 8.0 + travel * 10.0 / 45.0, 8.0)
-  tab.finger_up()
-}
-
 test "a finger's slide first takes the depth that was typed, as a step of its own" {
   tab = open_phone()
   tab.type("Depth in mm", "4")
-  slide_to_ten_degrees(tab)
+  drag(tab, :tilt(0), :tilt(10), pointer: :finger)
   expect summary(tab) == "Nothing that fits the mount meets every band"
   expect link(tab).contains("25_4.0_10_")
   tab.click("Undo")
@@ -29,7 +22,7 @@ test "a finger's slide first takes the depth that was typed, as a step of its ow
 test "a finger's slide first refuses a depth that won't do" {
   tab = open_phone()
   tab.type("Depth in mm", "40")
-  slide_to_ten_degrees(tab)
+  drag(tab, :tilt(0), :tilt(10), pointer: :finger)
   expect alerts(tab).contains("less than or equal to 20")
   expect (tab.value("Depth in mm"), tab.value("Tilt")) == ("7.0", "10")
   expect summary(tab) == pairs_only(10)
@@ -38,17 +31,14 @@ test "a finger's slide first refuses a depth that won't do" {
 test "a finger's drag first takes the edge that was typed, even if it's then interrupted" {
   tab = open_phone()
   tab.type("Band 1 from", "660.5")
-  pane = css(".pane-linear")
-  box = tab.bounding_box(pane)
-  (per_nm, y) = (box.width / 750.0, box.height * 0.8)
-  tab.finger_down(pane, (695.0 - 350.0) * per_nm, y)
+  hand = press(tab, :upper(695, 0.8), pointer: :finger)
 
   // A finger has to go some way before the browser says that it has moved.
-  for wavelength in [760.0, 715.0] { tab.finger_move(pane, (wavelength - 350.0) * per_nm, y) }
+  for wavelength in [760, 715] { hand.move_to(:upper(wavelength, 0.8)) }
   if each(false, true) {
-    tab.cancel_touch()
+    hand.interrupt()
   } else {
-    tab.finger_up()
+    hand.lift()
     expect band_rows(tab)[0] == "Pass 680.5 755 80"
     tab.click("Undo")
   }

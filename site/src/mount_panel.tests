@@ -1,4 +1,5 @@
 import test_tabs { css, open_tab }
+import ./hands { drag, hold, press }
 import ./helpers { codes, enter, open_touch_screen, open_wide, summary }
 
 with test_tabs
@@ -51,19 +52,17 @@ test "a chosen row at the foot of its page stays in sight too" {
 
 test "a slide of the tilt that's interrupted is called off" {
   tab = open_touch_screen()
-  tab.finger_down("Tilt", 8.0, 8.0)
-  tab.finger_move("Tilt", 100.0, 8.0)
+  hand = hold(tab, :tilt(0), :tilt(17), pointer: :finger)
   expect tab.value("Tilt") != "0"
-  tab.cancel_touch()
+  hand.interrupt()
   expect tab.value("Tilt") == "0" and tab.is_disabled("Undo")
 }
 
 test "a whole slide of the tilt is one step to undo" {
   tab = open_wide()
-  tab.point_at("Tilt", 8.0, 8.0)
-  tab.pointer_down()
-  for x in [50.0, 100.0] { tab.point_at("Tilt", x, 8.0) }
-  tab.pointer_up()
+  hand = press(tab, :tilt(0))
+  for degrees in [8, 17] { hand.move_to(:tilt(degrees)) }
+  hand.lift()
   expect tab.value("Tilt") != "0"
   tab.click("Undo")
   expect tab.value("Tilt") == "0" and tab.is_disabled("Undo")
@@ -71,23 +70,19 @@ test "a whole slide of the tilt is one step to undo" {
 
 test "Escape calls off a whole slide, and the next one works as usual" {
   tab = open_wide()
-  tab.point_at("Tilt", 8.0, 8.0)
-  tab.pointer_down()
-  tab.point_at("Tilt", 100.0, 8.0)
+  hand = hold(tab, :tilt(0), :tilt(17))
   expect tab.value("Tilt") == "17"
   tab.press("escape")
-  for x in [102.0, 150.0] {
-    tab.point_at("Tilt", x, 8.0)
+  for degrees in [18, 26] {
+    hand.move_to(:tilt(degrees))
     expect tab.value("Tilt") == "0"
   }
 
-  tab.pointer_up()
+  hand.lift()
   expect tab.value("Tilt") == "0" and tab.is_disabled("Undo")
   expect summary(tab) == "No single filter will do, but 18 stacked pairs meet every band"
 
-  tab.pointer_down()
-  tab.point_at("Tilt", 100.0, 8.0)
-  tab.pointer_up()
+  drag(tab, :tilt(26), :tilt(17))
   expect tab.value("Tilt") == "17"
   tab.click("Undo")
   expect tab.value("Tilt") == "0" and tab.is_disabled("Undo")
@@ -95,12 +90,11 @@ test "Escape calls off a whole slide, and the next one works as usual" {
 
 test "the arrow keys work after a slide that's called off, even if it ends far from the slider" {
   tab = open_wide()
-  tab.point_at("Tilt", 100.0, 8.0)
-  tab.pointer_down()
+  hand = press(tab, :tilt(17))
   if each(true, false) {
     tab.press("escape")
-    tab.point_at("Tilt", 600.0, 300.0)
-    tab.pointer_up()
+    hand.move_by(500.0, down: 290.0)
+    hand.lift()
   } else {
     tab.fire_event("Tilt", "contextmenu")
   }
@@ -113,19 +107,18 @@ test "the arrow keys work after a slide that's called off, even if it ends far f
 
 test "a second finger doesn't bring back a slide that's been called off" {
   tab = open_touch_screen()
-  tab.finger_down("Tilt", 100.0, 8.0)
+  hand = press(tab, :tilt(17), pointer: :finger)
   tab.press("escape")
-  tab.finger_down("Tilt", 200.0, 8.0, finger: 2)
-  tab.finger_up(finger: 2)
-  tab.finger_move("Tilt", 150.0, 8.0)
-  tab.finger_up()
+  press(tab, :tilt(35), pointer: :second_finger).lift()
+  hand.move_to(:tilt(26))
+  hand.lift()
   expect tab.value("Tilt") == "0" and tab.is_disabled("Undo")
 }
 
 test "a finger that scrolls the page from the slider leaves the tilt alone" {
   tab = open_touch_screen()
-  tab.finger_down("Tilt", 100.0, 8.0)
-  for step in [10.0, 30.0, 90.0] { tab.finger_move("Tilt", 100.0 + step / 2.0, 8.0 - step) }
-  tab.finger_up()
+  hand = press(tab, :tilt(17), pointer: :finger)
+  for up in [10.0, 30.0, 90.0] { hand.move_by(up / 2.0, down: -up) }
+  hand.lift()
   expect tab.value("Tilt") == "0" and tab.is_disabled("Undo")
 }

@@ -1,4 +1,5 @@
 import test_tabs { BrowserTab, css, open_tab }
+import ./hands { hover, press }
 import ./helpers { enter, look_up, open_wide, pairs_only, summary }
 import ./optics { Design }
 import ./samples
@@ -60,10 +61,7 @@ test "choosing a row brings out its curve, and the plot follows the table's page
 test "a click at the far end of a row chooses it too" {
   tab = open_tab("/")
   tab.resize(1400, 1200)
-  row = css("tbody tr:has(.trace-4)")
-  tab.point_at(row, tab.bounding_box(row).width - 20.0, 20.0)
-  tab.pointer_down()
-  tab.pointer_up()
+  press(tab, :share_of(css("tbody tr:has(.trace-4)"), 0.98, 0.5)).lift()
   expect tab.texts(css(".datasheet h2")) == ["Bandpass 690/104 + Bandpass 690/104"]
 }
 
@@ -193,9 +191,8 @@ test "the pointer reads off a range where there is one" {
   tab = open_wide()
   samples.add(tab, samples.drawer())
   _ = look_up(tab, "Drawer")
-  width = tab.bounding_box(css(".pane-log")).width
   readouts = [600, 601, 900].flat_map(wavelength => {
-    tab.point_at(css(".pane-log"), F64(wavelength - 350) / 750.0 * width, 200.0)
+    hover(tab, :lower(wavelength, 0.8))
     tab.texts(css(".crosshair"))
   })
 

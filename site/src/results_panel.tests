@@ -1,4 +1,5 @@
 import test_tabs { BrowserTab, css, open_tab, wait }
+import ./hands { press }
 import ./helpers { codes, enter, figures, look_up, open_wide, weakest_lines }
 import ./links
 import ./model
@@ -106,11 +107,10 @@ test "a slide that's called off leaves the table on its page, with its chosen ro
   tab = open_wide()
   tab.click("Page 2")
   tab.click("SP850-H25 + NF532-H25")
-  tab.point_at("Tilt", 100.0, 8.0)
-  tab.pointer_down()
+  hand = press(tab, :tilt(17))
   expect codes(tab).size == 4
   tab.press("escape")
-  tab.pointer_up()
+  hand.lift()
   expect tab.texts(css("#range")) == ["Plotting 6–10 of 18"]
   expect tab.texts(css(".parts strong")) == ["SP850-H25", "NF532-H25"]
 }

@@ -1,4 +1,5 @@
 import test_tabs { css, open_tab, wait }
+import ./hands { drag, hover, press }
 import ./helpers { codes, enter, figures, summary }
 
 with test_tabs
@@ -110,11 +111,9 @@ test "on a phone, the headline's sentence is under the plot, and the slider stay
   expect box.y + box.height <= tab.bounding_box(css("[aria-label=Bands]")).y
   expect tab.bounding_box(css(".pane-log")).y >= 0.0 and box.y + box.height <= 800.0
 
-  tab.point_at("Tilt", 8.0, 8.0)
+  hover(tab, :tilt(0))
   slider = tab.bounding_box("Tilt")
-  tab.pointer_down()
-  tab.point_at("Tilt", slider.width - 2.0, 8.0)
-  tab.pointer_up()
+  drag(tab, :tilt(0), :tilt(45))
   expect tab.value("Tilt") == "45" and tab.bounding_box("Tilt") == slider
   expect tab.texts(echo) == ["No single filter will do, but 2 stacked pairs meet every band"]
 }
@@ -158,9 +157,7 @@ test "the slider stays under a finger when a slide empties the results" {
   tab.scroll_by("Tilt", 0.0, tab.bounding_box("Tilt").y - 100.0)
   wait(1s)
   slider = tab.bounding_box("Tilt")
-  tab.point_at("Tilt", 8.0, 8.0)
-  tab.pointer_down()
-  tab.point_at("Tilt", slider.width * 0.45, 8.0)
+  press(tab, :tilt(0)).move_to(:tilt(20))
   expect tab.value("Tilt") == "20" and codes(tab).is_empty()
   expect tab.bounding_box("Tilt") == slider
 }

@@ -1,4 +1,5 @@
 import test_tabs { css, open_tab }
+import ./hands { drag, hover }
 import ./helpers { band_rows, open_wide }
 
 with test_tabs
@@ -25,11 +26,8 @@ test "the crosshair and a drag go by the zoomed scale" {
   tab.type("Shortest wavelength in view", "500")
   tab.type("Longest wavelength in view", "600")
   pane = css(".pane-log")
-  box = tab.bounding_box(pane)
-  tab.point_at(pane, box.width * 0.27, box.height * 0.75)
+  hover(tab, :share_of(pane, 0.27, 0.75))
   expect tab.texts(css(".crosshair span")) == ["527 nm · <0.1%", "527 nm · OD 6.34"]
-  tab.pointer_down()
-  tab.point_at(pane, box.width * 0.8, box.height * 0.75)
-  tab.pointer_up()
+  drag(tab, :share_of(pane, 0.27, 0.75), :share_of(pane, 0.8, 0.75))
   expect band_rows(tab)[3] == "Block 527 580 9.0"
 }
