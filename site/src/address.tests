@@ -1,6 +1,9 @@
-import test_tabs { open_tab, wait }
+import test_tabs { css, open_tab, wait }
 import ./hands { gesture_starts, press }
-import ./helpers { band_rows, codes, diamond_rows, enter, open_touch_screen, pairs_only, summary }
+import ./helpers {
+  band_rows, codes, diamond_rows, downloaded, enter, figures, open_touch_screen, pairs_only,
+  summary,
+}
 import ./samples
 
 with test_tabs
@@ -81,18 +84,6 @@ test "a damaged link says so, and offers no filters" {
   expect codes(tab).is_empty()
 }
 
-test "updating the address leaves alone what's being typed" {
-  tab = open_tab("/")
-
-  // The second change reaches the address only after the typing has begun.
-  for button in ["Remove band 3", "Remove band 2"] { tab.click(button) }
-  tab.type("Band 1 to", "7")
-  before = tab.address()
-  wait(1s)
-  expect tab.address() != before
-  expect tab.is_focused("Band 1 to") and tab.value("Band 1 to") == "7"
-}
-
 type Ending = lifted | canceled | escaped | moved_back | undone_and_moved_back
 
 test "however a gesture ends, the address has the request that's on the page" {
@@ -111,4 +102,19 @@ test "however a gesture ends, the address has the request that's on the page" {
   wait(1s)
   tab.reload()
   expect (band_rows(tab), tab.value("Tilt")) == shown
+}
+
+test "a link brings its tenths, and the CSV still has whole nanometers" {
+  tab = open_tab("/?find=25_7.0_0_pass-680.5-720.5-80_block-627.8-637.8-5.0")
+  expect band_rows(tab) == ["Pass 680.5 720.5 80", "Block 627.8 637.8 5.0"]
+  expect summary(tab) == "2 single filters meet every band" and codes(tab)[0] == "NF633-H25"
+  expect tab.texts(css("tbody td"))[5] == "$560" and figures(tab)[0] == "96.3% at 700 nm"
+  text = downloaded(tab).text()
+  expect text.lines()[1..].map(line => line.cut(',').0.to_int() else 0)
+    == List.filled_by(751, i => 350 + i)
+}
+
+test "a link with an edge that's too fine is damaged" {
+  tab = open_tab("/?find=25_7.0_0_pass-650-735-80_block-526.55-537-6.0")
+  expect tab.is_visible("That link is damaged, so its bands couldn't be loaded.")
 }

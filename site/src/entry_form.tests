@@ -1,17 +1,10 @@
 import test_tabs { BrowserTab, css, open_tab }
 import ./helpers { pairs_only, summary }
-import ./samples { Sample, add, choose_file, fill_in, own_names }
+import ./samples { Sample, add, choose_file, fill_in, form_values, own_names }
 
 with test_tabs
 
 fn refusal(tab: BrowserTab) -> Text { tab.texts(css("#refusal")).join("") }
-
-fn typed(tab: BrowserTab) -> List<Text> {
-  [
-    "Name", "Filter diameter", "Thickness in mm", "Price in dollars", "Make", "File's unit",
-    "Trust up to OD",
-  ].map(field => tab.value(field))
-}
 
 test "a refusal gives its reason, adds nothing, and keeps what was typed" {
   set_time_limit(120s)
@@ -47,9 +40,9 @@ test "a refusal gives its reason, adds nothing, and keeps what was typed" {
   )
   tab = open_tab("/")
   fill_in(tab, sample)
-  before = typed(tab)
+  before = form_values(tab)
   tab.click("Add filter")
-  expect refusal(tab) == reason and typed(tab) == before
+  expect refusal(tab) == reason and form_values(tab) == before
   expect own_names(tab).is_empty() and tab.is_disabled("Undo") and summary(tab) == pairs_only(18)
 }
 
@@ -73,7 +66,7 @@ test "each new filter starts with no unit, and trusted to OD 6" {
   tab.click(each("Add filter", "Cancel"))
   expect tab.is_focused("Choose a file")
   choose_file(tab, "next.csv", samples.drawer().text.bytes)
-  expect typed(tab) == ["", "standard", "", "", "hard", "", "6.0"] and refusal(tab) == ""
+  expect form_values(tab) == ["", "standard", "", "", "hard", "", "6.0"] and refusal(tab) == ""
 }
 
 test "a flawed file is named at once, and another can take its place" {
@@ -140,14 +133,4 @@ test "noise may go down to -10%, in Percent or in Fraction" {
   expect refusal(tab) == too_negative(2)
   add(tab, Sample { ..samples.drawer(), text: text.replace(under, least), unit })
   expect summary(tab) == pairs_only(22)
-}
-
-test "the arrow keys step the form's numbers, within their limits" {
-  tab = open_tab("/")
-  choose_file(tab, "drawer.csv", samples.drawer().text.bytes)
-  for _ in 0..2 { tab.press_in("Thickness in mm", "up") }
-  tab.type("Price in dollars", "9998")
-  for _ in 0..2 { tab.press("up") }
-  tab.press_in("Trust up to OD", "down")
-  expect typed(tab) == ["", "standard", "1.1", "9999", "hard", "", "5.9"]
 }

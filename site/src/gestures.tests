@@ -1,49 +1,52 @@
-// A slide or a drag that comes while a number has been typed and not entered.
-import test_tabs { BrowserTab }
-import ./hands { drag, press }
-import ./helpers { alerts, band_rows, link, open_touch_screen, pairs_only, summary }
+// What drags and slides have in common. pane.tests and mount_panel.tests have the rest.
+import test_tabs { BrowserTab, css, wait }
+import ./hands { Pointer, gesture_starts, press }
+import ./helpers { band_rows, open_touch_screen }
 
 with test_tabs
 
-fn open_phone() -> BrowserTab { open_touch_screen(size: (390, 844)) }
-
-test "a finger's slide first takes the depth that was typed, as a step of its own" {
-  tab = open_phone()
-  tab.type("Depth in mm", "4")
-  drag(tab, :tilt(0), :tilt(10), pointer: :finger)
-  expect summary(tab) == "Nothing that fits the mount meets every band"
-  expect link(tab).contains("25_4.0_10_")
-  tab.click("Undo")
-  expect (tab.value("Depth in mm"), tab.value("Tilt")) == ("4.0", "0")
-  tab.click("Undo")
-  expect tab.value("Depth in mm") == "7.0" and summary(tab) == pairs_only(18)
+// All that a gesture could leave its mark on.
+fn state_of(tab: BrowserTab) -> List<Text> {
+  steps = "{tab.is_enabled("Undo")} {tab.is_enabled("Redo")}"
+  [tab.value("Tilt"), tab.address(), steps]
+    + band_rows(tab)
+    + tab.texts(css("[aria-label=Mount], .results, .datasheet"))
 }
 
-test "a finger's slide first refuses a depth that won't do" {
-  tab = open_phone()
-  tab.type("Depth in mm", "40")
-  drag(tab, :tilt(0), :tilt(10), pointer: :finger)
-  expect alerts(tab).contains("less than or equal to 20")
-  expect (tab.value("Depth in mm"), tab.value("Tilt")) == ("7.0", "10")
-  expect summary(tab) == pairs_only(10)
-}
+test "a gesture that's called off leaves no trace, and the next one is one step" {
+  set_time_limit(120s)
+  tab = open_touch_screen()
+  (start, pointer) = (each(gesture_starts()), each(Pointer.mouse, Pointer.finger))
 
-test "a finger's drag first takes the edge that was typed, even if it's then interrupted" {
-  tab = open_phone()
-  tab.type("Band 1 from", "660.5")
-  hand = press(tab, :upper(695, 0.8), pointer: :finger)
+  // There is a step to redo and none to undo, and the table is on its last page.
+  tab.click("Remove band 3")
+  tab.click("Undo")
+  tab.click("Page 4")
+  wait(1s)
+  before = state_of(tab)
 
-  // A finger has to go some way before the browser says that it has moved.
-  for wavelength in [760, 715] { hand.move_to(:upper(wavelength, 0.8)) }
-  if each(false, true) {
-    hand.interrupt()
-  } else {
-    hand.lift()
-    expect band_rows(tab)[0] == "Pass 680.5 755 80"
-    tab.click("Undo")
+  hand = press(tab, start, pointer: pointer)
+  if each(true, false) {
+    hand.move_by(90.0)
+    expect state_of(tab) != before
   }
 
-  expect band_rows(tab)[0] == "Pass 660.5 735 80" and link(tab).contains("_pass-660.5-735-80_")
+  tab.press(each("escape", "ctrl+z"))
+  expect state_of(tab) == before
+
+  // The last of these is off the target.
+  for (across, down) in [(92.0, 0.0), (150.0, 0.0), (150.0, 200.0)] {
+    hand.move_by(across, down: down)
+    expect state_of(tab) == before
+  }
+
+  hand.lift()
+  wait(1s)
+  expect state_of(tab) == before
+
+  next = press(tab, start, pointer: pointer)
+  for across in [50.0, 90.0] { next.move_by(across) }
+  next.lift()
   tab.click("Undo")
-  expect band_rows(tab)[0] == "Pass 650 735 80" and tab.is_disabled("Undo")
+  expect tab.is_disabled("Undo") and tab.value("Tilt") == "0"
 }

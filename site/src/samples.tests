@@ -80,3 +80,10 @@ pub fn add(tab: BrowserTab, sample: Sample) {
 pub fn own_names(tab: BrowserTab) -> List<Text> { tab.texts(css(".own strong")) }
 
 pub fn warnings(tab: BrowserTab) -> List<Text> { tab.texts(css(".drawer > [role=alert]")) }
+
+pub fn form_values(tab: BrowserTab) -> List<Text> {
+  [
+    "Name", "Filter diameter", "Thickness in mm", "Price in dollars", "Make", "File's unit",
+    "Trust up to OD",
+  ].map(field => tab.value(field))
+}

@@ -161,3 +161,19 @@ test "the slider stays under a finger when a slide empties the results" {
   expect tab.value("Tilt") == "20" and codes(tab).is_empty()
   expect tab.bounding_box("Tilt") == slider
 }
+
+test "the advice gives the edges of bands that overlap" {
+  tab = open_tab("/?find=25_7.0_0_pass-650.5-735-80_block-700.2-710.8-6.0")
+  expect summary(tab) == "Two bands contradict each other"
+  expect tab.texts(css(".advice"))[0].starts_with("Where 650.5–735 nm and 700.2–710.8 nm overlap")
+}
+
+test "bands that only share a tested nanometer aren't said to overlap" {
+  (edges, opening) = each(
+    ("600-650.3-80_block-650.6-700", "600–650.3 nm and 650.6–700 nm are both tested at 650 nm"),
+    ("651-700-80_block-600-650.1", "651–700 nm and 600–650.1 nm are both tested at 651 nm"),
+  )
+  tab = open_tab("/?find=25_7.0_0_pass-{edges}-6.0")
+  expect tab.texts(css(".advice"))
+    == ["{opening}, where no filter can both pass 80% and block to OD 6. Move them apart."]
+}

@@ -1,78 +1,0 @@
-import test_tabs { BrowserTab, css, open_tab, wait }
-import ./hands { Place, Pointer, gesture_starts, press }
-import ./helpers { alerts, band_rows, link, number_fields, open_touch_screen, shown }
-
-with test_tabs
-
-// All that a gesture could leave its mark on.
-fn state_of(tab: BrowserTab) -> List<Text> {
-  steps = "{tab.is_enabled("Undo")} {tab.is_enabled("Redo")}"
-  [tab.value("Tilt"), tab.address(), steps]
-    + band_rows(tab)
-    + tab.texts(css("[aria-label=Mount], .results, .datasheet"))
-}
-
-test "a gesture that's called off leaves no trace, and the next one is one step" {
-  set_time_limit(120s)
-  tab = open_touch_screen()
-  (start, pointer) = (each(gesture_starts()), each(Pointer.mouse, Pointer.finger))
-
-  // There is a step to redo and none to undo, and the table is on its last page.
-  tab.click("Remove band 3")
-  tab.click("Undo")
-  tab.click("Page 4")
-  wait(1s)
-  before = state_of(tab)
-
-  hand = press(tab, start, pointer: pointer)
-  if each(true, false) {
-    hand.move_by(90.0)
-    expect state_of(tab) != before
-  }
-
-  tab.press(each("escape", "ctrl+z"))
-  expect state_of(tab) == before
-
-  // The last of these is off the target.
-  for (across, down) in [(92.0, 0.0), (150.0, 0.0), (150.0, 200.0)] {
-    hand.move_by(across, down: down)
-    expect state_of(tab) == before
-  }
-
-  hand.lift()
-  wait(1s)
-  expect state_of(tab) == before
-
-  next = press(tab, start, pointer: pointer)
-  for across in [50.0, 90.0] { next.move_by(across) }
-  next.lift()
-  tab.click("Undo")
-  expect tab.is_disabled("Undo") and tab.value("Tilt") == "0"
-}
-
-type Timing = before | refused_before | during
-
-test "once a gesture ends, the results and the link are for the numbers that the fields show" {
-  set_time_limit(5m)
-  tab = open_touch_screen()
-  start = each(gesture_starts() + [Place.share_of("Shortest wavelength in view", 0.08, 0.5)])
-  pointer = each(Pointer.mouse, Pointer.finger)
-  timing = each(Timing.all)
-  fresh = open_tab("/", browser: "another")
-  for i, (field, number) in number_fields {
-    tab.visit("/")
-    if timing != :during {
-      tab.type(field, if timing == :before { number } else { "2000" })
-    }
-
-    hand = press(tab, start, pointer: pointer)
-    hand.move_by(40.0)
-    if timing == :during { tab.type(field, number) }
-    if pointer == :finger and i % 2 == 1 { hand.interrupt() } else { hand.lift() }
-
-    expect (tab.value(field) == number) == (timing != :refused_before)
-    expect alerts(tab).starts_with(field) == (timing == :refused_before)
-    fresh.visit(link(tab))
-    expect shown(fresh) == shown(tab)
-  }
-}
