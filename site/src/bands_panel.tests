@@ -12,15 +12,3 @@ test "without the infrared band single filters will do, until more blocking is a
   enter(tab, "Band 2 least density", "7.5")
   expect summary(tab).starts_with("No single filter will do")
 }
-
-test "clearing and adding can be undone and redone" {
-  tab = open_tab("/")
-  for button in ["Clear", "Pass band", "Block band"] { tab.click(button) }
-  expect band_rows(tab) == ["Pass 680 700 80", "Block 480 500 4.0"]
-  tab.click("Undo")
-  tab.click("Undo")
-  tab.press("ctrl+z")
-  expect band_rows(tab) == diamond_rows and tab.is_disabled("Undo")
-  tab.click("Redo")
-  expect band_rows(tab).is_empty() and codes(tab).is_empty()
-}

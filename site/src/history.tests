@@ -1,11 +1,49 @@
-// Ctrl+Z and Ctrl+Shift+Z in a field.
+// Undo and Redo, by their buttons and by their keys.
 import test_tabs { open_tab, wait }
 import ./helpers {
-  alerts, band_rows, diamond_rows, enter, link, number_fields, pairs_only, shown, summary,
+  alerts, band_rows, codes, diamond_rows, enter, link, number_fields, pairs_only, shown, summary,
 }
-import ./samples
+import ./samples { add, own_names }
 
 with test_tabs
+
+test "clearing and adding can be undone and redone" {
+  tab = open_tab("/")
+  for button in ["Clear", "Pass band", "Block band"] { tab.click(button) }
+  expect band_rows(tab) == ["Pass 680 700 80", "Block 480 500 4.0"]
+  tab.click("Undo")
+  tab.click("Undo")
+  tab.press("ctrl+z")
+  expect band_rows(tab) == diamond_rows and tab.is_disabled("Undo")
+  tab.click("Redo")
+  expect band_rows(tab).is_empty() and codes(tab).is_empty()
+}
+
+test "adding or removing is one step to undo, in turn with the search's own" {
+  set_time_limit(120s)
+  tab = open_tab("/")
+  add(tab, samples.drawer())
+  tab.click("Remove band 3")
+  add(tab, samples.fine())
+  tab.click("Remove Drawer")
+  states: List<(List<Text>, Int)> = [
+    ([], 3),
+    (["Drawer"], 3),
+    (["Drawer"], 2),
+    (["Drawer", "Fine"], 2),
+    (["Fine"], 2),
+  ]
+  for (names, band_count) in reverse states[..4] {
+    tab.click("Undo")
+    expect own_names(tab) == names and band_rows(tab) == diamond_rows[..band_count]
+  }
+
+  expect tab.is_disabled("Undo") and summary(tab) == pairs_only(18)
+  for (names, band_count) in states[1..] {
+    tab.click("Redo")
+    expect own_names(tab) == names and band_rows(tab) == diamond_rows[..band_count]
+  }
+}
 
 test "Ctrl+Z after Enter takes back the whole change, and Ctrl+Shift+Z makes it again" {
   tab = open_tab("/")
@@ -114,4 +152,13 @@ test "Ctrl+Z in a band's field can take back that band, and the keys go on worki
   expect band_rows(tab) == diamond_rows
   tab.press("ctrl+shift+z")
   expect band_rows(tab).size == 4
+}
+
+test "undoing some typing in the form doesn't take back a filter" {
+  set_time_limit(120s)
+  tab = open_tab("/")
+  add(tab, samples.drawer())
+  samples.fill_in(tab, samples.fine())
+  tab.press_in(each("Name", "Price in dollars"), "ctrl+z")
+  expect own_names(tab) == ["Drawer"]
 }
