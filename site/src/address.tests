@@ -118,3 +118,11 @@ test "a link with an edge that's too fine is damaged" {
   tab = open_tab("/?find=25_7.0_0_pass-650-735-80_block-526.55-537-6.0")
   expect tab.is_visible("That link is damaged, so its bands couldn't be loaded.")
 }
+
+test "a link may leave out a depth's or a density's point, but a percent can't have one" {
+  tab = open_tab("/?find=25_7_0_pass-650-735-80_block-527-537-6_block-1058-1070-4")
+  expect summary(tab) == pairs_only(18)
+  expect tab.value("Depth in mm") == "7.0" and band_rows(tab) == diamond_rows
+  tab.visit("/?find=25_7.0_0_pass-650-735-80.0")
+  expect tab.is_visible("That link is damaged, so its bands couldn't be loaded.")
+}

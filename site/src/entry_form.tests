@@ -46,6 +46,26 @@ test "a refusal gives its reason, adds nothing, and keeps what was typed" {
   expect own_names(tab).is_empty() and tab.is_disabled("Undo") and summary(tab) == pairs_only(18)
 }
 
+test "the trust is refused first, then the name, the thickness, the price and a name that's taken" {
+  tab = open_tab("/")
+  fill_in(tab, Sample { ..samples.drawer(), trust: "2", thickness: "0", price: "x", name: "a+b" })
+  tab.click("Add filter")
+  expect refusal(tab) == "Trust it up to an OD from 3.0 to 12.0, in tenths."
+  for (field, text, next_reason) in [
+    ("Trust up to OD", "6", "Give it a name of 1 to 24 characters, without “+”."),
+    ("Name", "bp690-h25", "Give a thickness from 1.0 to 20.0 mm, in tenths."),
+    ("Thickness in mm", "2", "Give a price in whole dollars, from 0 to 9,999."),
+    ("Price in dollars", "0", "There's already a filter called BP690-H25."),
+    ("Name", "Drawer", ""),
+  ] {
+    tab.type(field, text)
+    expect refusal(tab) == next_reason
+  }
+
+  tab.click("Add filter")
+  expect summary(tab) == pairs_only(22)
+}
+
 test "an eleventh filter is refused until another is removed" {
   set_time_limit(120s)
   tab = open_tab("/")

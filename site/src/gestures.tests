@@ -1,7 +1,7 @@
 // What drags and slides have in common. pane.tests and mount_panel.tests have the rest.
 import test_tabs { BrowserTab, css, wait }
-import ./hands { Pointer, gesture_starts, press }
-import ./helpers { band_rows, open_touch_screen }
+import ./hands { Pointer, gesture_starts, hold, press }
+import ./helpers { band_rows, diamond_rows, link, open_touch_screen, pairs_only, summary }
 
 with test_tabs
 
@@ -49,4 +49,16 @@ test "a gesture that's called off leaves no trace, and the next one is one step"
   next.lift()
   tab.click("Undo")
   expect tab.is_disabled("Undo") and tab.value("Tilt") == "0"
+}
+
+test "a second finger's slide calls off the first one's drag" {
+  set_time_limit(120s)
+  tab = open_touch_screen()
+  dragging = hold(tab, :lower(800, 0.5), :lower(875, 0.5), pointer: :finger)
+  expect band_rows(tab) == diamond_rows + ["Block 800 875 6.0"]
+  sliding = hold(tab, :tilt(0), :tilt(17), pointer: :second_finger)
+  expect band_rows(tab) == diamond_rows
+  for hand in each([dragging, sliding], [sliding, dragging]) { hand.lift() }
+  expect band_rows(tab) == diamond_rows and summary(tab) == pairs_only(4)
+  expect link(tab).contains("25_7.0_17_")
 }

@@ -40,6 +40,21 @@ test "a filter that can't be saved is still searched, and the page says so until
   expect own_names(tab) == ["Drawer", "Fine"]
 }
 
+test "Undo takes away a filter that couldn't be saved with its warning, and Redo saves it" {
+  set_time_limit(120s)
+  tab = open_tab("/")
+  tab.set_storage_full(true)
+  add(tab, samples.drawer())
+  expect warnings(tab) == [unsaved]
+  tab.click("Undo")
+  expect own_names(tab).is_empty() and warnings(tab).is_empty()
+  tab.set_storage_full(false)
+  tab.click("Redo")
+  expect own_names(tab) == ["Drawer"] and warnings(tab).is_empty()
+  tab.reload()
+  expect own_names(tab) == ["Drawer"] and summary(tab) == pairs_only(22)
+}
+
 test "saved filters that are damaged aren't searched, and the page says so" {
   set_time_limit(120s)
   tab = open_tab("/")

@@ -75,6 +75,12 @@ test "an edge that's typed past the other takes the band along, with its width i
   expect band_rows(tab)[1] == "Block 589.4 600.1 6.0"
 }
 
+test "a whole percent may be typed with a point, and with spaces around it" {
+  tab = open_tab("/")
+  enter(tab, "Band 1 least percent", " 85.0 ")
+  expect band_rows(tab)[0] == "Pass 650 735 85" and alerts(tab).is_empty()
+}
+
 // What's refused.
 
 test "an entry that makes no sense changes nothing" {
@@ -170,6 +176,19 @@ test "a refusal stays until it's dismissed or the entry is mended, and fits a ph
   expect box.x >= 0.0 and box.x + box.width <= 320.0 and box.y + box.height <= 600.0
   if each(true, false) { tab.click("Dismiss") } else { enter(tab, "Depth in mm", "7") }
   expect alerts(tab).is_empty() and tab.value("Depth in mm") == "7.0"
+}
+
+test "Ctrl+Z takes back a refused entry with its refusal, and Escape leaves an entry alone" {
+  tab = open_in()
+  enter(tab, "Band 2 from", "52,8")
+  expect alerts(tab).starts_with("Band 2 from: You typed 52,8")
+  tab.press("ctrl+z")
+  expect tab.value("Band 2 from") == "527" and alerts(tab).is_empty()
+  tab.type("Band 2 from", "520")
+  tab.press("escape")
+  expect tab.value("Band 2 from") == "520" and summary(tab) == pairs_only(18)
+  tab.press("tab")
+  expect band_rows(tab)[1] == "Block 520 537 6.0" and summary(tab) == pairs_only(14)
 }
 
 // A number with one stray key anywhere in it, or written in another way, or left out.
@@ -270,6 +289,24 @@ test "an arrow key doesn't round an entry that will be refused" {
   expect band_rows(tab) == diamond_rows and tab.is_disabled("Undo")
 }
 
+test "an arrow key takes an empty depth or percent to its least" {
+  tab = open_tab("/")
+  for (field, key, least) in [("Depth in mm", "up", "1.0"), ("Band 1 least percent", "down", "1")] {
+    tab.type(field, "")
+    tab.press(key)
+    expect tab.value(field) == least
+  }
+}
+
+test "an arrow key at a number's limit changes nothing, and isn't a step" {
+  tab = open_tab("/?find=25_20.0_0_pass-650-735-99_block-527-537-10.0")
+  before = shown(tab)
+  for field in ["Depth in mm", "Band 1 least percent", "Band 2 least density"] {
+    tab.press_in(field, "up")
+    expect shown(tab) == before and tab.is_disabled("Undo")
+  }
+}
+
 test "Depth's buttons don't hide that an entry won't do" {
   tab = open_in()
   tab.type("Depth in mm", "4,5")
@@ -294,6 +331,41 @@ test "removing a band keeps what was being typed in a later one" {
   tab.type("Band 2 to", "540")
   tab.click("Remove band 1")
   expect band_rows(tab) == ["Block 527 540 6.0", "Block 1058 1070 4.0"]
+}
+
+test "a tap that adds a band first takes the edge that was typed, as a step of its own" {
+  tab = open_touch_screen()
+  tab.type("Band 1 from", "660.5")
+  tab.tap("Pass band")
+  typed: List<Text> = ["Pass 660.5 735 80"] + diamond_rows[1..]
+  expect band_rows(tab) == typed + ["Pass 680 700 80"]
+  tab.tap("Undo")
+  expect band_rows(tab) == typed
+  tab.tap("Undo")
+  expect band_rows(tab) == diamond_rows
+}
+
+test "a tap on an example first takes the depth that was typed, as a step of its own" {
+  tab = open_touch_screen()
+  tab.type("Depth in mm", "5.5")
+  tab.tap("Microscope")
+  tab.tap("Undo")
+  expect band_rows(tab) == diamond_rows and tab.value("Depth in mm") == "5.5"
+  expect summary(tab) == "No single filter will do, but 1 stacked pair meets every band"
+  tab.tap("Undo")
+  expect tab.value("Depth in mm") == "7.0" and summary(tab) == pairs_only(18)
+}
+
+test "a click on Undo first takes what was typed, and so takes back just that" {
+  tab = open_tab("/")
+  tab.click("Remove band 3")
+  tab.type("Depth in mm", "3")
+  tab.click("Undo")
+  expect tab.value("Depth in mm") == "7.0" and band_rows(tab) == diamond_rows[..2]
+  expect summary(tab) == "4 single filters meet every band"
+  tab.click("Redo")
+  expect tab.value("Depth in mm") == "3.0"
+  expect summary(tab) == "Nothing that fits the mount meets every band"
 }
 
 test "updating the address leaves alone what's being typed" {
