@@ -2,10 +2,11 @@
 import browser
 import router
 import widgets/toasts
-import ./editor
 import ./examples { Example }
+import ./history
 import ./links
 import ./request { Request }
+import ./saving
 
 // A bare address stands for the first example, and a damaged one for an empty request.
 pub fn linked_request() -> Request {
@@ -24,7 +25,7 @@ task report_damaged_link {
 }
 
 task follow_request {
-  restart on editor.settled
+  restart on history.settled
 
   catch_up()
 }
@@ -32,7 +33,7 @@ task follow_request {
 action catch_up() {
   skip if running
 
-  while editor.settled != linked_request() {
+  while history.settled != linked_request() {
     write_address()
 
     // Some browsers limit how often the address may change, which a held key would exceed.
@@ -40,13 +41,13 @@ action catch_up() {
   }
 }
 
-fn write_address() { router.replace("?find={links.write(editor.settled)}") }
+fn write_address() { router.replace("?find={links.write(history.settled)}") }
 
 pub action copy_link() {
   skip if running
 
   write_address()
-  caveat = if editor.mine.filters.is_empty() { "" } else { " Your own filters aren't in it." }
+  caveat = if saving.mine.filters.is_empty() { "" } else { " Your own filters aren't in it." }
   if await Clipboard.write(browser.window.location.href) {
     toasts.show("Copied a link to this search.{caveat}", kind: :success)
   } else {

@@ -10,6 +10,7 @@ import ./datasheet { Datasheet }
 import ./drawer_panel { DrawerPanel }
 import ./editor
 import ./examples { Example }
+import ./history
 import ./mount_panel { MountPanel }
 import ./plot { Plot }
 import ./request_field { Refusal }
@@ -79,7 +80,7 @@ view Tools() {
       class="ghost icon"
       aria-label="Undo"
       data-tip="Undo"
-      disabled={not editor.can_undo}
+      disabled={not history.can_undo}
       on.click={editor.undo()}
     >
       <Icon name={icons.undo_2}/>
@@ -88,7 +89,7 @@ view Tools() {
       class="ghost icon"
       aria-label="Redo"
       data-tip="Redo"
-      disabled={not editor.can_redo}
+      disabled={not history.can_redo}
       on.click={editor.redo()}
     >
       <Icon name={icons.redo_2}/>
@@ -130,7 +131,7 @@ view Examples() {
 view Story() {
   <div class="stories">
     for example in Example.all {
-      <p class.told={example.request().bands == editor.settled.bands}>{example.story}</p>
+      <p class.told={example.request().bands == history.settled.bands}>{example.story}</p>
     }
   </div>
 }

@@ -5,6 +5,7 @@ import ./drawer { OwnFilter }
 import ./editor
 import ./entry_form { ChosenFile, EntryForm }
 import ./results_panel
+import ./saving
 import ./scan_files
 
 var chosen: ChosenFile? = none
@@ -35,19 +36,19 @@ pub view DrawerPanel() {
         <Icon name={icons.file_up}/>"Choose a file"
       </uploads.FileButton>
     </header>
-    if editor.has_save_failed {
+    if saving.has_failed {
       <p class="missed" role="alert">
         "This browser couldn't save your filters, so a reload will lose your latest changes to them."
       </p>
-    } else if editor.is_save_unreadable {
+    } else if saving.is_unreadable {
       <p class="missed" role="alert">
         "Your saved filters couldn't be read. Please add them again."
       </p>
     }
-    for i, loss in editor.losses key i { <p class="missed" role="alert">{loss.reason()}</p> }
-    if not editor.mine.filters.is_empty() {
+    for i, loss in saving.losses key i { <p class="missed" role="alert">{loss.reason()}</p> }
+    if not saving.mine.filters.is_empty() {
       <ul>
-        for own in editor.mine.filters { <OwnRow own={own}/> }
+        for own in saving.mine.filters { <OwnRow own={own}/> }
       </ul>
     } else if @chosen is none {
       <p class="hint">
@@ -77,7 +78,7 @@ view OwnRow(own: OwnFilter) {
     <button
       class="ghost icon small"
       aria-label="Remove {own.name}"
-      on.click={editor.set_mine(editor.mine.removing(own.name))}
+      on.click={editor.set_mine(saving.mine.removing(own.name))}
     >
       <Icon name={icons.x}/>
     </button>

@@ -1,102 +1,54 @@
 // The request that's being edited, and my filters. Other files change them only by the functions
 // here.
-import storage
-import extra/undo { History }
-import ./address
 import ./bands { Band, Tenths }
 import ./drags { Drag, Spot }
-import ./drawer { Drawer, Loss }
+import ./drawer { Drawer }
 import ./fields { Field }
 import ./filters { Mount }
+import ./history
 import ./number_input
 import ./optics { Tilt }
 import ./request { Request }
-
-// All that Undo can bring back.
-data Bench { request: Request, mine: Drawer }
 
 // What's been typed in a field, and not yet entered.
 data Typing { field: Field, text: Text }
 
 pub data Refused { field: Field, reason: Text }
 
-pub var settled = address.linked_request()
-
 // The request as it would be if the drag or the slide that's under way ended now.
 var draft: Request? = none
 var drag: Drag? = none
 var is_sliding = false
-var history = History<Bench>.new()
 
 // This is kept here and not in its field, since a finger can change the request without taking the
 // focus from that field. There's never both typing and a draft.
 var typing: Typing? = none
 pub var refusal: Refused? = none
 
-// A slot whose save has failed no longer hears other tabs, so the one that reads never saves.
-live reader = storage.slot("my-filters", Drawer(), on.outside_change: catch_up())
-live writer = storage.slot("my-filters", Drawer(), shows_notice: false)
-
-// `mine` is what this tab last knew to be saved, with any changes that it couldn't save.
-var saved = @reader.value
-pub var mine = @reader.value
-pub var losses: List<Loss> = []
-
-pub live has_save_failed = @mine != @saved
-pub live is_save_unreadable = @reader.is_unreadable
-pub live asked = @draft else @settled
+pub live asked = @draft else history.settled
 pub live is_previewing = @draft is not none
-pub live can_undo = @history.can_undo()
-pub live can_redo = @history.can_redo()
 
 // Makes one step, which Undo takes back.
 pub fn set(request: Request) {
   finish_typing()
-  step_to(Bench { request, mine: @mine })
+  history.set_request(request)
+  drop_preview()
 }
 
 // So does this.
 pub fn set_mine(wanted: Drawer) {
-  shown = @mine
-  @losses = []
-  catch_up()
-  merged = @mine.merging(shown, wanted)
-  @losses += merged.losses
-  step_to(Bench { request: @settled, mine: merged.drawer })
-}
-
-// Takes in what other tabs have saved. This comes before any step that may save, since a tab that
-// was frozen hasn't heard of that.
-fn catch_up() {
-  @reader.read_again()
-  if @reader.value == @saved { return }
-  merged = @reader.value.merging(@saved, @mine)
-  @saved = @reader.value
-  @mine = merged.drawer
-  @losses += merged.losses
-
-  // A step from before this would erase the other tab's work.
-  @history.clear()
-}
-
-fn save(mine: Drawer) {
-  @mine = mine
-  @writer.set(mine)
-  if not @writer.has_failed { @saved = mine }
-}
-
-fn step_to(next: Bench) {
-  var bench = current()
-  @history.change(edit bench, it => it = next)
-  restore(bench)
-}
-
-fn current() -> Bench { Bench { request: @settled, mine: @mine } }
-
-fn restore(bench: Bench) {
-  @settled = bench.request
-  if bench.mine != @mine { save(bench.mine) }
+  history.set_mine(wanted)
   drop_preview()
+}
+
+pub fn undo() {
+  call_off()
+  history.step_back()
+}
+
+pub fn redo() {
+  call_off()
+  history.step_forward()
 }
 
 fn preview(request: Request) { @draft = request }
@@ -126,7 +78,7 @@ pub fn start_drag(started: Drag) {
 }
 
 pub fn drag_to(spot: Spot) {
-  if @drag is some(drag) { preview(drag.applied_to(@settled, spot)) }
+  if @drag is some(drag) { preview(drag.applied_to(history.settled, spot)) }
 }
 
 pub fn start_slide() {
@@ -135,23 +87,7 @@ pub fn start_slide() {
 }
 
 pub fn slide_to(tilt: Tilt) {
-  if @is_sliding { preview(Request { ..@settled, tilt }) }
-}
-
-pub fn undo() {
-  finish_typing()
-  catch_up()
-  var bench = current()
-  @history.undo(edit bench)
-  restore(bench)
-}
-
-pub fn redo() {
-  finish_typing()
-  catch_up()
-  var bench = current()
-  @history.redo(edit bench)
-  restore(bench)
+  if @is_sliding { preview(Request { ..history.settled, tilt }) }
 }
 
 pub fn set_mount(mount: Mount) { set(Request { ..@asked, mount }) }

@@ -7,6 +7,7 @@ import ./number_input { NumberInput, respelled }
 import ./numbers { Quantity }
 import ./optics { Make }
 import ./plot { Preview }
+import ./saving
 import ./scan_files { Unit }
 import ./scans { Scan }
 
@@ -29,7 +30,7 @@ pub view EntryForm(file: ChosenFile, on.close) {
   live added: Checked<Drawer> = match @measured {
     :accepted(measurement) => {
       (thickness, price) = (respelled(@entry.thickness), respelled(@entry.price))
-      Entry { ..@entry, thickness, price }.added_to(editor.mine, measurement)
+      Entry { ..@entry, thickness, price }.added_to(saving.mine, measurement)
     }
     :refused(reason) => :refused(reason)
   }

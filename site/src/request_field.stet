@@ -3,6 +3,7 @@ import widgets/shortcuts
 import ./bands { Tenths }
 import ./editor
 import ./fields { Field }
+import ./history
 import ./number_input { NumberInput }
 
 pub view RequestField(field: Field, number: Tenths) {
@@ -30,7 +31,7 @@ fn undo_or_redo(event: KeyEvent, field: Field) {
     } else {
       editor.drop_typing(field)
     }
-    "mod+shift+z" => if editor.can_redo { editor.redo() }
+    "mod+shift+z" => if history.can_redo { editor.redo() }
     else => return
   }
 

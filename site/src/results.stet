@@ -5,6 +5,7 @@ import ./editor
 import ./filters
 import ./listings { Listing }
 import ./misses
+import ./saving
 import ./spectrum { Curve }
 
 const rows_per_page = 5
@@ -37,7 +38,7 @@ var query = Query { page_size: rows_per_page }
 
 // The tilt is a value of its own, so that the curves are worked out again only when it changes.
 live tilt = editor.asked.tilt
-pub live stock = filters.Stock(editor.mine.after_catalog(), @tilt)
+pub live stock = filters.Stock(saving.mine.after_catalog(), @tilt)
 
 pub live finalists = listings.finalists(@stock.at(editor.asked.tilt), editor.asked)
 
