@@ -4,16 +4,18 @@ import site
 import widgets/shortcuts { Command }
 import widgets/toasts { ToastList }
 import widgets/tooltips { Tooltips }
+import ./activity
 import ./address
 import ./bands_panel { BandsPanel }
 import ./datasheet { Datasheet }
 import ./drawer_panel { DrawerPanel }
 import ./editor
 import ./examples { Example }
+import ./gestures
 import ./history
 import ./mount_panel { MountPanel }
 import ./plot { Plot }
-import ./request_field { Refusal }
+import ./request_field { RefusalNotice }
 import ./results
 import ./results_panel { ResultsPanel }
 import ./scales
@@ -34,7 +36,7 @@ fn run(shortcut: Shortcut) {
   match shortcut {
     :undo => editor.undo()
     :redo => editor.redo()
-    :cancel => editor.drop_preview()
+    :cancel => gestures.call_off()
   }
 }
 
@@ -43,7 +45,7 @@ view Page() {
 
   <div
     class="page dark"
-    class.previewing={editor.is_previewing}
+    class.previewing={activity.preview is not none}
     on.keydown={if @listener.press(event, commands) is some(shortcut) { run(shortcut) }}
   >
     <header>
@@ -68,7 +70,7 @@ view Page() {
       "nanometer, and the table gives the worst values in your bands, never averages. A band whose "
       "edge has tenths is tested out to the next whole nanometer."
     </footer>
-    <Refusal/>
+    <RefusalNotice/>
     <Tooltips/>
     <ToastList/>
   </div>
@@ -106,7 +108,7 @@ view Tools() {
 }
 
 fn open(example: Example) {
-  editor.set(example.request())
+  editor.set_request(example.request())
   results.show(:finalists)
   zoom.show(scales.whole_spectrum)
 }

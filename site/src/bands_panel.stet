@@ -3,7 +3,6 @@ import icons { Icon }
 import ./bands { Band, Tenths }
 import ./editor
 import ./hues
-import ./request { Request }
 import ./request_field { RequestField }
 import ./words
 
@@ -27,7 +26,7 @@ pub view BandsPanel() {
       <button
         class="small ghost"
         disabled={editor.asked.bands.is_empty()}
-        on.click={editor.set(Request { ..editor.asked, bands: [] })}
+        on.click={editor.clear_bands()}
       >
         "Clear"
       </button>

@@ -1,7 +1,8 @@
 // The mount's size and tilt.
 import ./bands { Tenths }
 import ./editor
-import ./filters { Diameter, Mount }
+import ./filters { Diameter }
+import ./gestures
 import ./optics { Make, Tilt }
 import ./request_field { RequestField }
 
@@ -13,10 +14,7 @@ pub view MountPanel() {
     <div class="size">
       <label>
         "Diameter"
-        <select
-          value={mount.diameter}
-          on.change={editor.set_mount(Mount { ..mount, diameter: value })}
-        >
+        <select value={mount.diameter} on.change={editor.set_diameter(value)}>
           for diameter in Diameter.all {
             <option value={diameter.name}>"{diameter.label} mm"</option>
           }
@@ -51,7 +49,7 @@ view TiltSlider(tilt: Tilt) {
   fn start(event: PointerEvent) {
     if event.button != 0 or (@pointer is some(other) and other != event.id) { return }
     @pointer = event.id
-    editor.start_slide()
+    gestures.start(:slide)
   }
 
   // Returns false if this isn't the pointer that's sliding.
@@ -65,7 +63,7 @@ view TiltSlider(tilt: Tilt) {
   fn yield_to_menu(event: PointerEvent) {
     if event.touch { return }
     @pointer = none
-    editor.drop_preview()
+    gestures.call_off()
   }
 
   // With an `on.change`, the thumb would go on following a slide that's been called off.
@@ -76,9 +74,9 @@ view TiltSlider(tilt: Tilt) {
     max={optics.max_tilt}
     value={tilt}
     on.pointerdown={start(event)}
-    on.input={if @pointer is none { editor.set_tilt(value) } else { editor.slide_to(value) }}
-    on.pointerup={if release(event) { editor.keep_preview() }}
-    on.pointercancel={if release(event) { editor.call_off() }}
+    on.input={if @pointer is none { editor.set_tilt(value) } else { gestures.slide_to(value) }}
+    on.pointerup={if release(event) { gestures.lift() }}
+    on.pointercancel={if release(event) { gestures.interrupt() }}
     on.contextmenu={yield_to_menu(event)}
   />
 }

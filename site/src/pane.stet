@@ -2,6 +2,7 @@
 import ./drags { Drag, Grip, Spot }
 import ./editor
 import ./gate { Gate }
+import ./gestures
 import ./results { Trace }
 import ./scales { Scale, Span }
 import ./spectrum { Curve, Wavelength }
@@ -24,7 +25,7 @@ pub view Pane(scale: Scale, span: Span) {
     grabbed = replace(edit @grip, :new_band)
     if event.button != 0 or (@press is some(other) and other.pointer != event.id) { return }
     @press = Press { pointer: event.id, x: event.x, y: event.y }
-    editor.start_drag(Drag { grip: grabbed, scale, start: wavelength_of(event, span) })
+    gestures.start(:drag(Drag { grip: grabbed, scale, start: wavelength_of(event, span) }))
   }
 
   <div
@@ -32,8 +33,8 @@ pub view Pane(scale: Scale, span: Span) {
     on.pointerdown={start(event)}
     on.pointermove={follow(event, span)}
     on.pointerleave={@hovered = none}
-    on.pointerup={if release(event) { editor.keep_preview() }}
-    on.pointercancel={if release(event) { editor.call_off() }}
+    on.pointerup={if release(event) { gestures.lift() }}
+    on.pointercancel={if release(event) { gestures.interrupt() }}
   >
     <Grid scale={scale} span={span}/>
     <div class="clipped">
@@ -83,7 +84,7 @@ fn follow(event: PointerEvent, span: Span) {
   if held.pointer != event.id { return }
   if held.has_moved or (event.x - held.x).hypot(event.y - held.y) >= drag_threshold {
     @press = Press { ..held, has_moved: true }
-    editor.drag_to(spot_of(event, span))
+    gestures.drag_to(spot_of(event, span))
   }
 }
 

@@ -5,17 +5,18 @@ import ./editor
 import ./fields { Field }
 import ./history
 import ./number_input { NumberInput }
+import ./typing
 
 pub view RequestField(field: Field, number: Tenths) {
   <NumberInput
     quantity={field.quantity()}
-    text={editor.typed_in(field) else field.quantity().write(number)}
+    text={typing.text_in(field) else field.quantity().write(number)}
     aria-label={field.label()}
-    on.type={editor.type_in(field, value)}
+    on.type={typing.type_in(field, value)}
     on.step={editor.set_number(field, value)}
-    on.keydown.enter={editor.enter_typing()}
+    on.keydown.enter={typing.take_or_refuse()}
     on.keydown={undo_or_redo(event, field)}
-    on.blur={editor.finish_typing()}
+    on.blur={typing.finish()}
     on.beforeinput={
       // A browser has one history for all of a page's fields, so its undo may come from another.
       if event.input_type.starts_with("history") { event.prevent_default() }
@@ -26,11 +27,7 @@ pub view RequestField(field: Field, number: Tenths) {
 // The page's own shortcuts leave these keys to a text field, which would put back only its text.
 fn undo_or_redo(event: KeyEvent, field: Field) {
   match shortcuts.keys_of(event) else "" {
-    "mod+z" => if editor.typed_in(field) is none {
-      editor.undo()
-    } else {
-      editor.drop_typing(field)
-    }
+    "mod+z" => if typing.text_in(field) is none { editor.undo() } else { typing.take_back(field) }
     "mod+shift+z" => if history.can_redo { editor.redo() }
     else => return
   }
@@ -39,13 +36,13 @@ fn undo_or_redo(event: KeyEvent, field: Field) {
 }
 
 // This lies over the page, so that nothing moves under a finger when it appears.
-pub view Refusal() {
+pub view RefusalNotice() {
   <div class="refusal">
     <p role="alert">
-      if editor.refusal is some(refused) { "{refused.field.label()}: {refused.reason}" }
+      if typing.refusal is some(refusal) { "{refusal.field.label()}: {refusal.reason}" }
     </p>
-    if editor.refusal is not none {
-      <button class="link" on.click={editor.dismiss_refusal()}>"Dismiss"</button>
+    if typing.refusal is not none {
+      <button class="link" on.click={typing.dismiss_refusal()}>"Dismiss"</button>
     }
   </div>
 }

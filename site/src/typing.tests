@@ -356,6 +356,15 @@ test "a tap on an example first takes the depth that was typed, as a step of its
   expect tab.value("Depth in mm") == "7.0" and summary(tab) == pairs_only(18)
 }
 
+test "a change first takes what was typed, even if the field keeps the focus" {
+  tab = open_tab("/")
+  tab.type("Band 1 from", "660.5")
+  tab.fire_event(each("Block band", "Remove band 3", "Clear"), "click")
+  expect not link(tab).contains("pass-650")
+  tab.fire_event("Undo", "click")
+  expect link(tab) == "/?find=25_7.0_0_pass-660.5-735-80_block-527-537-6.0_block-1058-1070-4.0"
+}
+
 test "a click on Undo first takes what was typed, and so takes back just that" {
   tab = open_tab("/")
   tab.click("Remove band 3")

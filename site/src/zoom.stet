@@ -4,6 +4,7 @@ import widgets/range_slider { Range, Slider }
 import ./editor
 import ./scales { Span }
 import ./spectrum
+import ./typing
 
 var thumbs = Range { low: spectrum.shortest, high: spectrum.longest }
 
@@ -24,9 +25,9 @@ pub view Zoom() {
       min={spectrum.shortest}
       max={spectrum.longest}
       value={edit @thumbs}
-      on.pointerdown={editor.finish_typing()}
-      on.pointerup={editor.finish_typing()}
-      on.pointercancel={editor.finish_typing()}
+      on.pointerdown={typing.finish()}
+      on.pointerup={typing.finish()}
+      on.pointercancel={typing.finish()}
     />
     <button class="small" disabled={next == @span} on.click={show(next)}>
       if is_zoomed { "Zoom out" } else { "Zoom to bands" }
