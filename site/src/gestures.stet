@@ -7,11 +7,42 @@ import ./optics { Tilt }
 import ./request { Request }
 import ./typing
 
-pub fn start(gesture: Gesture) {
-  typing.finish()
+// Follows the first pointer that's pressed on a control until it lifts, and ignores any other. A
+// finger takes no focus from a field, so what's been typed is finished at both ends of the press.
+pub helper one_pointer() {
+  var id: Int? = none
 
-  // This takes the place of any gesture that another pointer is making.
-  activity.set(:gesture(gesture, none))
+  pub live is_down = @id is not none
+
+  pub fn is_source_of(event: PointerEvent) -> Bool { @id == event.id }
+
+  // Returns false if the press is ignored. If not, its gesture replaces one on any other control.
+  pub fn press(event: PointerEvent, gesture: Gesture) -> Bool {
+    if event.button != 0 or (@is_down and not is_source_of(event)) { return false }
+    @id = event.id
+    typing.finish()
+    activity.set(:gesture(gesture, none))
+    true
+  }
+
+  pub fn lift(event: PointerEvent) {
+    if not is_source_of(event) { return }
+    @id = none
+    finish()
+    typing.finish()
+  }
+
+  // The browser has taken the pointer, as it does to scroll.
+  pub fn interrupt(event: PointerEvent) {
+    if not is_source_of(event) { return }
+    abandon()
+    typing.finish()
+  }
+
+  pub fn abandon() {
+    @id = none
+    call_off()
+  }
 }
 
 pub fn drag_to(spot: Spot) {
@@ -34,15 +65,4 @@ pub fn finish() {
 // Leaves no trace of the gesture. If there's typing instead, that goes on.
 pub fn call_off() {
   if activity.current is :gesture(_, _) { activity.set(:idle) }
-}
-
-// A number may have been typed while the pointer was down, and a finger takes no focus from it.
-pub fn lift() {
-  finish()
-  typing.finish()
-}
-
-pub fn interrupt() {
-  call_off()
-  typing.finish()
 }

@@ -43,27 +43,11 @@ pub view MountPanel() {
 }
 
 view TiltSlider(tilt: Tilt) {
-  // The pointer that's down on the slider, even if its slide has been called off.
-  var pointer: Int? = none
-
-  fn start(event: PointerEvent) {
-    if event.button != 0 or (@pointer is some(other) and other != event.id) { return }
-    @pointer = event.id
-    gestures.start(:slide)
-  }
-
-  // Returns false if this isn't the pointer that's sliding.
-  fn release(event: PointerEvent) -> Bool {
-    if @pointer != event.id { return false }
-    @pointer = none
-    true
-  }
+  live pointer = gestures.one_pointer()
 
   // A mouse's menu swallows the end of the press. A resting finger sends this too, with no menu.
   fn yield_to_menu(event: PointerEvent) {
-    if event.touch { return }
-    @pointer = none
-    gestures.call_off()
+    if not event.touch { @pointer.abandon() }
   }
 
   // With an `on.change`, the thumb would go on following a slide that's been called off.
@@ -73,10 +57,10 @@ view TiltSlider(tilt: Tilt) {
     min="0"
     max={optics.max_tilt}
     value={tilt}
-    on.pointerdown={start(event)}
-    on.input={if @pointer is none { editor.set_tilt(value) } else { gestures.slide_to(value) }}
-    on.pointerup={if release(event) { gestures.lift() }}
-    on.pointercancel={if release(event) { gestures.interrupt() }}
+    on.pointerdown={_ = @pointer.press(event, :slide)}
+    on.input={if @pointer.is_down { gestures.slide_to(value) } else { editor.set_tilt(value) }}
+    on.pointerup={@pointer.lift(event)}
+    on.pointercancel={@pointer.interrupt(event)}
     on.contextmenu={yield_to_menu(event)}
   />
 }

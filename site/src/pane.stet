@@ -11,10 +11,11 @@ import ./words
 // A press that moves fewer pixels than this is a click, which changes nothing.
 const drag_threshold = 4.0
 
-type Press { pointer: Int, x: F64, y: F64, has_moved: Bool = false }
-
 // The panes share this, so that a second finger can't start a drag during another.
-var press: Press? = none
+live pointer = gestures.one_pointer()
+
+// Where the pointer went down, for as long as its press may still be a click.
+var click_at: (F64, F64)? = none
 var hovered: Wavelength? = none
 
 pub view Pane(scale: Scale, span: Span) {
@@ -23,9 +24,8 @@ pub view Pane(scale: Scale, span: Span) {
 
   fn start(event: PointerEvent) {
     grabbed = replace(edit @grip, :new_band)
-    if event.button != 0 or (@press is some(other) and other.pointer != event.id) { return }
-    @press = Press { pointer: event.id, x: event.x, y: event.y }
-    gestures.start(:drag(Drag { grip: grabbed, scale, start: wavelength_of(event, span) }))
+    drag = Drag { grip: grabbed, scale, start: wavelength_of(event, span) }
+    if @pointer.press(event, :drag(drag)) { @click_at = (event.x, event.y) }
   }
 
   <div
@@ -33,8 +33,8 @@ pub view Pane(scale: Scale, span: Span) {
     on.pointerdown={start(event)}
     on.pointermove={follow(event, span)}
     on.pointerleave={@hovered = none}
-    on.pointerup={if release(event) { gestures.lift() }}
-    on.pointercancel={if release(event) { gestures.interrupt() }}
+    on.pointerup={@pointer.lift(event)}
+    on.pointercancel={@pointer.interrupt(event)}
   >
     <Grid scale={scale} span={span}/>
     <div class="clipped">
@@ -80,19 +80,10 @@ fn wavelength_of(event: PointerEvent, span: Span) -> Wavelength {
 
 fn follow(event: PointerEvent, span: Span) {
   @hovered = wavelength_of(event, span)
-  held = @press else return
-  if held.pointer != event.id { return }
-  if held.has_moved or (event.x - held.x).hypot(event.y - held.y) >= drag_threshold {
-    @press = Press { ..held, has_moved: true }
-    gestures.drag_to(spot_of(event, span))
-  }
-}
-
-// Returns false if this isn't the pointer that's dragging.
-fn release(event: PointerEvent) -> Bool {
-  if @press?.pointer != event.id { return false }
-  @press = none
-  true
+  if not @pointer.is_source_of(event) { return }
+  if @click_at is some((x, y)) and (event.x - x).hypot(event.y - y) < drag_threshold { return }
+  @click_at = none
+  gestures.drag_to(spot_of(event, span))
 }
 
 view Grid(scale: Scale, span: Span) {

@@ -18,6 +18,8 @@ pub view Zoom() {
 
   <div class="zoom">
     <Icon name={icons.zoom_in}/>
+    // Zooming changes no request, so it isn't a gesture. But a finger takes no focus from a field,
+    // so as for any slide, what's typed before it or during it has to be finished here.
     <Slider
       aria-label="Zoom"
       low_label="Shortest wavelength in view"
