@@ -43,7 +43,7 @@ pub fn finish() {
 }
 
 pub fn take_back(field: Field) {
-  if activity.typed is not none { activity.set(:idle) }
+  if activity.typed?.field == field { activity.set(:idle) }
   forget_refusal_of(field)
 }
 

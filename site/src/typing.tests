@@ -324,6 +324,18 @@ test "the arrow keys step the form's numbers, within their limits" {
   expect form_values(tab) == ["", "standard", "1.1", "9999", "hard", "", "5.9"]
 }
 
+test "Depth's buttons first take or refuse what was typed in another field" {
+  tab = open_in()
+  (text, edge) = each(("660.5", "660.5"), ("66,5", "650"))
+  tab.type("Band 1 from", text)
+  tab.hover("Depth in mm")
+  tab.click(css("[aria-label=Mount] .up"))
+  expect link(tab).contains("25_7.1_0_pass-{edge}-735-80_")
+  expect alerts(tab).starts_with("Band 1 from: ") == (edge != text)
+  tab.click("Undo")
+  expect (tab.value("Band 1 from"), tab.value("Depth in mm")) == (edge, "7.0")
+}
+
 // What else may happen before an entry has been entered.
 
 test "removing a band keeps what was being typed in a later one" {
