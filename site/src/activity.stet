@@ -1,7 +1,6 @@
 // What's under way, and isn't yet a step to undo. typing.stet and gestures.stet begin and end it.
 import ./drags { Drag }
-import ./fields { Field }
-import ./request { Request }
+import ./request { Field, Request }
 
 // What's been typed in a field, and not yet entered. The field doesn't keep this, since a finger
 // can change the request without taking the focus from it.

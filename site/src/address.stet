@@ -27,10 +27,10 @@ task report_damaged_link {
 task follow_request {
   restart on history.settled
 
-  catch_up()
+  update_address()
 }
 
-action catch_up() {
+action update_address() {
   skip if running
 
   while history.settled != linked_request() {

@@ -38,9 +38,10 @@ pub fn OwnFilter.as_filter(self) -> Filter {
   }
 }
 
-pub type Refusal = full | name_taken(code: Text)
+// Why there's no place in the drawer for another filter.
+pub type Conflict = full | name_taken(code: Text)
 
-pub fn Refusal.reason(self) -> Text {
+pub fn Conflict.reason(self) -> Text {
   match self {
     :full => "You have ten filters, which is the most. Remove one first."
     :name_taken(code) => "There's already a filter called {code}."
@@ -65,10 +66,10 @@ pub fn Drawer.adding(self, own: OwnFilter) -> Drawer {
     every other in @filters { not are_alike(other.name, own.name) }
   }
 
-  if @filters.size == capacity { fail Refusal.full }
+  if @filters.size == capacity { fail Conflict.full }
   codes = catalog.all().map(filter => filter.code) + @filters.map(it => it.name)
   if codes.first_where(code => are_alike(code, own.name)) is some(code) {
-    fail Refusal.name_taken(code)
+    fail Conflict.name_taken(code)
   }
 
   Drawer { filters: (copy @filters) + [own] }
@@ -79,10 +80,10 @@ pub fn Drawer.removing(self, name: Str) -> Drawer {
 }
 
 // A filter that had to give way to those that another tab has saved.
-pub data Loss { name: Name, refusal: Refusal }
+pub data Loss { name: Name, conflict: Conflict }
 
 pub fn Loss.reason(self) -> Text {
-  cause = match @refusal {
+  cause = match @conflict {
     :full => "you can have only ten filters"
     :name_taken(code) => "another tab has saved a filter called {code}"
   }
@@ -118,8 +119,8 @@ pub fn Drawer.merging(self, before: Drawer, after: Drawer) -> Merged {
   var losses = List<Loss>()
   for own in after.filters {
     if before.filters.has(own) { continue }
-    drawer = drawer.adding(own) catch refusal {
-      losses.push(Loss { name: own.name, refusal })
+    drawer = drawer.adding(own) catch conflict {
+      losses.push(Loss { name: own.name, conflict })
       continue
     }
   }

@@ -10,8 +10,8 @@ test "my filters follow the catalog's, in the order that they were added" {
 
 test "a name can't be another filter's, in any case" {
   drawer = Drawer().adding(named("Grün"))
-  expect drawer.adding(named("bp690-h25")) fails Refusal.name_taken("BP690-H25")
-  expect drawer.adding(named(each("GRÜN", "gru\u{308}n"))) fails Refusal.name_taken("Grün")
+  expect drawer.adding(named("bp690-h25")) fails Conflict.name_taken("BP690-H25")
+  expect drawer.adding(named(each("GRÜN", "gru\u{308}n"))) fails Conflict.name_taken("Grün")
   expect drawer.adding(named("Grun")).filters.size == 2
 }
 
@@ -23,6 +23,6 @@ test "a name has 1 to 24 characters, and no plus sign" {
 test "there's room for ten" {
   var drawer = Drawer()
   for i in 1..=10 { drawer = drawer.adding(named("No. {i}")) }
-  expect drawer.adding(named("No. 11")) fails Refusal.full
+  expect drawer.adding(named("No. 11")) fails Conflict.full
   expect drawer.removing("No. 3").adding(named("No. 11")).filters.size == 10
 }

@@ -3,7 +3,7 @@ import icons { Icon }
 import uploads
 import ./drawer { OwnFilter }
 import ./editor
-import ./entry_form { ChosenFile, EntryForm }
+import ./filter_form { ChosenFile, FilterForm }
 import ./results_panel
 import ./saving
 import ./scan_files
@@ -56,7 +56,7 @@ pub view DrawerPanel() {
         "nanometers, and a transmission or an OD."
       </p>
     }
-    if @chosen is some(file) { <EntryForm file={file} on.close={close_form()}/> }
+    if @chosen is some(file) { <FilterForm file={file} on.close={close_form()}/> }
   </section>
 }
 

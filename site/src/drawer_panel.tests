@@ -95,8 +95,9 @@ test "the longest name and the form fit the page at any width" {
     expect not tab.overflows_horizontally(css("html"))
     for panel in [".results", ".datasheet", ".drawer"] {
       frame = tab.bounding_box(css(panel))
-      boxes =
-        tab.bounding_boxes(css("{panel} :is(td, strong, em, input, select, #refusal, .preview)"))
+      boxes = tab.bounding_boxes(
+        css("{panel} :is(td, strong, em, input, select, #form-problem, .preview)")
+      )
       expect boxes.all(box => box.x + box.width < frame.x + frame.width)
     }
   }

@@ -3,12 +3,11 @@
 import ./activity
 import ./bands { Band, Tenths }
 import ./drawer { Drawer }
-import ./fields { Field }
 import ./filters { Diameter, Mount }
 import ./gestures
 import ./history
 import ./optics { Tilt }
-import ./request { Request }
+import ./request { Field, Request }
 import ./typing
 
 pub live asked = activity.preview else history.settled

@@ -2,10 +2,10 @@
 import widgets/shortcuts
 import ./bands { Tenths }
 import ./editor
-import ./fields { Field }
 import ./history
 import ./number_input { NumberInput }
 import ./typing
+import ./request { Field }
 
 pub view RequestField(field: Field, number: Tenths) {
   <NumberInput

@@ -1,9 +1,9 @@
 // Typing a number in a band or the mount, from the first key until it's taken or refused.
 import ./activity { Typing }
-import ./fields { Field }
 import ./gestures
 import ./history
 import ./number_input
+import ./request { Field }
 
 pub data Refusal { field: Field, reason: Text }
 

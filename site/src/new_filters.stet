@@ -8,7 +8,7 @@ import ./scan_files { Trust, Unit }
 import ./scans { Scan }
 
 // The numbers are kept as they were typed, so that a refusal loses none of them.
-pub data Entry {
+pub data NewFilter {
   name: Text = "",
   diameter: Diameter = :standard,
   thickness: Text = "",
@@ -32,7 +32,7 @@ pub fn measurement(text: Str, unit: Unit?, typed_trust: Str) -> Checked<Measurem
 }
 
 // The drawer as it would be with this filter in it.
-pub fn Entry.added_to(self, before: Drawer, measured: Measurement) -> Checked<Drawer> {
+pub fn NewFilter.added_to(self, before: Drawer, measured: Measurement) -> Checked<Drawer> {
   own = OwnFilter {
     name: Name.of(unicode.trim(@name))
       else return :refused("Give it a name of 1 to 24 characters, without “+”."),
@@ -46,7 +46,7 @@ pub fn Entry.added_to(self, before: Drawer, measured: Measurement) -> Checked<Dr
     scan: measured.scan,
   }
 
-  :accepted(before.adding(own) catch refusal { return :refused(refusal.reason()) })
+  :accepted(before.adding(own) catch conflict { return :refused(conflict.reason()) })
 }
 
 fn refusing<T>(typed: Str, rule: Str) -> Checked<T> {

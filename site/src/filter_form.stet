@@ -1,8 +1,8 @@
 // The form that makes a filter of a file.
 import ./drawer { Drawer }
 import ./editor
-import ./entries { Checked, Entry, Measurement }
 import ./filters { Diameter }
+import ./new_filters { Checked, Measurement, NewFilter }
 import ./number_input { NumberInput, respelled }
 import ./numbers { Quantity }
 import ./optics { Make }
@@ -15,22 +15,22 @@ import ./scans { Scan }
 pub data ChosenFile { name: Text, text: Text? }
 
 // What's been typed stays when another file is chosen.
-pub view EntryForm(file: ChosenFile, on.close) {
-  var entry = Entry {}
+pub view FilterForm(file: ChosenFile, on.close) {
+  var draft = NewFilter {}
   var has_tried = false
 
   // These are values of their own, so that typing a name doesn't read the file again.
-  live unit = @entry.unit
-  live trust = respelled(@entry.trust)
+  live unit = @draft.unit
+  live trust = respelled(@draft.trust)
   live measured: Checked<Measurement> = match file.text {
-    some(text) => entries.measurement(text, @unit, @trust)
+    some(text) => new_filters.measurement(text, @unit, @trust)
     none => :refused("That file couldn't be read. Try choosing it again.")
   }
 
   live added: Checked<Drawer> = match @measured {
     :accepted(measurement) => {
-      (thickness, price) = (respelled(@entry.thickness), respelled(@entry.price))
-      Entry { ..@entry, thickness, price }.added_to(saving.mine, measurement)
+      (thickness, price) = (respelled(@draft.thickness), respelled(@draft.price))
+      NewFilter { ..@draft, thickness, price }.added_to(saving.mine, measurement)
     }
     :refused(reason) => :refused(reason)
   }
@@ -50,13 +50,13 @@ pub view EntryForm(file: ChosenFile, on.close) {
 
   <form aria-label="New filter" novalidate on.submit={add()}>
     <p class="file">{file.name}</p>
-    <Fields entry={edit @entry}/>
+    <Inputs draft={edit @draft}/>
     if @measured is :accepted(measurement) {
       <Points scan={measurement.scan}/>
     } else if @problem is none {
       <p class="hint">"The curve will show here once you choose the file's unit."</p>
     }
-    <p class="missed" id="refusal" role="alert">{@problem else ""}</p>
+    <p class="missed" id="form-problem" role="alert">{@problem else ""}</p>
     <footer>
       <button type="button" class="ghost small" on.click={on.close()}>"Cancel"</button>
       <button class="primary small">"Add filter"</button>
@@ -74,14 +74,14 @@ view Points(scan: Frozen<Scan>) {
   </p>
 }
 
-view Fields(edit entry: Entry) {
-  <div class="fields">
+view Inputs(edit draft: NewFilter) {
+  <div class="inputs">
     <label class="whole">
-      "Name" <input autofocus autocomplete="off" value={edit @entry.name}/>
+      "Name" <input autofocus autocomplete="off" value={edit @draft.name}/>
     </label>
     <label>
       "Filter diameter"
-      <select value={edit @entry.diameter}>
+      <select value={edit @draft.diameter}>
         for diameter in Diameter.all {
           <option value={diameter.name}>"{diameter.label} mm"</option>
         }
@@ -89,27 +89,27 @@ view Fields(edit entry: Entry) {
     </label>
     <label>
       "Thickness in mm"
-      <Number quantity={:depth} text={edit @entry.thickness}/>
+      <Number quantity={:depth} text={edit @draft.thickness}/>
     </label>
     <label>
       "Make"
-      <select value={edit @entry.make}>
+      <select value={edit @draft.make}>
         for make in Make.all { <option value={make.name}>{make.label}</option> }
       </select>
     </label>
     <label>
-      "Price in dollars" <Number quantity={:price} text={edit @entry.price}/>
+      "Price in dollars" <Number quantity={:price} text={edit @draft.price}/>
     </label>
     <label>
       "File's unit"
-      <select value={edit @entry.unit}>
+      <select value={edit @draft.unit}>
         <option value="">"Choose…"</option>
         for unit in Unit.all { <option value={unit.name}>{unit.label}</option> }
       </select>
     </label>
     <label>
       "Trust up to OD"
-      <Number quantity={:trust} text={edit @entry.trust}/>
+      <Number quantity={:trust} text={edit @draft.trust}/>
     </label>
   </div>
 }

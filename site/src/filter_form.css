@@ -12,8 +12,8 @@ form {
 /* An empty alert has to stay in the page, or a screen reader may miss its first message. */
 [role="alert"]:empty { position: absolute }
 
-.fields { display: grid; grid-template-columns: repeat(2, minmax(0, 1fr)); align-items: end; gap: 0.5rem 0.75rem }
-.fields input, .fields select { width: 100%; min-width: 0 }
+.inputs { display: grid; grid-template-columns: repeat(2, minmax(0, 1fr)); align-items: end; gap: 0.5rem 0.75rem }
+.inputs input, .inputs select { width: 100%; min-width: 0 }
 .whole { grid-column: 1 / -1 }
 
 footer { display: flex; justify-content: end; gap: 0.4rem; margin: 0 }

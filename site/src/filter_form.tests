@@ -4,7 +4,7 @@ import ./samples { Sample, add, choose_file, fill_in, form_values, own_names }
 
 with test_tabs
 
-fn refusal(tab: BrowserTab) -> Text { tab.texts(css("#refusal")).join("") }
+fn problem(tab: BrowserTab) -> Text { tab.texts(css("#form-problem")).join("") }
 
 test "a refusal gives its reason, adds nothing, and keeps what was typed" {
   set_time_limit(120s)
@@ -42,7 +42,7 @@ test "a refusal gives its reason, adds nothing, and keeps what was typed" {
   fill_in(tab, sample)
   before = form_values(tab)
   tab.click("Add filter")
-  expect refusal(tab) == reason and form_values(tab) == before
+  expect problem(tab) == reason and form_values(tab) == before
   expect own_names(tab).is_empty() and tab.is_disabled("Undo") and summary(tab) == pairs_only(18)
 }
 
@@ -50,7 +50,7 @@ test "the trust is refused first, then the name, the thickness, the price and a 
   tab = open_tab("/")
   fill_in(tab, Sample { ..samples.drawer(), trust: "2", thickness: "0", price: "x", name: "a+b" })
   tab.click("Add filter")
-  expect refusal(tab) == "Trust it up to an OD from 3.0 to 12.0, in tenths."
+  expect problem(tab) == "Trust it up to an OD from 3.0 to 12.0, in tenths."
   for (field, text, next_reason) in [
     ("Trust up to OD", "6", "Give it a name of 1 to 24 characters, without “+”."),
     ("Name", "bp690-h25", "Give a thickness from 1.0 to 20.0 mm, in tenths."),
@@ -59,7 +59,7 @@ test "the trust is refused first, then the name, the thickness, the price and a 
     ("Name", "Drawer", ""),
   ] {
     tab.type(field, text)
-    expect refusal(tab) == next_reason
+    expect problem(tab) == next_reason
   }
 
   tab.click("Add filter")
@@ -72,7 +72,7 @@ test "an eleventh filter is refused until another is removed" {
   for i in 1..=10 { add(tab, Sample { ..samples.drawer(), name: "No. {i}" }) }
   fill_in(tab, samples.drawer())
   tab.click("Add filter")
-  expect refusal(tab) == "You have ten filters, which is the most. Remove one first."
+  expect problem(tab) == "You have ten filters, which is the most. Remove one first."
   expect own_names(tab).size == 10
   tab.click("Remove No. 4")
   tab.click("Add filter")
@@ -86,17 +86,17 @@ test "each new filter starts with no unit, and trusted to OD 6" {
   tab.click(each("Add filter", "Cancel"))
   expect tab.is_focused("Choose a file")
   choose_file(tab, "next.csv", samples.drawer().text.bytes)
-  expect form_values(tab) == ["", "standard", "", "", "hard", "", "6.0"] and refusal(tab) == ""
+  expect form_values(tab) == ["", "standard", "", "", "hard", "", "6.0"] and problem(tab) == ""
 }
 
 test "a flawed file is named at once, and another can take its place" {
   tab = open_tab("/")
   fill_in(tab, Sample { ..samples.drawer(), text: "400,0\n" })
-  expect refusal(tab) == "The file has fewer than 2 points."
+  expect problem(tab) == "The file has fewer than 2 points."
 
   // This heading has a degree sign in Latin-1, as an old instrument would write it.
   choose_file(tab, "mended.csv", concat(["At 0", [u8(0xb0)], "\n", samples.drawer().text]))
-  expect refusal(tab) == ""
+  expect problem(tab) == ""
   tab.click("Add filter")
   expect own_names(tab) == ["Drawer"] and summary(tab) == pairs_only(22)
 }
@@ -137,7 +137,7 @@ test "a file with missing readings, or in decibels, is refused at its first such
   tab = open_tab("/")
   fill_in(tab, Sample { ..samples.drawer(), text: flawed })
   tab.click("Add filter")
-  expect own_names(tab).is_empty() and refusal(tab) == too_negative(line)
+  expect own_names(tab).is_empty() and problem(tab) == too_negative(line)
 }
 
 fn too_negative(line: Int) -> Text {
@@ -150,7 +150,7 @@ test "noise may go down to -10%, in Percent or in Fraction" {
   tab = open_tab("/")
   text = samples.drawer(dark: under).text.replace(",92", bright)
   fill_in(tab, Sample { ..samples.drawer(), text, unit })
-  expect refusal(tab) == too_negative(2)
+  expect problem(tab) == too_negative(2)
   add(tab, Sample { ..samples.drawer(), text: text.replace(under, least), unit })
   expect summary(tab) == pairs_only(22)
 }
