@@ -1,25 +1,10 @@
 // What someone asks of the light in a range of wavelengths, and whether a curve gives it.
+import ./numbers { Edge, Od, Percent, Tenths, longest_edge, max_percent, shortest_edge }
 import ./rules { is_met_by_stack, is_met_everywhere, table_of }
 import ./spectrum { Curve, Density, Wavelength }
 
-pub const max_percent = 99
-pub const max_od = 10
-
-pub type Percent = Int where 1 <= it <= max_percent
-pub type Tenths = Decimal(1)
-pub type Od = Tenths where 0.1 <= it <= 10.0
-
 // Either at least this much of the light gets through, or the filter is at least this dark.
 pub type Demand = pass(Percent) | block(Od)
-
-// In nanometers. Unlike a Wavelength, it may lie between two that are tabulated.
-pub type Edge = Tenths where 350.0 <= it <= 1100.0
-
-pub const shortest_edge: Edge = Tenths(spectrum.shortest)
-pub const longest_edge: Edge = Tenths(spectrum.longest)
-
-// Anything finer than a tenth is refused, and not rounded.
-pub fn read_edge(text: Str) -> Edge? { Edge.of(try Tenths.read(text)) }
 
 // Both ends belong to the band.
 pub data Band { from: Edge, to: Edge, demand: Demand } where from <= to

@@ -1,8 +1,9 @@
 // The bands, as numbers to type.
 import icons { Icon }
-import ./bands { Band, Tenths }
+import ./bands { Band }
 import ./editor
 import ./hues
+import ./numbers { Tenths }
 import ./request_field { RequestField }
 import ./words
 

@@ -1,13 +1,14 @@
 // Drawn requests that a filter or a pair only just meets, or only just misses, against the model.
 import test_tabs { BrowserTab, css, open_tab }
-import ./bands { Band, Demand, Edge, Tenths }
+import ./bands { Band, Demand }
 import ./catalog
 import ./drawer { Drawer, OwnFilter }
-import ./filters { Millimeters, Mount, Tilted }
+import ./filters { Mount, Tilted }
 import ./helpers { codes, figures, summary }
 import ./links
 import ./listings
 import ./model
+import ./numbers { Edge, Tenths }
 import ./optics { Make, Tilt }
 import ./request { Request }
 import ./scans { Scan }
@@ -30,7 +31,7 @@ fn Draw.stack(self, stock: [Tilted]) -> List<Tilted> {
 // The drawn stack only just meets this, and only just fits its mount.
 fn Draw.request(self, stock: [Tilted]) -> Request {
   stack = @stack(stock)
-  depth = Millimeters.units(stack.sum(item => item.filter.thickness.units))
+  depth = Tenths.units(stack.sum(item => item.filter.thickness.units))
   Request {
     bands: @ranges.map(((from, width)) => strictest_band(from, min(from + width, 1100), stack)),
     tilt: @tilt,
@@ -129,7 +130,7 @@ test "with filters of mine, the finalists are the model's, on both sides of a bo
     ),
     mount: Mount {
       diameter: :standard,
-      depth: Millimeters.units(stack.sum(it => it.filter.thickness.units)),
+      depth: Tenths.units(stack.sum(it => it.filter.thickness.units)),
     },
   }
 
@@ -175,8 +176,8 @@ fn NearLimit.density_at(self, wavelength: Wavelength, limit: Int) -> Int {
 
 test "OD 0.0001 at one wavelength decides as it does in the model" (
   near_limits: [NearLimit; 4],
-  percent: bands.Percent,
-  od: bands.Od,
+  percent: numbers.Percent,
+  od: numbers.Od,
 ) {
   loss = spectrum.density_of(2.0 - F64(percent).log10())
   stock = List.filled_by(4, i => near_limits[i].tilted("{i}", od.units * 1000, loss))

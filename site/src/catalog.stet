@@ -1,5 +1,6 @@
 // The filters on offer. All of them are made up.
-import ./filters { Depth, Diameter, Filter }
+import ./filters { Diameter, Filter }
+import ./numbers { Depth }
 import ./optics { Design, Make, Shape }
 
 // A product line. Its thickness and price are those of a 25 mm filter.

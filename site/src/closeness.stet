@@ -1,5 +1,6 @@
 // Whether a curve that fails comes close, and by how much it falls short.
-import ./bands { Band, Demand, max_percent }
+import ./bands { Band, Demand }
+import ./numbers { max_percent }
 import ./rules { gives_half_everywhere, is_met_everywhere, table_of }
 import ./spectrum { Curve, Density }
 import ./weakest

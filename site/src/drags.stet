@@ -1,5 +1,6 @@
 // What a drag on the plot does to the bands.
-import ./bands { Band, Demand, Edge, Tenths }
+import ./bands { Band, Demand }
+import ./numbers { Edge, Tenths, longest_edge, shortest_edge }
 import ./request { Request }
 import ./scales { Scale }
 import ./spectrum { Wavelength }
@@ -35,7 +36,7 @@ fn Drag.reshaped(self, band: Band, part: Part, spot: Spot) -> Band {
   moved = Tenths(spot.wavelength - @start)
   match part {
     :whole => {
-      step = moved.clamp(bands.shortest_edge - band.from, bands.longest_edge - band.to)
+      step = moved.clamp(shortest_edge - band.from, longest_edge - band.to)
       Band { ..band, from: band.from + step, to: band.to + step }
     }
     :from_edge => between(band.to, band.from + moved, band.demand)
@@ -46,7 +47,7 @@ fn Drag.reshaped(self, band: Band, part: Part, spot: Spot) -> Band {
 
 // The moving end stops at the end of the spectrum, and may cross the fixed one.
 fn between(fixed: Edge, moving: Tenths, demand: Demand) -> Band {
-  end = moving.clamp(bands.shortest_edge, bands.longest_edge)
+  end = moving.clamp(shortest_edge, longest_edge)
   Band { from: min(fixed, end), to: max(fixed, end), demand }
 }
 

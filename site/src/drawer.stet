@@ -2,18 +2,15 @@
 import json { Json }
 import unicode
 import ./catalog
-import ./filters { Depth, Diameter, Filter }
+import ./filters { Diameter, Filter }
+import ./numbers { Depth, Price, Trust }
 import ./optics { Make }
-import ./scan_files { Trust }
 import ./scans { Scan }
 
 pub const capacity = 10
 
 // A pair's code joins its members' with "+", so a name that had one could be taken for a pair.
 pub type Name = Text where 1 <= it.char_count() <= 24 and not it.has('+')
-
-// In whole dollars.
-pub type Price = Int where 0 <= it <= 9999
 
 // The scan has been cut off at `trust` already. It's frozen so that rows and undo steps share it.
 pub data OwnFilter {

@@ -1,11 +1,12 @@
 // The request that's being searched, and what the page's buttons and keys do to it. Each of these
 // ends any gesture, whose next move would bring its preview back, perhaps for a band that has gone.
 import ./activity
-import ./bands { Band, Tenths }
+import ./bands { Band }
 import ./drawer { Drawer }
 import ./filters { Diameter, Mount }
 import ./gestures
 import ./history
+import ./numbers { Tenths }
 import ./optics { Tilt }
 import ./request { Field, Request }
 import ./typing

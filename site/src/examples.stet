@@ -1,6 +1,7 @@
 // Ready-made requests to start from.
-import ./bands { Band, Edge, Od, Percent }
+import ./bands { Band }
 import ./filters { Mount }
+import ./numbers { Edge, Od, Percent }
 import ./request { Request }
 
 pub table Example | label: Str           | story: Str {

@@ -1,5 +1,6 @@
 // Filters as things to buy, and the mount that has to hold them.
 import json { Json }
+import ./numbers { Depth }
 import ./optics { Design, Make, Tilt }
 import ./scans { Scan }
 import ./spectrum { Curve }
@@ -11,12 +12,6 @@ pub table Diameter | label: Str {
 }
 
 pub Diameter is Json
-
-pub type Millimeters = Decimal(1)
-
-pub const max_depth: Millimeters = 20.0
-
-pub type Depth = Millimeters where 1.0 <= it <= max_depth
 
 // A filter's curve comes from the catalog's formula, or from its owner's measurements.
 pub type Source = catalog(Design) | mine(make: Make, scan: Frozen<Scan>)

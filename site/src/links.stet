@@ -1,7 +1,8 @@
 // A request as a short text for the page's address, such as "25_7.0_0_pass-650-735.5-80". That
 // has the mount's diameter and depth, the tilt, and then each band.
-import ./bands { Band, Demand, Od, Percent, Tenths }
-import ./filters { Depth, Diameter, Millimeters, Mount }
+import ./bands { Band, Demand }
+import ./filters { Diameter, Mount }
+import ./numbers { Depth, Edge, Od, Percent, Tenths }
 import ./optics { Tilt }
 import ./request { Request }
 import ./words
@@ -25,7 +26,7 @@ pub fn read(text: Str) -> Request? {
   [diameter, depth, tilt, ..] = parts else return none
   mount = Mount {
     diameter: try Diameter.all.first_where(it => it.label == diameter),
-    depth: try Depth.of(try Millimeters.read(depth)),
+    depth: try Depth.of(try Tenths.read(depth)),
   }
 
   var request = Request { tilt: try Tilt.of(try tilt.to_int()), mount }
@@ -36,8 +37,8 @@ pub fn read(text: Str) -> Request? {
 
 fn read_band(text: Str) -> Band? {
   [verb, first, last, level] = text.split('-').list() else return none
-  from = try bands.read_edge(first)
-  to = try bands.read_edge(last)
+  from = try Edge.of(try Tenths.read(first))
+  to = try Edge.of(try Tenths.read(last))
   if from > to { return none }
   Band { from, to, demand: try read_demand(verb, level) }
 }

@@ -2,6 +2,7 @@
 import fields
 import ./bands { Band }
 import ./filters { Tilted }
+import ./numbers { Tenths }
 import ./request { Request }
 import ./rules { Table, table_of }
 import ./search
@@ -27,7 +28,7 @@ pub data Listing {
   weakest: Reading?,
   also_failed: List<Reading>,  // These are for the failed bands other than the weakest.
   margin: Int?,
-  thickness: filters.Millimeters,
+  thickness: Tenths,
   price: Int,
 }
 
@@ -187,8 +188,8 @@ pub fn curve_of(stock: [Tilted], members: [Int]) -> Curve {
   }
 }
 
-fn thickness_of(parts: [filters.Filter]) -> filters.Millimeters {
-  filters.Millimeters.units(parts.sum(part => part.thickness.units))
+fn thickness_of(parts: [filters.Filter]) -> Tenths {
+  Tenths.units(parts.sum(part => part.thickness.units))
 }
 
 fn fit_of(parts: [filters.Filter], mount: filters.Mount) -> Fit {

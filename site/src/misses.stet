@@ -3,6 +3,7 @@ import ./bands { Band }
 import ./closeness
 import ./filters { Diameter, Mount, Tilted }
 import ./listings { Listing }
+import ./numbers { Tenths }
 import ./request { Request }
 import ./rules { fits, price_of, table_of }
 import ./search
@@ -222,11 +223,11 @@ fn shallowest_mount(diameter: Diameter, stock: [Tilted], bands: [Band]) -> Mount
     }
   }
 
-  deepest = Mount { diameter, depth: filters.max_depth }
+  deepest = Mount { diameter, depth: numbers.max_depth }
   proof only_thickness_matters(deepest, stock, bands)
   depths = search.stacks(stock, bands, deepest)
     .map(members => members.sum(i => stock[i].filter.thickness.units))
-  Mount { diameter, depth: filters.Millimeters.units(try depths.min()) }
+  Mount { diameter, depth: Tenths.units(try depths.min()) }
 }
 
 spec fn has_finalist(mount: Mount, stock: [Tilted], bands: [Band]) -> Bool {

@@ -1,8 +1,8 @@
-import ./bands { Tenths }
 import ./catalog
 import ./examples { Example }
-import ./filters { Depth }
+import ./filters
 import ./model
+import ./numbers { Depth, Tenths }
 import ./optics
 import ./samples
 import ./stubs { stub }

@@ -1,5 +1,4 @@
 // The mount's size and tilt.
-import ./bands { Tenths }
 import ./editor
 import ./filters { Diameter }
 import ./gestures
@@ -22,7 +21,7 @@ pub view MountPanel() {
       </label>
       <label>
         "Depth in mm"
-        <RequestField field={:depth} number={Tenths.units(mount.depth.units)}/>
+        <RequestField field={:depth} number={mount.depth}/>
       </label>
     </div>
     <div class="tilt">

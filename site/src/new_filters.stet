@@ -1,10 +1,10 @@
 // What's typed into the form for a new filter, and the reason if it won't do.
 import unicode
-import ./drawer { Drawer, Name, OwnFilter, Price }
-import ./filters { Depth, Diameter, Millimeters }
-import ./numbers { Quantity }
+import ./drawer { Drawer, Name, OwnFilter }
+import ./filters { Diameter }
+import ./numbers { Depth, Price, Quantity, Trust }
 import ./optics { Make }
-import ./scan_files { Trust, Unit }
+import ./scan_files { Unit }
 import ./scans { Scan }
 
 // The numbers are kept as they were typed, so that a refusal loses none of them.
@@ -26,7 +26,7 @@ pub data Measurement { scan: Frozen<Scan>, trust: Trust }
 pub fn measurement(text: Str, unit: Unit?, typed_trust: Str) -> Checked<Measurement> {
   chosen = unit else return :refused("Choose the file's unit.")
   trust = read_trust(typed_trust)
-    else return refusing(typed_trust, "Trust it up to an OD from 3.0 to 12.0, in tenths.")
+    else return refusing(typed_trust, "Trust it up to an OD from {range_of(:trust)}, in tenths.")
   scan = scan_files.read(text, chosen, trust) catch flaw { return :refused(flaw.reason()) }
   :accepted(Measurement { scan: Frozen.of(scan), trust })
 }
@@ -38,9 +38,9 @@ pub fn NewFilter.added_to(self, before: Drawer, measured: Measurement) -> Checke
       else return :refused("Give it a name of 1 to 24 characters, without “+”."),
     diameter: @diameter,
     thickness: read_thickness(@thickness)
-      else return refusing(@thickness, "Give a thickness from 1.0 to 20.0 mm, in tenths."),
+      else return refusing(@thickness, "Give a thickness from {range_of(:depth)} mm, in tenths."),
     price: read_price(@price)
-      else return refusing(@price, "Give a price in whole dollars, from 0 to 9,999."),
+      else return refusing(@price, "Give a price in whole dollars, from {range_of(:price)}."),
     make: @make,
     trust: measured.trust,
     scan: measured.scan,
@@ -53,13 +53,17 @@ fn refusing<T>(typed: Str, rule: Str) -> Checked<T> {
   :refused(if numbers.comma_in(typed) is some(comma) { "{comma} {rule}" } else { rule })
 }
 
-fn read_trust(text: Str) -> Trust? { Trust.of(try Quantity.trust.read(text)) }
-
-fn read_thickness(text: Str) -> Depth? {
-  Depth.of(Millimeters.units((try Quantity.depth.read(text)).units))
+fn range_of(quantity: Quantity) -> Text {
+  [quantity.least, quantity.most]
+    .map(it => if quantity.keeps_point { "{it}" } else { it.to_int(:down).with_commas() })
+    .join(" to ")
 }
 
-fn read_price(text: Str) -> Price? { Price.of((try Quantity.price.read(text)).units / 10) }
+fn read_trust(text: Str) -> Trust? { Trust.of(try Quantity.trust.read(text)) }
+
+fn read_thickness(text: Str) -> Depth? { Depth.of(try Quantity.depth.read(text)) }
+
+fn read_price(text: Str) -> Price? { Price.of((try Quantity.price.read(text)).to_int(:down)) }
 
 test "each number is taken up to the ends of its range, and is never rounded" {
   expect ["1", "20.0", "2.50"].filter_map(read_thickness) == [1.0, 20.0, 2.5]

@@ -1,8 +1,7 @@
 // A field for a number. It holds text, since a browser's own number field drops any key that it has
 // no use for, and so takes 1,5 for 15.
 import browser
-import ./bands { Tenths }
-import ./numbers { Quantity }
+import ./numbers { Quantity, Tenths }
 
 var has_decimal_comma = is_decimal_comma_in(navigator.language)
 

@@ -1,15 +1,48 @@
-// The numbers that someone may type, and the reason when one won't do.
-import ./bands { Tenths }
+// The numbers that someone may give. Each limit is written here once, and the types, the fields and
+// the reasons for a refusal all take it from here.
+import ./spectrum
 import ./words
 
-// `grain` is the finest that one may be, and `stride` is how far an arrow key moves it.
-pub table Quantity | least: Tenths | most: Tenths | grain: Tenths | stride: Tenths {
-  edge             | 350           | 1100         | 0.1           | 1
-  percent          | 1             | 99           | 1             | 1
-  density          | 0.1           | 10           | 0.1           | 0.1
-  depth            | 1             | 20           | 0.1           | 0.1
-  price            | 0             | 9999         | 1             | 1
-  trust            | 3             | 12           | 0.1           | 0.1
+pub type Tenths = Decimal(1)
+
+// In nanometers. Unlike a Wavelength, it may lie between two that are tabulated.
+pub type Edge = Tenths where shortest_edge <= it <= longest_edge
+pub const shortest_edge = spectrum.shortest
+pub const longest_edge = spectrum.longest
+
+pub type Percent = Int where min_percent <= it <= max_percent
+const min_percent = 1
+pub const max_percent = 99
+
+pub type Od = Tenths where min_od <= it <= max_od
+const min_od = 0.1
+pub const max_od = 10
+
+// In millimeters, for a mount or a filter.
+pub type Depth = Tenths where min_depth <= it <= max_depth
+const min_depth = 1
+pub const max_depth = 20
+
+// In whole dollars.
+pub type Price = Int where min_price <= it <= max_price
+const min_price = 0
+const max_price = 9999
+
+// The OD past which an instrument shows only its own noise.
+pub type Trust = Tenths where min_trust <= it <= max_trust
+const min_trust = 3
+const max_trust = 12
+
+// How each of those types is typed. `grain` is the finest that it may be, and `stride` is how far
+// an arrow key moves it. If it `keeps_point`, a whole one is written as in "7.0".
+pub table Quantity | least: Tenths | most: Tenths | grain: Tenths | stride: Tenths
+    | keeps_point: Bool {
+  edge    | shortest_edge | longest_edge | 0.1 | 1   | false
+  percent | min_percent   | max_percent  | 1   | 1   | false
+  density | min_od        | max_od       | 0.1 | 0.1 | true
+  depth   | min_depth     | max_depth    | 0.1 | 0.1 | true
+  price   | min_price     | max_price    | 1   | 1   | false
+  trust   | min_trust     | max_trust    | 0.1 | 0.1 | true
 }
 
 // Nothing is rounded, and nothing but the spaces around it is left out.
@@ -19,11 +52,12 @@ pub fn Quantity.read(self, text: Str) -> Tenths? {
 }
 
 pub fn Quantity.write(self, number: Tenths) -> Text {
-  if @stride == 1 { words.tenths(number) } else { "{number}" }
+  if @keeps_point { "{number}" } else { words.tenths(number) }
 }
 
 // Where an arrow key takes this text. It doesn't round an entry that would be refused.
 pub fn Quantity.stepped(self, text: Str, strides: Int) -> Tenths? {
+  // A blank edge stays blank, since its least would stretch or take its band to the spectrum's end.
   if text.is_blank() and self != :edge { return @least }
   ((try @read(text)) + @stride * strides).clamp(@least, @most)
 }

@@ -1,23 +1,20 @@
-import ./bands { Edge, Od, Percent }
-import ./drawer { Price }
-import ./filters { Depth, Millimeters }
-import ./scan_files { Trust }
-
-test "each quantity takes just the numbers that its type holds" {
+test "each quantity and its type hold just the numbers that README.md allows" {
   for units in -10..=100_010 {
     number = Tenths.units(units)
     is_whole = units % 10 == 0
     for quantity in Quantity.all {
-      is_held = match quantity {
-        :edge => Edge.of(number) is not none
-        :percent => is_whole and Percent.of(units / 10) is not none
-        :density => Od.of(number) is not none
-        :depth => Depth.of(Millimeters.units(units)) is not none
-        :price => is_whole and Price.of(units / 10) is not none
-        :trust => Trust.of(number) is not none
+      (is_allowed, is_held) = match quantity {
+        :edge => (350 <= number <= 1100, Edge.of(number) is not none)
+        :percent =>
+          (is_whole and 1 <= number <= 99, is_whole and Percent.of(units / 10) is not none)
+        :density => (0.1 <= number <= 10, Od.of(number) is not none)
+        :depth => (1 <= number <= 20, Depth.of(number) is not none)
+        :price => (is_whole and 0 <= number <= 9999, is_whole and Price.of(units / 10) is not none)
+        :trust => (3 <= number <= 12, Trust.of(number) is not none)
       }
 
-      expect quantity.read(quantity.write(number)) == if is_held { number } else { none }
+      expect is_held == is_allowed
+      expect quantity.read(quantity.write(number)) == if is_allowed { number } else { none }
     }
   }
 }

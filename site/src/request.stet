@@ -1,7 +1,7 @@
 // All that someone has asked for, and the numbers in it that can be typed.
-import ./bands { Band, Tenths }
-import ./filters { Millimeters, Mount }
-import ./numbers { Quantity }
+import ./bands { Band }
+import ./filters { Mount }
+import ./numbers { Quantity, Tenths }
 import ./optics { Tilt }
 
 pub data Request {
@@ -45,14 +45,11 @@ pub fn Field.quantity(self) -> Quantity {
 // The number has to be one of this field's quantity.
 pub fn Field.set_in(self, request: Request, number: Tenths) -> Request {
   match self {
-    :depth => Request {
-      ..request,
-      mount: Mount { ..request.mount, depth: Millimeters.units(number.units) },
-    }
+    :depth => Request { ..request, mount: Mount { ..request.mount, depth: number } }
     :from(i) => request.replacing(i, request.bands[i].starting_at(number))
     :to(i) => request.replacing(i, request.bands[i].ending_at(number))
     :percent(i) =>
-      request.replacing(i, Band { ..request.bands[i], demand: :pass(number.units / 10) })
+      request.replacing(i, Band { ..request.bands[i], demand: :pass(number.to_int(:down)) })
     :density(i) => request.replacing(i, Band { ..request.bands[i], demand: :block(number) })
   }
 }

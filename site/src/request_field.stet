@@ -1,11 +1,11 @@
 // A number of a band or of the mount, to type over.
 import widgets/shortcuts
-import ./bands { Tenths }
 import ./editor
 import ./history
 import ./number_input { NumberInput }
-import ./typing
+import ./numbers { Tenths }
 import ./request { Field }
+import ./typing
 
 pub view RequestField(field: Field, number: Tenths) {
   <NumberInput

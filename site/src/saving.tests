@@ -3,6 +3,7 @@ import json
 import test_tabs { BrowserTab, becomes_true, css, open_tab, wait }
 import ./drawer { Drawer, OwnFilter }
 import ./helpers { codes, enter, move_to_chromium, pairs_only, summary, weakest_lines }
+import ./numbers
 import ./samples { Sample, add, own_names, warnings }
 
 with test_tabs
@@ -24,6 +25,16 @@ test "a reload keeps my filters as they were after an addition, a removal or an 
   tab.click("Remove Drawer")
   tab.reload()
   expect own_names(tab).is_empty() and summary(tab) == pairs_only(18) and warnings(tab).is_empty()
+}
+
+test "a filter that an earlier release saved still opens" {
+  tab = open_tab("/")
+  sizes = `"diameter":"large","thickness":2.5,"price":1200,"make":"soft","trust":5.5`
+  scan = `{"wavelengths":[520,530,540],"densities":[55000,55000,23010]}`
+  tab.store(:local, "my-filters", `{"filters":[{"name":"Old",` + sizes + `,"scan":` + scan + "}]}")
+  tab.reload()
+  expect tab.texts(css(".own > *"))
+    == ["Old", "Soft coating, 50 × 2.5 mm, $1,200, trusted to OD 5.5"]
 }
 
 test "a filter that can't be saved is still searched, and the page says so until it's saved" {
@@ -222,7 +233,7 @@ fn listed_prices(tab: BrowserTab) -> List<Int> {
 // What's been done in a tab. `given_up` has what the person has asked to be rid of there.
 data Diary { added: List<Int> = [], removed: List<Int> = [], given_up: List<Int> = [] }
 
-fn Diary.act(edit self, tab: BrowserTab, deed: Deed, price: drawer.Price) {
+fn Diary.act(edit self, tab: BrowserTab, deed: Deed, price: numbers.Price) {
   before = listed_prices(tab)
   match deed {
     :add(tag) if not own_names(tab).has(tag.name) => {

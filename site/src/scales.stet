@@ -1,5 +1,6 @@
 // Where things go on the plot. A position is a percentage of a pane, from its top left corner.
 import ./bands { Band, Demand }
+import ./numbers { Tenths }
 import ./runs { runs_of }
 import ./spectrum { Curve, Density, Wavelength }
 
@@ -24,10 +25,10 @@ pub fn Scale.y_of(self, density: Density) -> F64 {
 // The demand whose limit is nearest to `y`, in whole percents or in steps of half an OD.
 pub fn Scale.demand_at(self, y: F64) -> Demand {
   match self {
-    :linear => :pass((100.0 - y).round().to_int_clamped(1, bands.max_percent))
+    :linear => :pass((100.0 - y).round().to_int_clamped(1, numbers.max_percent))
     :log => {
-      halves = (y / 100.0 * F64(floor_od * 2)).round().to_int_clamped(1, bands.max_od * 2)
-      :block(bands.Tenths.units(halves * 5))
+      halves = (y / 100.0 * F64(floor_od * 2)).round().to_int_clamped(1, numbers.max_od * 2)
+      :block(Tenths.units(halves * 5))
     }
   }
 }

@@ -1,6 +1,6 @@
 // Reads a scan from the text of a file, which has a line for each point.
 import unicode
-import ./bands { Tenths }
+import ./numbers { Trust }
 import ./scans { MeasuredDensity, Scan }
 import ./spectrum { Density, units_per_od }
 
@@ -13,9 +13,6 @@ pub table Unit | label: Str | darkest: F64? | brightest: F64 {
   fraction     | "Fraction" | -0.1          | 1.1
   od           | "OD"       | none          | -0.041_392_685_158_225_04
 }
-
-// The OD past which an instrument shows only its own noise.
-pub type Trust = Tenths where 3.0 <= it <= 12.0
 
 // Lines are counted from 1, with those that were skipped.
 pub type Flaw =

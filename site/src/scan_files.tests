@@ -1,3 +1,4 @@
+import ./numbers { Trust }
 import ./samples
 
 fn points(text: Str, unit: Unit = :od, trust: Trust = 12.0) -> List<(F64, Int)> {

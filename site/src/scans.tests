@@ -1,5 +1,6 @@
-import ./bands { Band, Tenths, are_met, are_met_together }
+import ./bands { Band, are_met, are_met_together }
 import ./model
+import ./numbers { Tenths }
 import ./optics { Make, Tilt }
 
 fn scan_of(points: [(F64, MeasuredDensity)]) -> Scan {

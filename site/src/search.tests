@@ -1,4 +1,5 @@
-import ./filters { Depth, Diameter }
+import ./filters { Diameter }
+import ./numbers { Depth }
 import ./stubs { stub }
 
 const needs = [

@@ -1,5 +1,6 @@
 // A filter with whatever curve a test needs.
-import ./filters { Depth, Diameter, Filter, Tilted }
+import ./filters { Diameter, Filter, Tilted }
+import ./numbers { Depth }
 import ./optics { Design }
 import ./spectrum { Curve, Density, Wavelength }
 

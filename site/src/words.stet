@@ -1,7 +1,8 @@
 // How filters, bands and figures are written. A figure is rounded down, so that a filter never
 // looks better than it is.
-import ./bands { Band, Demand, Tenths }
+import ./bands { Band, Demand }
 import ./filters { Filter }
+import ./numbers { Tenths }
 import ./spectrum { Density }
 import ./weakest { Reading }
 
