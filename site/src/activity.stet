@@ -1,10 +1,11 @@
 // What's under way, and isn't yet a step to undo. typing.stet and gestures.stet begin and end it.
 import ./drags { Drag }
+import ./entries { Entry }
 import ./request { Field, Request }
 
 // What's been typed in a field, and not yet entered. The field doesn't keep this, since a finger
 // can change the request without taking the focus from it.
-pub data Typing { field: Field, text: Text }
+pub data Typing { field: Field, entry: Entry }
 
 // A drag is on the plot, and a slide is of Tilt.
 pub type Gesture = drag(Drag) | slide

@@ -1,9 +1,10 @@
 // The form that makes a filter of a file.
 import ./drawer { Drawer }
 import ./editor
+import ./entries { Entry }
 import ./filters { Diameter }
 import ./new_filters { Checked, Measurement, NewFilter }
-import ./number_input { NumberInput, respelled }
+import ./number_input { NumberInput }
 import ./numbers { Quantity }
 import ./optics { Make }
 import ./plot { Preview }
@@ -21,17 +22,14 @@ pub view FilterForm(file: ChosenFile, on.close) {
 
   // These are values of their own, so that typing a name doesn't read the file again.
   live unit = @draft.unit
-  live trust = respelled(@draft.trust)
+  live trust = @draft.trust
   live measured: Checked<Measurement> = match file.text {
     some(text) => new_filters.measurement(text, @unit, @trust)
     none => :refused("That file couldn't be read. Try choosing it again.")
   }
 
   live added: Checked<Drawer> = match @measured {
-    :accepted(measurement) => {
-      (thickness, price) = (respelled(@draft.thickness), respelled(@draft.price))
-      NewFilter { ..@draft, thickness, price }.added_to(saving.mine, measurement)
-    }
+    :accepted(measurement) => @draft.added_to(saving.mine, measurement)
     :refused(reason) => :refused(reason)
   }
 
@@ -89,7 +87,7 @@ view Inputs(edit draft: NewFilter) {
     </label>
     <label>
       "Thickness in mm"
-      <Number quantity={:depth} text={edit @draft.thickness}/>
+      <Number quantity={:depth} entry={edit @draft.thickness}/>
     </label>
     <label>
       "Make"
@@ -98,7 +96,7 @@ view Inputs(edit draft: NewFilter) {
       </select>
     </label>
     <label>
-      "Price in dollars" <Number quantity={:price} text={edit @draft.price}/>
+      "Price in dollars" <Number quantity={:price} entry={edit @draft.price}/>
     </label>
     <label>
       "File's unit"
@@ -109,16 +107,16 @@ view Inputs(edit draft: NewFilter) {
     </label>
     <label>
       "Trust up to OD"
-      <Number quantity={:trust} text={edit @draft.trust}/>
+      <Number quantity={:trust} entry={edit @draft.trust}/>
     </label>
   </div>
 }
 
-view Number(quantity: Quantity, edit text: Text) {
+view Number(quantity: Quantity, edit entry: Entry) {
   <NumberInput
     quantity={quantity}
-    text={@text}
-    on.type={@text = value}
-    on.step={@text = quantity.write(value)}
+    entry={@entry}
+    on.type={@entry = value}
+    on.step={@entry = Entry.of(value, quantity)}
   />
 }

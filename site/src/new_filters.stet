@@ -1,6 +1,7 @@
 // What's typed into the form for a new filter, and the reason if it won't do.
 import unicode
 import ./drawer { Drawer, Name, OwnFilter }
+import ./entries { Entry }
 import ./filters { Diameter }
 import ./numbers { Depth, Price, Quantity, Trust }
 import ./optics { Make }
@@ -11,11 +12,11 @@ import ./scans { Scan }
 pub data NewFilter {
   name: Text = "",
   diameter: Diameter = :standard,
-  thickness: Text = "",
-  price: Text = "",
+  thickness: Entry = Entry {},
+  price: Entry = Entry {},
   make: Make = :hard,
   unit: Unit? = none,
-  trust: Text = "6.0",
+  trust: Entry = Entry { text: "6.0" },
 }
 
 pub type Checked<T> = accepted(T) | refused(reason: Text)
@@ -23,7 +24,7 @@ pub type Checked<T> = accepted(T) | refused(reason: Text)
 // A file's points, cut off at the OD that they're trusted to.
 pub data Measurement { scan: Frozen<Scan>, trust: Trust }
 
-pub fn measurement(text: Str, unit: Unit?, typed_trust: Str) -> Checked<Measurement> {
+pub fn measurement(text: Str, unit: Unit?, typed_trust: Entry) -> Checked<Measurement> {
   chosen = unit else return :refused("Choose the file's unit.")
   trust = read_trust(typed_trust)
     else return refusing(typed_trust, "Trust it up to an OD from {range_of(:trust)}, in tenths.")
@@ -49,8 +50,8 @@ pub fn NewFilter.added_to(self, before: Drawer, measured: Measurement) -> Checke
   :accepted(before.adding(own) catch conflict { return :refused(conflict.reason()) })
 }
 
-fn refusing<T>(typed: Str, rule: Str) -> Checked<T> {
-  :refused(if numbers.comma_in(typed) is some(comma) { "{comma} {rule}" } else { rule })
+fn refusing<T>(entry: Entry, rule: Str) -> Checked<T> {
+  :refused(if entry.comma_remark() is some(remark) { "{remark} {rule}" } else { rule })
 }
 
 fn range_of(quantity: Quantity) -> Text {
@@ -59,17 +60,18 @@ fn range_of(quantity: Quantity) -> Text {
     .join(" to ")
 }
 
-fn read_trust(text: Str) -> Trust? { Trust.of(try Quantity.trust.read(text)) }
+fn read_trust(entry: Entry) -> Trust? { Trust.of(try entry.read_as(:trust)) }
 
-fn read_thickness(text: Str) -> Depth? { Depth.of(try Quantity.depth.read(text)) }
+fn read_thickness(entry: Entry) -> Depth? { Depth.of(try entry.read_as(:depth)) }
 
-fn read_price(text: Str) -> Price? { Price.of((try Quantity.price.read(text)).to_int(:down)) }
+fn read_price(entry: Entry) -> Price? { Price.of((try entry.read_as(:price)).to_int(:down)) }
 
 test "each number is taken up to the ends of its range, and is never rounded" {
-  expect ["1", "20.0", "2.50"].filter_map(read_thickness) == [1.0, 20.0, 2.5]
-  expect read_thickness(each("", "0.9", "20.1", "2.05")) is none
-  expect ["0", "9999", "45.00"].filter_map(read_price) == [0, 9999, 45]
-  expect read_price(each("", "-1", "10000", "9.50")) is none
-  expect ["3", "12.0"].filter_map(read_trust) == [3.0, 12.0]
-  expect read_trust(each("", "2.9", "12.1", "6.05")) is none
+  expect ["1", "20.0", "2.50"].filter_map(text => read_thickness(Entry { text }))
+    == [1.0, 20.0, 2.5]
+  expect read_thickness(Entry { text: each("", "0.9", "20.1", "2.05") }) is none
+  expect ["0", "9999", "45.00"].filter_map(text => read_price(Entry { text })) == [0, 9999, 45]
+  expect read_price(Entry { text: each("", "-1", "10000", "9.50") }) is none
+  expect ["3", "12.0"].filter_map(text => read_trust(Entry { text })) == [3.0, 12.0]
+  expect read_trust(Entry { text: each("", "2.9", "12.1", "6.05") }) is none
 }

@@ -1,3 +1,5 @@
+import ./entries { Entry }
+
 test "each quantity and its type hold just the numbers that README.md allows" {
   for units in -10..=100_010 {
     number = Tenths.units(units)
@@ -14,7 +16,7 @@ test "each quantity and its type hold just the numbers that README.md allows" {
       }
 
       expect is_held == is_allowed
-      expect quantity.read(quantity.write(number)) == if is_allowed { number } else { none }
+      expect Entry.of(number, quantity).read_as(quantity) == if is_allowed { number } else { none }
     }
   }
 }

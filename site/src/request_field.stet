@@ -1,6 +1,7 @@
 // A number of a band or of the mount, to type over.
 import widgets/shortcuts
 import ./editor
+import ./entries { Entry }
 import ./history
 import ./number_input { NumberInput }
 import ./numbers { Tenths }
@@ -10,7 +11,7 @@ import ./typing
 pub view RequestField(field: Field, number: Tenths) {
   <NumberInput
     quantity={field.quantity()}
-    text={typing.text_in(field) else field.quantity().write(number)}
+    entry={typing.entry_in(field) else Entry.of(number, field.quantity())}
     aria-label={field.label()}
     on.type={typing.type_in(field, value)}
     on.step={editor.set_number(field, value)}
@@ -27,7 +28,7 @@ pub view RequestField(field: Field, number: Tenths) {
 // The page's own shortcuts leave these keys to a text field, which would put back only its text.
 fn undo_or_redo(event: KeyEvent, field: Field) {
   match shortcuts.keys_of(event) else "" {
-    "mod+z" => if typing.text_in(field) is none { editor.undo() } else { typing.take_back(field) }
+    "mod+z" => if typing.entry_in(field) is none { editor.undo() } else { typing.take_back(field) }
     "mod+shift+z" => if history.can_redo { editor.redo() }
     else => return
   }

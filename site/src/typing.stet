@@ -1,37 +1,36 @@
 // Typing a number in a band or the mount, from the first key until it's taken or refused.
 import ./activity { Typing }
+import ./entries { Entry }
 import ./gestures
 import ./history
-import ./number_input
 import ./request { Field }
 
 pub data Refusal { field: Field, reason: Text }
 
 pub var refusal: Refusal? = none
 
-pub fn text_in(field: Field) -> Text? {
+pub fn entry_in(field: Field) -> Entry? {
   typed = try activity.typed
-  if typed.field == field { typed.text } else { none }
+  if typed.field == field { typed.entry } else { none }
 }
 
 // Typing ends a drag or a slide where it is, since the field may be of the band that it's marking.
-pub fn type_in(field: Field, text: Str) {
+pub fn type_in(field: Field, entry: Entry) {
   gestures.finish()
   if activity.typed?.field != field { finish() }
-  activity.set(:typing(Typing { field, text }))
+  activity.set(:typing(Typing { field, entry }))
   forget_refusal_of(field)
 }
 
 // This is what Enter does. An entry that's refused stays in its field, to be mended.
 pub fn take_or_refuse() {
-  Typing { field, text } = activity.typed else return
-  respelled = number_input.respelled(text)
-  match field.quantity().read(respelled) {
+  Typing { field, entry } = activity.typed else return
+  match entry.read_as(field.quantity()) {
     some(number) => {
       take_back(field)
       history.set_request(field.set_in(history.settled, number))
     }
-    none => @refusal = Refusal { field, reason: field.quantity().reason_against(respelled) }
+    none => @refusal = Refusal { field, reason: entry.reason_against(field.quantity()) }
   }
 }
 
