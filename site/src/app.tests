@@ -1,4 +1,5 @@
 import test_tabs { css, open_tab }
+import ./helpers { codes, look_up, pairs_only, summary }
 
 with test_tabs
 
@@ -10,6 +11,20 @@ test "the page opens on the diamond sensor, which needs a pair" {
     "SP790-G25 + BP690-H25", "SP775-H25 + BP690-H25", "SP850-H25 + BP690-H25",
     "SP950-H25 + BP690-H25", "BP690-H25 + BP690-H25",
   ]
+}
+
+test "README.md's example runs as it's shown" {
+  tab = open_tab("/?find=25_7.0_0_pass-650-735-80_block-527-537-6.0_block-1058-1070-4.0")
+  expect summary(tab) == pairs_only(18) and codes(tab)[0] == "SP790-G25 + BP690-H25"
+  for (code, worst, thickness, price) in [
+    ("SP790-G25 + BP690-H25", "85.8%, OD 6.34, OD 6.05", "5.5 mm", "$355"),
+    ("SP790-G25", "91.2%, OD 0.04, OD 3.53", "2.0 mm", "$45"),
+    ("BP690-H25", "94.0%, OD 6.30, OD 2.51", "3.5 mm", "$310"),
+  ] {
+    if not code.has('+') { _ = look_up(tab, code) }
+    expect tab.texts(css(".worst strong")).join(", ") == worst
+    expect tab.texts(css("tbody td"))[4..6] == [thickness, price]
+  }
 }
 
 test "another example brings its own mount and its own finalists" {
